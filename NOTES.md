@@ -1,0 +1,27 @@
+# Notes
+
+## Open questions about the spec
+- **Is "suffered most" a total, or per person?** Per person, here. A burden counts every attendee,
+  so comparing totals would give a small region all the nights. Regions are compared by burden per
+  member, and a region that gives no `members` is as large as its largest audience.
+- **Does "so far" reach back to earlier meetings?** It may. A region's `past_burden` counts when
+  times are chosen, but is no part of the burden that's returned, which is this program's alone.
+- **What is an overnight rest?** The whole gap between a speaker's last session of one waking day
+  and their first of a later one. A waking day begins when they get up, and not at midnight.
+- **What is left out when not everything fits?** As few sessions as the search can manage, and then
+  those listed last. Choosing by burden would drop the sessions with the largest audiences.
+
+## Rules that must always hold
+1. No speaker is on during any minute of their night or their other forbidden hours.
+2. No speaker loses their minimum overnight rest.
+3. No speaker is in two sessions at once, no track holds two at once, and every session is in a
+   slot that the committee offered.
+4. A session that crosses into a worse hour is scored minute by minute.
+5. Each region's burden equals the sum of its sessions' scores exactly.
+6. No session could move to a free time that's fairer to the regions that have suffered most.
+7. Every session is either in the program or reported with the reason, and nobody is blamed for a
+   session unless they're part of what blocks it.
+
+## Other rules
+- Rest is elapsed time, so a night on which the clocks go forward still has all of it.
+- An hour that a clock change repeats is scored, and forbidden, both times.
