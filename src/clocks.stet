@@ -82,6 +82,10 @@ pub spec fn reach(pieces: [Piece], count: Int, start: Int) -> Int {
 // Cuts a span wherever a local hour begins or the clock is changed.
 pub fn OffsetTable.cut(self, span: Span) -> List<Piece> {
   claim are_end_to_end(result, span.start, span.end)
+  claim every minute in span.start..span.end {
+    any piece in result { piece.span.start <= minute < piece.span.end }
+  }
+
   claim every piece in result {
     @is_one_hour(piece) and span.start <= piece.span.start and piece.span.end <= span.end
   }
@@ -89,6 +93,9 @@ pub fn OffsetTable.cut(self, span: Span) -> List<Piece> {
   var pieces = List<Piece>(), start = span.start
   while start < span.end {
     invariant span.start <= start <= span.end and are_end_to_end(pieces, span.start, start)
+    invariant every minute in span.start..start {
+      any piece in pieces { piece.span.start <= minute < piece.span.end }
+    }
 
     piece = @first_piece(Span { start, end: span.end })
     pieces.push(piece)
