@@ -1,4 +1,5 @@
 // Time in whole minutes, the tables that turn it into local time, and cutting it into local hours.
+import time
 
 pub const minutes_per_day = 24 * 60
 
@@ -10,6 +11,19 @@ pub type Offset = Int where -minutes_per_day < it < minutes_per_day
 
 // What a local clock reads, in minutes since it read the start of 1970.
 pub type LocalMinute = Int where -1_036_121_760 < it < 4_223_373_119
+
+pub type MinuteOfDay = Int where 0 <= it < minutes_per_day
+
+// Reads a time from "00:00" to "23:59".
+pub fn read_time(text: Str) -> MinuteOfDay? {
+  if text.size != "HH:MM".size { return none }
+  written = try time.TimeOfDay.parse(text)
+  written.hour * 60 + written.minute
+}
+
+pub fn time_text(minute: MinuteOfDay) -> Text {
+  "{(minute / 60).zero_pad(2)}:{(minute % 60).zero_pad(2)}"
+}
 
 // The minutes from `start` up to `end`, which is left out.
 pub data Span { start: Minute, end: Minute } where start < end

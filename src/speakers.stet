@@ -1,10 +1,23 @@
 // When a speaker may be on: their waking hours, their forbidden hours and their overnight rest.
-import ./clocks { LocalMinute, Minute, OffsetTable, Piece, Span, minutes_per_day }
-
-pub type MinuteOfDay = Int where 0 <= it < minutes_per_day
+import ./clocks { LocalMinute, Minute, MinuteOfDay, OffsetTable, Piece, Span, minutes_per_day }
 
 // A part of every local day, which leaves out `to`. If `to` is earlier, it runs past midnight.
 pub data Hours { from: MinuteOfDay, to: MinuteOfDay } where from != to
+
+pub Hours is Shown {
+  fn text(self) -> Text { "{clocks.time_text(@from)}-{clocks.time_text(@to)}" }
+}
+
+pub Hours is FromText {
+  misfit = "must be a part of the day, such as 07:30-23:00"
+
+  fn read(text: Str) -> Hours? {
+    (first, some(last)) = text.cut('-') else return none
+    from = try clocks.read_time(first)
+    to = if last == "24:00" { 0 } else { try clocks.read_time(last) }
+    if from == to { none } else { Hours { from, to } }
+  }
+}
 
 pub fn Hours.has(self, local: LocalMinute) -> Bool {
   time = local.floor_mod(minutes_per_day)

@@ -1,0 +1,68 @@
+// What the committee supplies, as it writes it. Build one in code, or read it from JSON.
+import json { Json }
+import ./clocks { Offset }
+import ./places { Discomfort, Points, Weekday }
+import ./speakers { Hours }
+
+pub type Positive = Int where it >= 1
+
+pub data Brief {
+  discomfort: Discomfort,
+  regions: Map<Text, Region>,
+  places: Map<Text, Place>,
+  speakers: Map<Text, Speaker>,
+  sessions: List<Session>,  // If they don't all fit, earlier ones are preferred.
+  slots: List<Slot>,
+  tracks: Positive = 1,  // How many sessions may run at once.
+}
+
+pub Brief is Json
+
+pub data Region { members: Positive? = none, past_burden: Points = 0 }
+
+pub data Place {
+  region: Text,
+  offset: UtcOffset,  // This holds until the first change.
+  changes: List<Change> = [],
+  weekend: List<Weekday>,
+  discomfort: Discomfort? = none,  // This replaces the brief's own table.
+}
+
+pub data Change { at: Moment, offset: UtcOffset }
+
+pub data Speaker { place: Text, awake: Hours, forbidden: List<Hours> = [], min_rest_minutes: Size }
+
+pub data Session {
+  title: Text,
+  minutes: Positive,
+  speakers: List<Text>,
+  audience: Map<Text, Size>,  // How many people are expected from each place.
+}
+
+// A session has to fit inside a slot. It begins at `start`, or a multiple of `every` minutes later.
+pub data Slot { start: Moment, minutes: Positive, every: Positive? = none }
+
+// An offset that's written as "+05:30".
+pub data UtcOffset { minutes: Offset }
+
+pub UtcOffset is Shown {
+  fn text(self) -> Text {
+    sign = if @minutes < 0 { "-" } else { "+" }
+    "{sign}{clocks.time_text(@minutes.abs())}"
+  }
+}
+
+pub UtcOffset is FromText {
+  misfit = "must be an offset such as +05:30 or -08:00"
+
+  fn read(text: Str) -> UtcOffset? {
+    if text.strip_prefix("-") is some(behind) {
+      return UtcOffset { minutes: -(try clocks.read_time(behind)) }
+    }
+
+    UtcOffset { minutes: try clocks.read_time(try text.strip_prefix("+")) }
+  }
+}
+
+// An unknown field is refused, since a misspelled `forbidden` would otherwise forbid nothing.
+pub fn Brief.from_json(source: [u8]) -> Brief { json.decode_strict<Brief>(source) }
