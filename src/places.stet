@@ -14,6 +14,12 @@ pub type Points = Int where it >= 0
 // What one minute costs one person, in each local hour from midnight.
 pub data Discomfort { weekday: [Points; 24], weekend: [Points; 24] }
 
+pub fn Discomfort.worst(self) -> Points {
+  var worst = 0
+  for hour in 0..24 { worst = max(worst, max(@weekday[hour], @weekend[hour])) }
+  worst
+}
+
 pub data Place {
   name: Text,
   region: Size,  // A position in the conference's regions.

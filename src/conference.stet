@@ -1,0 +1,207 @@
+// A brief that has been checked, with its names replaced by positions in lists.
+import ./brief { Brief, Positive }
+import ./clocks { Change, Minute, OffsetTable, Span }
+import ./places { Place, Points }
+import ./speakers { Speaker }
+
+pub data Region { name: Text, members: Positive, past_burden: Points }
+pub data Attendance { place: Size, people: Positive }
+
+pub data Session {
+  title: Text,
+  minutes: Positive,
+  speakers: List<Size>,
+  audience: List<Attendance>,
+}
+
+pub data Slot { span: Span, every: Positive }
+
+// Each list is in the brief's order.
+pub type Conference {
+  pub readonly regions: List<Region>,
+  pub readonly places: List<Place>,
+  pub readonly speakers: List<Speaker>,
+  pub readonly sessions: List<Session>,
+  pub readonly slots: List<Slot>,
+  pub readonly tracks: Positive,
+}
+
+// What's wrong with a brief. `subject` names the entry, as in `speaker "Ana"`.
+pub data Mistake { subject: Text, problem: Text }
+
+pub Mistake is Shown {
+  fn text(self) -> Text { "{@subject}: {@problem}" }
+}
+
+pub fn Conference.of(given: Brief) -> Conference {
+  places = given.places.map((name, place) => checked_place(given, name, place))
+  speakers = given.speakers.map((name, speaker) => Speaker {
+    name,
+    clock: places[position(given.places, "place", speaker.place, "speaker \"{name}\"")].clock,
+    awake: speaker.awake,
+    forbidden: speaker.forbidden,
+    min_rest_minutes: speaker.min_rest_minutes,
+  })
+
+  sessions = given.sessions.map(session => checked_session(given, session))
+
+  var regions = List<Region>(), slots = List<Slot>()
+  for name, region in given.regions {
+    regions.push(checked_region(name, region, regions.size, places, sessions))
+  }
+
+  for index, slot in given.slots { slots.push(checked_slot(slot, "slot {index + 1}")) }
+
+  Conference { regions, places, speakers, sessions, slots, tracks: given.tracks }
+}
+
+fn position<T>(entries: Map<Text, T>, kind: Str, name: Str, subject: Str) -> Size {
+  var index = 0
+  for key, _ in entries {
+    if key == name { return index }
+    index += 1
+  }
+
+  fail Mistake { subject, problem: "there's no {kind} called \"{name}\"" }
+}
+
+fn whole_minute(moment: Moment, subject: Str) -> Minute {
+  if moment.micros() % 1m.micros() != 0 {
+    fail Mistake { subject, problem: "a time has to be a whole minute" }
+  }
+
+  Minute.of(moment.seconds() / 60)
+    else fail Mistake { subject, problem: "a time has to be in the years 0 to 9999" }
+}
+
+fn checked_place(given: Brief, name: Str, place: brief.Place) -> Place {
+  subject = "place \"{name}\""
+  changes = place.changes.map(change => Change {
+    at: whole_minute(change.at, subject),
+    offset: change.offset.minutes,
+  })
+
+  if not clocks.are_in_order(changes) {
+    fail Mistake { subject, problem: "each clock change has to be later than the one before" }
+  }
+
+  Place {
+    name,
+    region: position(given.regions, "region", place.region, subject),
+    clock: OffsetTable { initial: place.offset.minutes, changes },
+    weekend: place.weekend,
+    discomfort: place.discomfort else given.discomfort,
+  }
+}
+
+fn checked_session(given: Brief, session: brief.Session) -> Session {
+  subject = "session \"{session.title}\""
+  if given.sessions.count(other => other.title == session.title) > 1 {
+    fail Mistake { subject, problem: "another session has the same title" }
+  }
+
+  if Set.of(session.speakers).size < session.speakers.size {
+    fail Mistake { subject, problem: "a speaker is listed twice" }
+  }
+
+  var audience = List<Attendance>()
+  for name, people in session.audience {
+    place = position(given.places, "place", name, subject)
+    if people > 0 { audience.push(Attendance { place, people }) }
+  }
+
+  speakers = session.speakers.map(name => position(given.speakers, "speaker", name, subject))
+  Session { title: session.title, minutes: session.minutes, speakers, audience }
+}
+
+// Refuses a region whose burden could overflow, so that no later sum has to be checked.
+fn checked_region(
+  name: Str,
+  region: brief.Region,
+  index: Size,
+  places: [Place],
+  sessions: [Session],
+) -> Region {
+  too_large = Mistake {
+    subject: "region \"{name}\"",
+    problem: "its numbers are too large to add up exactly",
+  }
+
+  var worst_burden: Int = region.past_burden, largest_audience = 1
+  for session in sessions {
+    var audience = 0
+    for attendance in session.audience {
+      place = places[attendance.place]
+      if place.region != index { continue }
+      audience = audience.checked_add(attendance.people) else fail too_large
+      worst_burden = place.discomfort.worst()
+          .checked_mul(session.minutes)
+          ?.checked_mul(attendance.people)
+          ?.checked_add(worst_burden)
+        else fail too_large
+    }
+
+    largest_audience = max(largest_audience, audience)
+  }
+
+  Region { name, members: region.members else largest_audience, past_burden: region.past_burden }
+}
+
+fn checked_slot(slot: brief.Slot, subject: Str) -> Slot {
+  start = whole_minute(slot.start, subject)
+  end = Minute.of(i128(start) + slot.minutes)
+    else fail Mistake { subject, problem: "it ends after the year 9999" }
+
+  // A step as long as the slot leaves only its start.
+  Slot { span: Span { start, end }, every: slot.every else slot.minutes }
+}
+
+pub fn Slot.offers(self, span: Span) -> Bool {
+  @span.start <= span.start and span.end <= @span.end and (span.start - @span.start) % @every == 0
+}
+
+// Returns each span of this length that a slot offers, earliest first.
+pub fn Conference.candidates(self, minutes: Positive) -> List<Span> {
+  var spans = List<Span>()
+  for slot in @slots {
+    if slot.span.minutes() < minutes { continue }
+    for step in 0..=(slot.span.minutes() - minutes) / slot.every {
+      start = slot.span.start + step * slot.every
+      spans.push(Span { start, end: start + minutes })
+    }
+  }
+
+  spans.sort_by_int(span => span.start)
+  spans.dedup()
+  spans
+}
+
+// Returns a session's score for each region, if it's held in this span.
+pub fn Conference.scores(self, session: Session, span: Span) -> List<Int> {
+  claim result.size == @regions.size
+  claim every region, score in result { score == @owed(session.audience, span, region) }
+
+  var scores = List.filled(@regions.size, 0)
+  for index, attendance in session.audience {
+    invariant scores.size == @regions.size
+    invariant every region, score in scores {
+      score == @owed(session.audience[..index], span, region)
+    }
+
+    place = @places[attendance.place]
+    scores[place.region] += attendance.people * place.score(span)
+  }
+
+  scores
+}
+
+// Every minute's discomfort, for every person in an audience who is from this region.
+pub spec fn Conference.owed(self, audience: [Attendance], span: Span, region: Int) -> Int {
+  audience.sum(
+    attendance => if @places.get(attendance.place) is some(place) and place.region == region {
+      attendance.people * place.minute_by_minute(span.start, span.end)
+    } else {
+      0
+    }
+  )
+}
