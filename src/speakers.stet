@@ -49,9 +49,13 @@ pub spec fn Speaker.allows(self, minute: Minute) -> Bool {
     and every hours in @forbidden { not hours.has(@clock.local(minute)) }
 }
 
-// The span has to be in one waking day as well, in case a clock change skips a whole night.
 pub spec fn Speaker.allows_all(self, span: Span, day: Int) -> Bool {
   every minute in span.start..span.end { @allows(minute) and @waking_day(minute) == day }
+}
+
+// A session has to be in one waking day as well, in case a clock change skips a whole night.
+pub spec fn Speaker.allows_session(self, span: Span) -> Bool {
+  @allows_all(span, @waking_day(span.start))
 }
 
 fn Speaker.allows_piece(self, piece: Piece, day: Int) -> Bool {
@@ -71,7 +75,7 @@ fn Speaker.allows_piece(self, piece: Piece, day: Int) -> Bool {
 
 // Says whether the speaker's hours allow a session in this span.
 pub fn Speaker.can_present(self, span: Span) -> Bool {
-  claim result == @allows_all(span, @waking_day(span.start))
+  claim result == @allows_session(span)
 
   day = @waking_day(span.start)
   @clock.cut(span).all(piece => @allows_piece(piece, day))
@@ -89,8 +93,7 @@ pub spec fn Speaker.rests_between(self, first: Span, second: Span) -> Bool {
 
 // Says whether a speaker who can present in each of two spans can present in both.
 pub fn Speaker.can_present_both(self, first: Span, second: Span) -> Bool {
-  claim if @allows_all(first, @waking_day(first.start))
-      and @allows_all(second, @waking_day(second.start)) {
+  claim if @allows_session(first) and @allows_session(second) {
     result == @rests_between(first, second)
   }
 

@@ -1,0 +1,157 @@
+// A program that keeps the rules, and what it costs each region. `Program.of` is the only way to
+// make one, so no mistake in the search can put a broken program in a caller's hands.
+import ./clocks { Span }
+import ./conference { Conference }
+
+// A session at its time. Tracks count from 0, and `scores` has one number for each region.
+pub data Sitting { session: Size, span: Span, track: Size, scores: List<Int> }
+
+pub type Program {
+  pub readonly sittings: List<Sitting>,  // The earliest is first.
+  pub readonly burdens: List<Int>,       // There's one for each region.
+}
+  // Each region's burden equals the sum of its sessions' scores exactly.
+  claim every sitting in @sittings { sitting.scores.size == @burdens.size }
+  claim every region, burden in @burdens { burden == total(@sittings, region) }
+
+spec fn total(sittings: [Sitting], region: Int) -> Int {
+  sittings.sum(sitting => sitting.scores.get(region) else 0)
+}
+
+// A rule that a proposed program breaks. Sessions and speakers are positions in the conference.
+pub type Breach =
+  | not_offered(session: Size)
+  | no_free_track(session: Size)
+  | forbidden_hours(session: Size, speaker: Size)
+  | overlap_or_short_rest(first: Size, second: Size, speaker: Size)
+
+// Checks and scores a proposal, which has a span for each session, or none if it's left out.
+pub fn Program.of(conference: Conference, spans: [Span?]) -> Program {
+  require spans.size == conference.sessions.size
+  claim if succeeds {
+    result.keeps_the_rules(conference) and result.is_scored_by_the_minute(conference)
+  }
+
+  sittings = lay_out(conference, spans)
+  check_rules(conference, sittings)
+  burdens = List.filled_by(
+    conference.regions.size,
+    region => sittings.sum(sitting => sitting.scores[region]),
+  )
+  Program { sittings, burdens }
+}
+
+pub spec fn Program.keeps_the_rules(self, conference: Conference) -> Bool {
+  are_lawful(conference, @sittings)
+}
+
+pub spec fn Program.is_scored_by_the_minute(self, conference: Conference) -> Bool {
+  @burdens.size == conference.regions.size
+    and every sitting in @sittings { is_scored(conference, sitting) }
+}
+
+spec fn is_scored(conference: Conference, sitting: Sitting) -> Bool {
+  conference.sessions.get(sitting.session) is some(session)
+    and sitting.scores.size == conference.regions.size
+    and every region, score in sitting.scores {
+      score == conference.owed(session.audience, sitting.span, region)
+    }
+}
+
+// Takes the sessions in order of time, and gives each the first track that's free, which uses as
+// few tracks as there can be.
+fn lay_out(conference: Conference, spans: [Span?]) -> List<Sitting> {
+  claim every sitting in result { is_scored(conference, sitting) }
+
+  var placed = List<(Size, Span)>()
+  for session, proposed in spans {
+    if proposed is some(span) { placed.push((session, span)) }
+  }
+
+  placed.sort_by_int(((_, span)) => span.start)
+
+  var sittings = List<Sitting>(), busy_until = List<Int>()
+  for (session, span) in placed {
+    track = busy_until.find_where(end => end <= span.start) else busy_until.size
+    if track == busy_until.size { busy_until.push(span.end) } else { busy_until[track] = span.end }
+    scores = conference.scores(conference.sessions[session], span)
+    sittings.push(Sitting { session, span, track, scores })
+  }
+
+  sittings
+}
+
+spec fn are_lawful(conference: Conference, sittings: [Sitting]) -> Bool {
+  every later, sitting in sittings {
+    is_allowed(conference, sitting)
+      and every earlier in 0..later { are_compatible(conference, sittings[earlier], sitting) }
+  }
+}
+
+fn check_rules(conference: Conference, sittings: [Sitting]) {
+  claim if succeeds { are_lawful(conference, sittings) }
+
+  for later, sitting in sittings {
+    invariant are_lawful(conference, sittings[..later])
+
+    check_alone(conference, sitting)
+    for earlier in 0..later { check_together(conference, sittings[earlier], sitting) }
+  }
+}
+
+// The session has its full length in a slot and a track, and its speakers allow every minute.
+spec fn is_allowed(conference: Conference, sitting: Sitting) -> Bool {
+  conference.sessions.get(sitting.session) is some(session)
+    and sitting.span.minutes() == session.minutes
+    and conference.slots.any(slot => slot.offers(sitting.span))
+    and sitting.track < conference.tracks
+    and every id in session.speakers {
+      conference.speakers.get(id) is some(speaker) and speaker.allows_session(sitting.span)
+    }
+}
+
+fn check_alone(conference: Conference, sitting: Sitting) {
+  claim succeeds == is_allowed(conference, sitting)
+
+  session = conference.sessions[sitting.session]
+  if sitting.span.minutes() != session.minutes
+      or not conference.slots.any(slot => slot.offers(sitting.span)) {
+    fail Breach.not_offered(sitting.session)
+  }
+
+  if sitting.track >= conference.tracks { fail Breach.no_free_track(sitting.session) }
+  for id in session.speakers {
+    if not conference.speakers[id].can_present(sitting.span) {
+      fail Breach.forbidden_hours(sitting.session, id)
+    }
+  }
+}
+
+// The two don't share a track at the same time, and anyone who speaks in both keeps their rest.
+spec fn are_compatible(conference: Conference, first: Sitting, second: Sitting) -> Bool {
+  conference.sessions.get(first.session) is some(one)
+    and conference.sessions.get(second.session) is some(other)
+    and (first.track != second.track or first.span.end <= second.span.start)
+    and every id in one.speakers {
+      if other.speakers.has(id) {
+        conference.speakers.get(id) is some(speaker)
+          and speaker.rests_between(first.span, second.span)
+      }
+    }
+}
+
+fn check_together(conference: Conference, first: Sitting, second: Sitting) {
+  proved require is_allowed(conference, first) and is_allowed(conference, second)
+  claim succeeds == are_compatible(conference, first, second)
+
+  if first.track == second.track and first.span.end > second.span.start {
+    panic("a track is only given out once it's free")
+  }
+
+  for id in conference.sessions[first.session].speakers {
+    if conference.sessions[second.session].speakers.has(id)
+        and not conference.speakers[id].can_present_both(first.span, second.span) {
+      fail Breach.overlap_or_short_rest(first.session, second.session, id)
+    }
+  }
+}
