@@ -1,0 +1,114 @@
+// A program that's being worked on, with running totals that make it quick to try a move.
+import ./clocks { Span }
+import ./conference { Conference }
+import ./fairness { Profile }
+
+// A time that a slot offers a session, and that all of its speakers' hours allow.
+pub data Choice { span: Span, scores: List<Int>, ticks: Ticks }
+
+// A tick is a minute at which some session could start. Sessions overlap most at the start of one
+// of them, so tracks only have to be counted there. These are the positions of a span's ticks.
+pub data Ticks { from: Size, to: Size }
+
+pub type Draft {
+  pub readonly conference: read Conference,
+  pub readonly choices: List<List<Choice>>,  // Each session's are in order of time.
+  pub readonly chosen: List<Size?>,          // Which of its choices each session has.
+  pub readonly burdens: List<Int>,
+  sessions_of: List<List<Size>>,  // The sessions that each speaker is in.
+  ticks: List<Int>,
+  running: List<Int>,  // How many sessions are on at each tick.
+}
+
+// Returns a draft in which nothing is placed.
+pub fn Draft.new(conference: Conference) -> Draft {
+  lengths = Set.of(conference.sessions.map(session => session.minutes)).keys()
+  var ticks =
+    lengths.flat_map(minutes => conference.candidates(minutes).map(span => Int(span.start)))
+  ticks.sort()
+  ticks.dedup()
+
+  var choices = List<List<Choice>>()
+  var sessions_of = List.filled(conference.speakers.size, List<Size>())
+  for index, session in conference.sessions {
+    for speaker in session.speakers { sessions_of[speaker].push(index) }
+    allowed = conference.candidates(session.minutes)
+      .filter(span => session.speakers.all(id => conference.speakers[id].can_present(span)))
+    choices.push(allowed.map(span => Choice {
+      span,
+      scores: conference.scores(session, span),
+      ticks: ticks_in(ticks, span),
+    }))
+  }
+
+  chosen = List<Size?>.filled(conference.sessions.size, none)
+  burdens = List.filled(conference.regions.size, 0)
+  running = List.filled(ticks.size, 0)
+  Draft { conference, choices, chosen, burdens, sessions_of, ticks, running }
+}
+
+fn ticks_in(ticks: [Int], span: Span) -> Ticks {
+  Ticks {
+    from: ticks.partition_point(tick => tick < span.start),
+    to: ticks.partition_point(tick => tick < span.end),
+  }
+}
+
+pub fn Draft.span(self, session: Size) -> Span? { @choices[session][try @chosen[session]].span }
+
+pub fn Draft.spans(self) -> List<Span?> { List.filled_by(@chosen.size, session => @span(session)) }
+
+pub fn Draft.place(edit self, session: Size, choice: Size) {
+  require @chosen[session] is none
+
+  @chosen[session] = choice
+  @tally(session, choice, 1)
+}
+
+// Takes a session out of the program, if it's in it.
+pub fn Draft.lift(edit self, session: Size) {
+  if @chosen[session].take() is some(choice) { @tally(session, choice, -1) }
+}
+
+fn Draft.tally(edit self, session: Size, index: Size, sign: Int) {
+  choice = @choices[session][index]
+  for region, score in choice.scores { @burdens[region] += sign * score }
+  for tick in choice.ticks.from..choice.ticks.to { @running[tick] += sign }
+}
+
+fn Draft.has_room(self, ticks: Ticks) -> Bool {
+  @running[ticks.from..ticks.to].all(count => count < @conference.tracks)
+}
+
+// Says whether a placed session keeps its speaker from this span, by an overlap or a short rest.
+fn Draft.is_in_the_way(self, session: Size, speaker: Size, span: Span) -> Bool {
+  @span(session) is some(taken) and not @conference.speakers[speaker].can_present_both(taken, span)
+}
+
+pub fn Draft.is_busy(self, speaker: Size, span: Span) -> Bool {
+  @sessions_of[speaker].any(session => @is_in_the_way(session, speaker, span))
+}
+
+// Says whether a session that isn't placed could take this choice.
+pub fn Draft.fits(self, session: Size, choice: Choice) -> Bool {
+  @has_room(choice.ticks)
+    and not @conference.sessions[session].speakers.any(speaker => @is_busy(speaker, choice.span))
+}
+
+// Returns how the burden would be shared if these scores were added.
+pub fn Draft.profile_with(self, scores: [Int]) -> Profile {
+  Profile.of(@conference.regions, region => @burdens[region] + scores[region])
+}
+
+// Returns the fairest choice that fits a session that isn't placed. A tie goes to the earliest.
+pub fn Draft.fairest_fit(self, session: Size) -> Size? {
+  var best: (Size, Profile)? = none
+  for index, choice in @choices[session] {
+    if not @fits(session, choice) { continue }
+    profile = @profile_with(choice.scores)
+    if best is some((_, to_beat)) and not profile.is_fairer(to_beat) { continue }
+    best = (index, profile)
+  }
+
+  (try best).0
+}
