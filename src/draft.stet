@@ -80,6 +80,8 @@ fn Draft.has_room(self, ticks: Ticks) -> Bool {
   @running[ticks.from..ticks.to].all(count => count < @conference.tracks)
 }
 
+pub fn Draft.has_free_track(self, span: Span) -> Bool { @has_room(ticks_in(@ticks, span)) }
+
 // Says whether a placed session keeps its speaker from this span, by an overlap or a short rest.
 fn Draft.is_in_the_way(self, session: Size, speaker: Size, span: Span) -> Bool {
   @span(session) is some(taken) and not @conference.speakers[speaker].can_present_both(taken, span)
