@@ -6,6 +6,8 @@ pub const minutes_per_day = 24 * 60
 // Minutes since 1970 began in UTC. The range is the years 0 to 9999, which RFC 3339 can write.
 pub type Minute = Int where -1_036_120_320 <= it <= 4_223_371_679
 
+pub fn moment(minute: Minute) -> Moment { Moment.from_seconds(minute * 60) }
+
 // How many minutes a local clock is ahead of UTC.
 pub type Offset = Int where -minutes_per_day < it < minutes_per_day
 
