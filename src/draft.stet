@@ -54,6 +54,13 @@ fn ticks_in(ticks: [Int], span: Span) -> Ticks {
   }
 }
 
+// Returns the sessions that have any choice of time, starting with those that have fewest.
+pub fn Draft.hardest_first(self) -> List<Size> {
+  sessions = List.filled_by(@choices.size, session => Size(session))
+  possible = sessions.filter(session => not @choices[session].is_empty())
+  possible.sorted_by(session => @choices[session].size)
+}
+
 pub fn Draft.span(self, session: Size) -> Span? { @choices[session][try @chosen[session]].span }
 
 pub fn Draft.spans(self) -> List<Span?> { List.filled_by(@chosen.size, session => @span(session)) }
@@ -113,4 +120,33 @@ pub fn Draft.fairest_fit(self, session: Size) -> Size? {
   }
 
   (try best).0
+}
+
+// How good a draft is.
+pub data Standing { placed: List<Bool>, profile: Profile }
+
+// More sessions are better, then ones that are listed earlier, and then a fairer burden. Fairness
+// comes last, or it would favor dropping the sessions with the largest audiences.
+pub fn Standing.is_better(self, other: Standing) -> Bool {
+  if @placed == other.placed { return @profile.is_fairer(other.profile) }
+  if @count() == other.count() { @placed > other.placed } else { @count() > other.count() }
+}
+
+pub fn Standing.count(self) -> Int { @placed.count(is_placed => is_placed) }
+
+// A draft's state, to compare with later and perhaps to go back to.
+pub type Snapshot { chosen: List<Size?>, pub readonly standing: Standing }
+
+pub fn Draft.snapshot(self) -> Snapshot {
+  placed = @chosen.map(choice => choice is not none)
+  profile = Profile.of(@conference.regions, region => @burdens[region])
+  Snapshot { chosen: @chosen, standing: Standing { placed, profile } }
+}
+
+pub fn Draft.restore(edit self, snapshot: Snapshot) {
+  for session, wanted in snapshot.chosen {
+    if @chosen[session] == wanted { continue }
+    @lift(session)
+    if wanted is some(choice) { @place(session, choice) }
+  }
 }

@@ -11,17 +11,26 @@ import ./search
 pub data Unplaced { session: Size, reason: Reason }
 
 // Sessions, speakers and regions are given by their positions in `conference`.
-pub data Plan { conference: Conference, program: Program, unplaced: List<Unplaced> }
+pub data Plan {
+  conference: Conference,
+  program: Program,
+  unplaced: List<Unplaced>,
+  is_best: Bool,  // The search ruled out every other program. If not, more effort may do better.
+}
+
+// About how many times the search tries a session in a slot, once it has a first program. It isn't
+// a time limit, so that the same brief gives the same plan on every machine.
+pub const default_effort = 20_000_000
 
 // Fails with a `conference.Mistake` if the brief doesn't make sense.
-pub fn plan(given: Brief) -> Plan {
+pub fn plan(given: Brief, effort: Size = default_effort) -> Plan {
   claim if succeeds {
     result.program.keeps_the_rules(result.conference)
       and result.program.is_scored_by_the_minute(result.conference)
   }
 
   conference = Conference.of(given)
-  draft = search.arrange(conference)
+  search.Arrangement { draft, is_best } = search.arrange(conference, effort)
   program = Program.of(conference, draft.spans()) catch _ { panic("the search keeps the rules") }
 
   var unplaced = List<Unplaced>()
@@ -31,5 +40,5 @@ pub fn plan(given: Brief) -> Plan {
     }
   }
 
-  Plan { conference, program, unplaced }
+  Plan { conference, program, unplaced, is_best }
 }

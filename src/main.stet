@@ -10,7 +10,8 @@ import ./report
 // regions. Exits with 1 if a session is left out, and with 2 if the brief is refused.
 data Options {
   file: cli.FileOrDash,  // the committee's brief, in JSON, or - for standard input
-  json: Bool,            // print the plan as JSON
+  json: Bool,  // print the plan as JSON
+  effort: Size = fair_hours.default_effort,  // how many placements to try
 }
 
 Options is cli.Cli { file as "BRIEF" }
@@ -23,7 +24,7 @@ fn main() -> u8 {
   options = cli.read<Options>("fair-hours") catch e { return cli.report(e) }
   source = io.reader_or_stdin(options.file.path()).read_all() catch e { return complain(2, "{e}") }
   given = Brief.from_json(source) catch e { return complain(2, "{e}") }
-  plan = fair_hours.plan(given) catch e { return complain(2, "{e}") }
+  plan = fair_hours.plan(given, options.effort) catch e { return complain(2, "{e}") }
 
   output = if options.json { report.as_json(plan) } else { report.as_text(plan) }
   io.with_stdout(add => add(output)) catch e { return complain(3, "the output is incomplete: {e}") }

@@ -42,6 +42,8 @@ test "a plan is printed for people, and a session that's left out makes the exit
     Not placed
       Panel: no slot is within the allowed hours for Uma
 
+    No program is better.
+
     """
   with_tool(() => {
     expect run_command("evening.json") == CommandResult { exit_code: 1, stdout }
@@ -52,7 +54,8 @@ test "a plan is printed as JSON" with scenarios {
   expected = `{"program":[{"title":"Talk","start":"2027-01-06T16:10:00.000Z",`
     + `"end":"2027-01-06T16:55:00.000Z","track":1,"speakers":["Ravi"],"scores":{"Asia":1000}}],`
     + `"burdens":{"Asia":1000},`
-    + `"unplaced":[{"title":"Panel","reason":"speaker_hours","blocked_by":[["Uma"]]}]}`
+    + `"unplaced":[{"title":"Panel","reason":"speaker_hours","blocked_by":[["Uma"]]}],`
+    + `"is_best":true}`
   with_tool(() => {
     expect run_command("--json evening.json")
       == CommandResult { exit_code: 1, stdout: json.pretty(expected) + "\n" }

@@ -11,7 +11,12 @@ import ./fairness { Load }
 import ./places
 import ./speakers { Speaker }
 
-data Document { program: List<PlacedEntry>, burdens: Map<Text, Int>, unplaced: List<UnplacedEntry> }
+data Document {
+  program: List<PlacedEntry>,
+  burdens: Map<Text, Int>,
+  unplaced: List<UnplacedEntry>,
+  is_best: Bool,
+}
 
 data PlacedEntry {
   title: Text,
@@ -44,7 +49,7 @@ pub fn as_json(plan: Plan) -> Text {
   })
 
   burdens = by_region(conference, plan.program.burdens)
-  json.pretty(json.encode(Document { program, burdens, unplaced })) + "\n"
+  json.pretty(json.encode(Document { program, burdens, unplaced, is_best: plan.is_best })) + "\n"
 }
 
 table code(reason: Reason) -> Str {
@@ -73,7 +78,12 @@ pub fn as_text(plan: Plan) -> Text {
     text += printf.replace_control_chars(line) + "\n"
   }
 
-  text
+  text + "\n{verdict(plan.is_best)}\n"
+}
+
+table verdict(is_best: Bool) -> Str {
+  true  => "No program is better."
+  false => "This is the best program that was found. A fuller or fairer one may exist."
 }
 
 fn program_table(plan: Plan) -> Text {

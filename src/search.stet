@@ -1,25 +1,25 @@
 // Chooses the sessions' times.
 import ./conference { Conference }
 import ./draft { Draft }
+import ./exhaustive
 
-pub fn arrange(conference: Conference) -> Draft {
+// `is_best` says that every other program was ruled out.
+pub data Arrangement { draft: Draft, is_best: Bool }
+
+// Whatever the effort, no session that's left out fits, and none that's placed has a fairer time
+// free.
+pub fn arrange(conference: Conference, effort: Size) -> Arrangement {
   var draft = Draft.new(conference)
   settle(edit draft)
-  draft
-}
-
-// Returns the sessions that have any choice of time, starting with those that have fewest.
-fn hardest_first(draft: Draft) -> List<Size> {
-  List
-    .filled_by(draft.choices.size, session => Size(session))
-    .filter(session => not draft.choices[session].is_empty())
-    .sorted_by(session => draft.choices[session].size)
+  is_best = exhaustive.improve(edit draft, effort)
+  settle(edit draft)
+  Arrangement { draft, is_best }
 }
 
 // Gives each session in turn its fairest free time, until none can be added or moved for the
 // better.
 fn settle(edit draft: Draft) {
-  order = hardest_first(draft)
+  order = draft.hardest_first()
   loop {
     before = copy draft.chosen
     for session in order {

@@ -4,7 +4,7 @@ import ./samples { east_and_west, session, slot }
 
 fn program_for(given: Brief) -> Program {
   conference = Conference.of(given)
-  Program.of(conference, arrange(conference).spans())
+  Program.of(conference, arrange(conference, 100_000).draft.spans())
 }
 
 fn four_sessions() -> Brief {
@@ -37,4 +37,24 @@ test "a speaker's second session waits until they've rested" {
 test "sessions share a time until the tracks are full" {
   given = Brief { ..four_sessions(), slots: [slot("06T12:00", 1)], tracks: 3 }
   expect program_for(given).sittings.map(sitting => sitting.track) == [0, 1, 2]
+}
+
+test "a session gives up its fairest time so that another can be held" {
+  sessions = [session("a", ["Ann"]), session("b", hours: 2)]
+  slots = [slot("06T06:00", 3)]
+  expect program_for(east_and_west(sessions, slots)).sittings.map(sitting => sitting.session)
+    == [1, 0]
+}
+
+test "the session that's listed first is kept, though it costs more and has more choices" {
+  var sessions: List<brief.Session> = [session("a"), session("b"), session("c", ["Ann"])]
+  sessions[0].audience["East"] = 1000
+  kept = program_for(east_and_west(sessions, [slot("06T06:00", 2)])).sittings
+  expect kept.map(sitting => sitting.session).sorted() == [0, 1]
+}
+
+test "a search that's cut short doesn't call its program the best" {
+  conference = Conference.of(four_sessions())
+  expect not arrange(conference, 10).is_best
+  expect arrange(conference, 10_000_000).is_best
 }
