@@ -1,0 +1,321 @@
+// Compares whole plans with a slow model of the spec, which walks through the brief a minute at a
+// time and tries every program. The model calls none of the library's functions.
+import random
+import time
+import ./brief { Brief, Session, UtcOffset }
+import ./fair_hours { Plan }
+import ./places { Discomfort, Weekday }
+import ./speakers { Hours }
+
+// Each session's start, or none if it's left out.
+type Starts = List<Moment?>
+
+fn minutes_of(start: Moment, count: Int) -> List<Moment> {
+  List.filled_by(count, n => start + 1m * n)
+}
+
+fn end_of(session: Session, start: Moment) -> Moment { start + 1m * session.minutes }
+
+fn wall_clock(place: brief.Place, now: Moment) -> Moment {
+  var offset = place.offset
+  for change in place.changes {
+    if change.at <= now { offset = change.offset }
+  }
+
+  now + 1m * offset.minutes
+}
+
+fn scores(given: Brief, session: Session, start: Moment) -> List<Int> {
+  var totals = Map.of(given.regions.keys(), name => (name, 0))
+  for name, people in session.audience {
+    place = given.places[name]
+    for now in minutes_of(start, session.minutes) {
+      wall = wall_clock(place, now)
+      is_weekend = place.weekend.any(day => Int(day) + 1 == time.date(wall).weekday())
+      rates = if is_weekend { given.discomfort.weekend } else { given.discomfort.weekday }
+      totals[place.region] += people * rates[time.time_of_day(wall).hour]
+    }
+  }
+
+  totals.values()
+}
+
+fn is_during(given: Brief, name: Str, hours: Hours, now: Moment) -> Bool {
+  wall = time.time_of_day(wall_clock(given.places[given.speakers[name].place], now))
+  (wall.hour * 60 + wall.minute - hours.from + 1440) % 1440 < (hours.to - hours.from + 1440) % 1440
+}
+
+fn is_willing(given: Brief, name: Str, session: Session, start: Moment) -> Bool {
+  speaker = given.speakers[name]
+  minutes_of(start, session.minutes).all(now => {
+    is_during(given, name, speaker.awake, now)
+      and not speaker.forbidden.any(hours => is_during(given, name, hours, now))
+  })
+}
+
+// Says whether the speaker's other sessions let them start this one then.
+fn is_free(given: Brief, starts: Starts, name: Str, index: Int, start: Moment) -> Bool {
+  speaker = given.speakers[name]
+  for at, other in given.sessions {
+    other_start = starts[at] else continue
+    if at == index or not other.speakers.has(name) { continue }
+    gap_start = min(end_of(other, other_start), end_of(given.sessions[index], start))
+    gap = (max(other_start, start) - gap_start).seconds() / 60
+    if gap < 0 { return false }
+    if gap >= speaker.min_rest_minutes { continue }
+
+    // A clock that goes back can put up to an hour of bedtime inside a day, but that's no night.
+    asleep = minutes_of(gap_start, gap).count(now => not is_during(given, name, speaker.awake, now))
+    if asleep > 60 { return false }
+  }
+
+  true
+}
+
+fn has_track(given: Brief, starts: Starts, index: Int, start: Moment) -> Bool {
+  minutes_of(start, given.sessions[index].minutes).all(now => {
+    var others = 0
+    for at, other in given.sessions {
+      if at != index and starts[at] is some(from) and from <= now < end_of(other, from) {
+        others += 1
+      }
+    }
+
+    others < given.tracks
+  })
+}
+
+fn offered(given: Brief, session: Session) -> List<Moment> {
+  var starts = List<Moment>()
+  for slot in given.slots {
+    for late in 0..slot.minutes {
+      is_a_start = if slot.every is some(step) { late % step == 0 } else { late == 0 }
+      if is_a_start and late + session.minutes <= slot.minutes {
+        starts.push(slot.start + 1m * late)
+      }
+    }
+  }
+
+  starts
+}
+
+// Returns the times that a session could take, with the others left where they are.
+fn openings(given: Brief, starts: Starts, index: Int) -> List<Moment> {
+  session = given.sessions[index]
+  offered(given, session).filter(start => {
+    session.speakers.all(
+      name => is_willing(given, name, session, start) and is_free(given, starts, name, index, start)
+    ) and has_track(given, starts, index, start)
+  })
+}
+
+// A lower rank is better. Each region's members divide 12, so its load is a whole number of
+// twelfths.
+fn rank(given: Brief, starts: Starts) -> (Int, List<Bool>, List<Int>) {
+  regions = given.regions.values()
+  var loads: List<Int> = regions.map(region => region.past_burden)
+  for index, session in given.sessions {
+    for at, score in scores(given, session, starts[index] else continue) { loads[at] += score }
+  }
+
+  for at, region in regions {
+    loads[at] *= 12 / (region.members else panic("members are generated"))
+  }
+
+  is_left_out = starts.map(start => start is none)
+  (is_left_out.count(is_out => is_out), is_left_out, loads.sorted().reversed())
+}
+
+fn every_program(given: Brief) -> List<Starts> {
+  var programs: List<Starts> = [given.sessions.map(_ => none)]
+  for index in 0..given.sessions.size {
+    for starts in copy programs {
+      for start in openings(given, starts, index) { programs.push(moved(starts, index, start)) }
+    }
+  }
+
+  programs
+}
+
+fn moved(take starts: Starts, index: Int, start: Moment) -> Starts {
+  starts[index] = start
+  starts
+}
+
+fn starts_of(plan: Plan) -> Starts {
+  var starts: Starts = plan.conference.sessions.map(_ => none)
+  for sitting in plan.program.sittings {
+    starts[sitting.session] = Moment.from_seconds(sitting.span.start * 60)
+  }
+
+  starts
+}
+
+// Checks every rule in NOTES.md.
+fn expect_sound(given: Brief, plan: Plan) {
+  starts = starts_of(plan)
+  reported =
+    plan.program.sittings.map(sitting => sitting.session) + plan.unplaced.map(out => out.session)
+  expect reported.sorted() == List.filled_by(given.sessions.size, index => Size(index))
+
+  var burdens = List.filled(given.regions.size, 0)
+  for sitting in plan.program.sittings {
+    start = starts[sitting.session] else panic("it's placed")
+    open = openings(given, starts, sitting.session)
+    expect open.has(start)
+    expect open.all(
+      other => rank(given, starts) <= rank(given, moved(starts, sitting.session, other))
+    )
+    expect sitting.scores == scores(given, given.sessions[sitting.session], start)
+    for region, score in sitting.scores { burdens[region] += score }
+  }
+
+  expect plan.program.burdens == burdens
+
+  for left_out in plan.unplaced {
+    expect openings(given, starts, left_out.session).is_empty()
+    expect_true_reason(given, starts, left_out)
+  }
+}
+
+fn expect_true_reason(given: Brief, starts: Starts, left_out: fair_hours.Unplaced) {
+  index = left_out.session
+  session = given.sessions[index]
+  times = offered(given, session)
+  free_times = times.filter(start => has_track(given, starts, index, start))
+  has_hours =
+    times.any(start => session.speakers.all(name => is_willing(given, name, session, start)))
+  match left_out.reason {
+    :too_long => expect times.is_empty()
+    :no_free_track => expect has_hours and free_times.is_empty()
+    :speaker_hours(groups) => expect_fair_blame(given, session, groups, people => {
+      times.any(start => people.all(name => is_willing(given, name, session, start)))
+    })
+    :speakers_busy(groups) => {
+      expect has_hours
+      expect_fair_blame(given, session, groups, people => free_times.any(start => {
+        people.all(
+          name => is_willing(given, name, session, start)
+            and is_free(given, starts, name, index, start)
+        )
+      }))
+    }
+  }
+}
+
+fn expect_fair_blame(
+  given: Brief,
+  session: Session,
+  groups: [List<Size>],
+  can_meet: fn([Text]) -> Bool,
+) {
+  names = given.speakers.keys()
+  var unnamed = copy session.speakers
+  expect not groups.is_empty()
+  for group in groups {
+    people = group.map(id => names[id])
+    expect people.all(name => unnamed.has(name)) and not can_meet(people)
+    for name in people { expect can_meet(people.filter(other => other != name)) }
+    unnamed.retain(name => not people.has(name))
+  }
+
+  expect can_meet(unnamed)
+}
+
+// Makes a brief of about two days, with odd offsets, clock changes and speakers who are shared.
+fn random_brief(seed: Int, session_count: Size, slot_count: Size) -> Brief {
+  var rng = random.new(seed), discomfort = Discomfort { weekday: [0; 24], weekend: [0; 24] }
+  for hour in 0..24 {
+    discomfort.weekday[hour] = rng.below(6)
+    discomfort.weekend[hour] = rng.below(10)
+  }
+
+  opening = Moment.epoch() + 24h * rng.between(-9, 9)
+  slots = List.filled_by(slot_count, _ => brief.Slot {
+    start: opening + 15m * rng.below(150),
+    minutes: 15 * rng.between(3, 12),
+    every: if rng.chance(0.7) { 15 * rng.between(2, 4) } else { none },
+  })
+
+  var given = Brief {
+    discomfort,
+    regions: Map(),
+    places: Map(),
+    speakers: Map(),
+    sessions: [],
+    slots,
+    tracks: rng.between(1, 2),
+  }
+
+  for index in 0..3 {
+    given.regions["region {index}"] = brief.Region {
+      members: rng.between(1, 4),
+      past_burden: 500 * rng.below(3),
+    }
+  }
+
+  for index in 0..4 {
+    offset = 15 * rng.between(-48, 56)
+    change = brief.Change {
+      at: opening + 1m * rng.below(2400),
+      offset: UtcOffset { minutes: offset + 30 * rng.between(-2, 2) },
+    }
+
+    given.places["place {index}"] = brief.Place {
+      region: "region {index % 3}",
+      offset: UtcOffset { minutes: offset },
+      changes: [change],
+      weekend: rng.sample(Weekday.all, 2),
+    }
+
+    given.speakers["speaker {index}"] = brief.Speaker {
+      place: "place {index}",
+      awake: random_hours(edit rng, 14 * 60, 20 * 60),
+      forbidden: if rng.chance(0.5) { [random_hours(edit rng, 1, 120)] } else { [] },
+      min_rest_minutes: 15 * rng.between(24, 80),
+    }
+  }
+
+  for index in 0..session_count {
+    speaker_count = rng.below(4)
+    given.sessions.push(Session {
+      title: "session {index}",
+      minutes: 15 * rng.between(2, 7),
+      speakers: rng.sample(given.speakers.keys(), speaker_count),
+      audience: Map.of(given.places.keys(), name => (name, Size(rng.below(5)))),
+    })
+  }
+
+  given
+}
+
+fn random_hours(edit rng: random.Rng, shortest: Int, longest: Int) -> Hours {
+  from = 15 * rng.below(96)
+  Hours { from, to: (from + rng.between(shortest, longest)) % 1440 }
+}
+
+test "a small conference gets the best program there is" (seed: Int) {
+  given = random_brief(seed, 4, 1 + seed.floor_mod(4))
+  plan = fair_hours.plan(given)
+  expect_sound(given, plan)
+  expect plan.is_best
+  expect every_program(given).map(starts => rank(given, starts)).min()
+    == rank(given, starts_of(plan))
+}
+
+test "a crowded conference keeps every rule, however little effort is spent" (
+  seed: Int,
+  effort: u8,
+) {
+  given = random_brief(seed, 14, 8)
+  expect_sound(given, fair_hours.plan(given, 20 * Int(effort)))
+}
+
+test "the generated briefs reach every reason for leaving a session out" {
+  reasons = List
+    .filled_by(40, seed => random_brief(seed, 4, 1 + seed % 4))
+    .flat_map(given => fair_hours.plan(given).unplaced.map(left_out => left_out.reason))
+  expect reasons.has(:too_long) and reasons.has(:no_free_track)
+  expect reasons.any(reason => reason is :speaker_hours(_))
+  expect reasons.any(reason => reason is :speakers_busy(_))
+}
