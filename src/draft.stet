@@ -104,6 +104,24 @@ pub fn Draft.fits(self, session: Size, choice: Choice) -> Bool {
     and not @conference.sessions[session].speakers.any(speaker => @is_busy(speaker, choice.span))
 }
 
+// Returns some of the sessions that keep an unplaced one from a choice, or none if it fits.
+pub fn Draft.obstacles(self, session: Size, index: Size) -> List<Size> {
+  choice = @choices[session][index]
+  var found = @conference.sessions[session].speakers.flat_map(speaker => {
+    @sessions_of[speaker].filter(other => @is_in_the_way(other, speaker, choice.span))
+  })
+
+  if not found.is_empty() { return found }
+
+  full = @running[choice.ticks.from..choice.ticks.to].find(@conference.tracks) else return found
+  minute = @ticks[choice.ticks.from + full]
+  for other in 0..@chosen.size {
+    if @span(other) is some(span) and span.start <= minute < span.end { found.push(other) }
+  }
+
+  found
+}
+
 // Returns how the burden would be shared if these scores were added.
 pub fn Draft.profile_with(self, scores: [Int]) -> Profile {
   Profile.of(@conference.regions, region => @burdens[region] + scores[region])

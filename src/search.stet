@@ -2,6 +2,7 @@
 import ./conference { Conference }
 import ./draft { Draft }
 import ./exhaustive
+import ./reshuffle
 
 // `is_best` says that every other program was ruled out.
 pub data Arrangement { draft: Draft, is_best: Bool }
@@ -11,7 +12,12 @@ pub data Arrangement { draft: Draft, is_best: Bool }
 pub fn arrange(conference: Conference, effort: Size) -> Arrangement {
   var draft = Draft.new(conference)
   settle(edit draft)
-  is_best = exhaustive.improve(edit draft, effort)
+  is_best = exhaustive.improve(edit draft, effort / 5)
+  if not is_best {
+    reshuffle.improve(edit draft, :pack, effort / 5)
+    reshuffle.improve(edit draft, :balance, effort * 3 / 5)
+  }
+
   settle(edit draft)
   Arrangement { draft, is_best }
 }

@@ -1,0 +1,146 @@
+// Improves a program that's too large to search in full. Each round takes a few sessions out, and
+// puts them back wherever they fit.
+import random
+import ./draft { Draft, Standing }
+
+// How many of its recent programs the search remembers.
+const memory = 50
+
+// The most sessions that a round takes out around one time, besides those in the way.
+const max_neighbors = 4
+
+// The most gaps that a round tries to join.
+const max_gaps = 3
+
+// Packing puts sessions back as early as they fit, which leaves the longest gaps for those that
+// are still out. Balancing puts them where they're fairest.
+pub type Aim = pack | balance
+
+// Leaves the draft as the best that was found.
+pub fn improve(edit draft: Draft, aim: Aim, tries: Size) {
+  sessions = draft.hardest_first()
+  var rng = random.new(0), tries_left: Int = tries, round = 0
+  var best = draft.snapshot(), current = draft.snapshot()
+  var recent = List.filled(memory, best.standing)
+  var rounds_out = List.filled(draft.chosen.size, 0)
+  while tries_left > 0 {
+    left_out = sessions.filter(session => draft.chosen[session] is none)
+    for session in left_out { rounds_out[session] += 1 }
+    target = rng.choice(if aim is :pack { left_out } else { sessions }) else break
+    tries_left -= shake(edit draft, edit rng, aim, target)
+
+    // To get out of dead ends, packing may drop several sessions for one that has waited longer,
+    // and balancing may keep a round that's no worse than the program of some rounds ago.
+    next = draft.snapshot()
+    is_kept = match aim {
+      :pack => next.standing.count() > current.standing.count()
+        or total_wait(rounds_out, next.standing) <= total_wait(rounds_out, current.standing)
+      :balance =>
+        not current.standing.is_better(next.standing) or not recent[round].is_better(next.standing)
+    }
+
+    if next.standing.is_better(best.standing) { best = next }
+    if is_kept { current = next } else { draft.restore(current) }
+    recent[round] = current.standing
+    round = (round + 1) % memory
+  }
+
+  draft.restore(best)
+}
+
+// Adds up how many rounds the sessions that are out have spent out.
+fn total_wait(rounds_out: [Int], standing: Standing) -> Int {
+  var total = 0
+  for session, rounds in rounds_out {
+    if not standing.placed[session] { total += rounds }
+  }
+
+  total
+}
+
+// Plays one round, and returns how many choices its sessions had to try.
+fn shake(edit draft: Draft, edit rng: random.Rng, aim: Aim, target: Size) -> Int {
+  lifted = if aim is :pack and rng.chance(0.5) {
+    join_gaps(edit draft, edit rng, target)
+  } else {
+    force(edit draft, edit rng, target)
+  }
+
+  for session in lifted {
+    draft.lift(session)
+    found = match aim {
+      :pack => draft.choices[session].find_where(choice => draft.fits(session, choice))
+      :balance => draft.fairest_fit(session)
+    }
+
+    if found is some(choice) { draft.place(session, choice) }
+  }
+
+  lifted.sum(session => draft.choices[session].size)
+}
+
+// Forces the target into a random time, and returns the sessions that are to choose again.
+fn force(edit draft: Draft, edit rng: random.Rng, target: Size) -> List<Size> {
+  draft.lift(target)
+  forced = rng.below(draft.choices[target].size)
+  var lifted = List<Size>()
+  while rng.choice(draft.obstacles(target, forced)) is some(obstacle) {
+    draft.lift(obstacle)
+    lifted.push(obstacle)
+  }
+
+  // A few others may move too, to make up for what this one costs their regions.
+  if draft.span(rng.below(draft.chosen.size)) is some(elsewhere) {
+    lifted += lift_around(edit draft, elsewhere.start, rng.below(max_neighbors))
+  }
+
+  // The target chooses again last, in case the time that was forced on it is a poor one.
+  draft.place(target, forced)
+  rng.shuffle(edit lifted)
+  lifted + [target]
+}
+
+// Clears the sessions around a few gaps, and returns them and the target in a random order.
+fn join_gaps(edit draft: Draft, edit rng: random.Rng, target: Size) -> List<Size> {
+  var gaps = List<Int>(), lifted: List<Size> = [target]
+  for session in 0..draft.chosen.size {
+    // There's a gap after a session that could start later.
+    choice = draft.chosen[session] else continue
+    draft.lift(session)
+    if draft.choices[session].get(choice + 1) is some(later) and draft.fits(session, later) {
+      gaps.push(later.span.start)
+    }
+
+    draft.place(session, choice)
+  }
+
+  for gap in rng.sample(gaps, max_gaps) {
+    lifted += lift_around(edit draft, gap, rng.between(1, max_neighbors))
+  }
+
+  rng.shuffle(edit lifted)
+  lifted
+}
+
+fn lift_around(edit draft: Draft, minute: Int, count: Int) -> List<Size> {
+  var lifted = List<Size>()
+  while lifted.size < count and nearest(draft, minute) is some(session) {
+    draft.lift(session)
+    lifted.push(session)
+  }
+
+  lifted
+}
+
+// Returns the placed session that starts closest to this minute.
+fn nearest(draft: Draft, minute: Int) -> Size? {
+  var best: (Int, Size)? = none
+  for session in 0..draft.chosen.size {
+    span = draft.span(session) else continue
+    distance = (span.start - minute).abs()
+    if best is some((closest, _)) and closest <= distance { continue }
+    best = (distance, session)
+  }
+
+  (try best).1
+}
