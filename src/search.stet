@@ -10,22 +10,34 @@ pub data Arrangement { draft: Draft, is_best: Bool }
 // Whatever the effort, no session that's left out fits, and none that's placed has a fairer time
 // free.
 pub fn arrange(conference: Conference, effort: Size) -> Arrangement {
-  var draft = Draft.new(conference)
-  settle(edit draft)
+  var draft = first_draft(conference)
   is_best = exhaustive.improve(edit draft, effort / 5)
   if not is_best {
     reshuffle.improve(edit draft, :pack, effort / 5)
     reshuffle.improve(edit draft, :balance, effort * 3 / 5)
   }
 
-  settle(edit draft)
+  settle(edit draft, draft.hardest_first())
   Arrangement { draft, is_best }
+}
+
+// Starting with the hardest sessions tends to fit the most. But in an overbooked conference it
+// drops the most flexible, wherever they're listed, so the listed order is tried too.
+fn first_draft(conference: Conference) -> Draft {
+  var draft = Draft.new(conference)
+  empty = draft.snapshot()
+  settle(edit draft, List.filled_by(conference.sessions.size, session => Size(session)))
+  as_listed = draft.snapshot()
+
+  draft.restore(empty)
+  settle(edit draft, draft.hardest_first())
+  if as_listed.standing.is_better(draft.snapshot().standing) { draft.restore(as_listed) }
+  draft
 }
 
 // Gives each session in turn its fairest free time, until none can be added or moved for the
 // better.
-fn settle(edit draft: Draft) {
-  order = draft.hardest_first()
+fn settle(edit draft: Draft, order: [Size]) {
   loop {
     before = copy draft.chosen
     for session in order {

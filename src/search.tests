@@ -58,3 +58,15 @@ test "a search that's cut short doesn't call its program the best" {
   expect not arrange(conference, 10).is_best
   expect arrange(conference, 10_000_000).is_best
 }
+
+test "a large, overbooked conference keeps the sessions that are listed first" {
+  // The later sessions have a speaker, and so fewer choices.
+  sessions = List.filled_by(200, index => if index < 100 {
+    session("{index}")
+  } else {
+    session("{index}", ["Ann"])
+  })
+
+  kept = program_for(east_and_west(sessions, [slot("06T00:00", 100)])).sittings
+  expect kept.size == 100 and kept.all(sitting => sitting.session < 100)
+}
