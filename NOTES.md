@@ -25,3 +25,10 @@
 ## Other rules
 - Rest is elapsed time, so a night on which the clocks go forward still has all of it.
 - An hour that a clock change repeats is scored, and forbidden, both times.
+- A session can't run through a night that a clock change skips altogether.
+- A speaker's own discomfort counts only if they're included in the audience.
+- Sessions on different tracks may run at once, whoever is in their audiences.
+- Of equally fair free times, a session takes the earliest. The same brief and effort always give
+  the same plan.
+- A brief is refused for an unknown field or name, a repeated title or speaker, a time that isn't a
+  whole minute, hours that cover none or all of the day, or a burden that could pass 2^63 - 1.
