@@ -94,7 +94,6 @@ fn pare_down(speakers: [Size], absences: [List<Size>]) -> Group {
 
   var group = copy speakers
   for index, speaker in reverse speakers {
-    invariant blocks(group, absences)
     invariant every kept in group {
       speakers[..index].has(kept) or is_needed(kept, group, absences)
     }

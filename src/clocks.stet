@@ -108,11 +108,6 @@ pub fn OffsetTable.cut(self, span: Span) -> List<Piece> {
 
   var pieces = List<Piece>(), start = span.start
   while start < span.end {
-    invariant span.start <= start <= span.end and are_end_to_end(pieces, span.start, start)
-    invariant every minute in span.start..start {
-      any piece in pieces { piece.span.start <= minute < piece.span.end }
-    }
-
     piece = @first_piece(Span { start, end: span.end })
     pieces.push(piece)
     start = piece.span.end

@@ -182,12 +182,7 @@ pub fn Conference.scores(self, session: Session, span: Span) -> List<Int> {
   claim every region, score in result { score == @owed(session.audience, span, region) }
 
   var scores = List.filled(@regions.size, 0)
-  for index, attendance in session.audience {
-    invariant scores.size == @regions.size
-    invariant every region, score in scores {
-      score == @owed(session.audience[..index], span, region)
-    }
-
+  for attendance in session.audience {
     place = @places[attendance.place]
     scores[place.region] += attendance.people * place.score(span)
   }

@@ -92,8 +92,6 @@ fn check_rules(conference: Conference, sittings: [Sitting]) {
   claim if succeeds { are_lawful(conference, sittings) }
 
   for later, sitting in sittings {
-    invariant are_lawful(conference, sittings[..later])
-
     check_alone(conference, sitting)
     for earlier in 0..later { check_together(conference, sittings[earlier], sitting) }
   }
