@@ -90,8 +90,9 @@ Proved for every input:
   is only tested.
 
 Checked on every call, by a check that's proved to let no breach through: no speaker is on in their
-forbidden hours, loses their rest or is in two sessions at once, and each session has a slot and a
-track to itself. The search isn't proved, so a bug in it would end in a panic.
+forbidden hours, loses their rest or is in two sessions at once, and each session is inside a slot,
+alone on its track. The check and its proof share the definitions of being in a range of hours or in
+a slot, which are only tested. The search isn't proved, so if it broke a rule, the call would panic.
 
 Only tested, against a slow model that tries every program, and by a script on 1,000 sessions: that
 the program is as full and fair as described, and that each session is either placed or explained.
