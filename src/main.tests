@@ -1,6 +1,7 @@
 // These tests run the real main on a simulated machine.
 import json
 import server/scenarios { CommandResult, run_command }
+import ./samples { meeting }
 
 // The only slot begins at 21:40 in Delhi, which is 20 minutes before the hours start to hurt.
 const evening = `
@@ -23,8 +24,42 @@ const evening = `
   }
   `
 
+// Two tracks for an hour and a half, with a session that's left out for each of the reasons.
+const crowded = `
+  {
+    "discomfort": {
+      "weekday": [0, 0, 0, 0, 0, 0, 0, 0, 0, 0, 0, 0, 1, 2, 0, 0, 0, 0, 0, 0, 3, 4, 0, 0],
+      "weekend": [9, 9, 9, 9, 9, 9, 9, 9, 9, 9, 9, 9, 9, 9, 9, 9, 9, 9, 9, 9, 9, 9, 9, 9]
+    },
+    "regions": { "West": { "members": 8 }, "East": { "past_burden": 7 } },
+    "places": {
+      "Accra": { "region": "West", "offset": "+00:00", "weekend": [] },
+      "Perth": { "region": "East", "offset": "+08:00", "weekend": [] }
+    },
+    "speakers": {
+      "Ama": { "place": "Accra", "awake": "07:00-23:00", "min_rest_minutes": 600 },
+      "Bo": { "place": "Accra", "awake": "14:00-23:00", "min_rest_minutes": 600 },
+      "Cy": { "place": "Perth", "awake": "07:00-21:00", "min_rest_minutes": 600 },
+      "Di": { "place": "Perth", "awake": "21:00-07:00", "min_rest_minutes": 600 },
+      "Ed": { "place": "Perth", "awake": "07:00-23:00", "min_rest_minutes": 600 }
+    },
+    "sessions": [
+      { "title": "Keynote", "minutes": 60, "speakers": ["Ed", "Ama"], "audience": { "Accra": 2 } },
+      { "title": "Demo", "minutes": 60, "speakers": ["Cy"], "audience": { "Accra": 1, "Perth": 5 } },
+      { "title": "Marathon", "minutes": 91, "speakers": ["Bo"], "audience": {} },
+      { "title": "Panel", "minutes": 30, "speakers": ["Bo", "Cy", "Di", "Ed"], "audience": {} },
+      { "title": "Posters", "minutes": 60, "speakers": [], "audience": {} },
+      { "title": "Closing", "minutes": 30, "speakers": ["Ama"], "audience": { "Accra": 2 } },
+      { "title": "Encore", "minutes": 30, "speakers": ["Di", "Ama"], "audience": {} }
+    ],
+    "slots": [{ "start": "2027-01-06T12:00:00Z", "minutes": 90, "every": 60 }],
+    "tracks": 2
+  }
+  `
+
 fn with_tool(scene: fn()) {
-  scenarios.run(main, autostart: false, files: [("evening.json", evening)], scene)
+  files = [("evening.json", evening.bytes), ("crowded.json", crowded.bytes)]
+  scenarios.run(main, autostart: false, files: files, scene)
 }
 
 test "a plan is printed for people, and a session that's left out makes the exit code 1"
@@ -59,6 +94,77 @@ test "a plan is printed as JSON" with scenarios {
   with_tool(() => {
     expect run_command("--json evening.json")
       == CommandResult { exit_code: 1, stdout: json.pretty(expected) + "\n" }
+  })
+}
+
+test "the text gives each session's track, and each reason for leaving one out" with scenarios {
+  stdout = """
+    Start (UTC)       Minutes  Track  Session  Speakers' local times
+    2027-01-06 12:00       60      1  Keynote  Ed (wed 20:00), Ama (wed 12:00)
+    2027-01-06 12:00       60      2  Demo     Cy (wed 20:00)
+    2027-01-06 13:00       30      1  Closing  Ama (wed 13:00)
+
+    Scores            West   East
+      Keynote          120      0
+      Demo              60    900
+      Closing          120      0
+    Burden             300    900
+    With past burden   300    907
+    Per member        37.5  181.4
+
+    Not placed
+      Marathon: no slot is long enough
+      Panel: no slot is within the allowed hours for Bo, or for Cy and Di together
+      Posters: every track is taken whenever it could run
+      Encore: hours, rest and other sessions leave no free slot for Ama
+
+    No program is better.
+
+    """
+  with_tool(() => {
+    expect run_command("crowded.json") == CommandResult { exit_code: 1, stdout }
+  })
+}
+
+test "the JSON gives each session's track, and each reason for leaving one out" with scenarios {
+  expected = `{"program":[{"title":"Keynote","start":"2027-01-06T12:00:00.000Z",`
+    + `"end":"2027-01-06T13:00:00.000Z","track":1,"speakers":["Ed","Ama"],`
+    + `"scores":{"West":120,"East":0}},`
+    + `{"title":"Demo","start":"2027-01-06T12:00:00.000Z",`
+    + `"end":"2027-01-06T13:00:00.000Z","track":2,"speakers":["Cy"],`
+    + `"scores":{"West":60,"East":900}},`
+    + `{"title":"Closing","start":"2027-01-06T13:00:00.000Z",`
+    + `"end":"2027-01-06T13:30:00.000Z","track":1,"speakers":["Ama"],`
+    + `"scores":{"West":120,"East":0}}],`
+    + `"burdens":{"West":300,"East":900},`
+    + `"unplaced":[{"title":"Marathon","reason":"too_long","blocked_by":[]},`
+    + `{"title":"Panel","reason":"speaker_hours","blocked_by":[["Bo"],["Cy","Di"]]},`
+    + `{"title":"Posters","reason":"no_free_track","blocked_by":[]},`
+    + `{"title":"Encore","reason":"speakers_busy","blocked_by":[["Ama"]]}],`
+    + `"is_best":true}`
+  with_tool(() => {
+    expect run_command("--json crowded.json")
+      == CommandResult { exit_code: 1, stdout: json.pretty(expected) + "\n" }
+  })
+}
+
+test "a search with too little effort to finish doesn't call its program the best" with scenarios {
+  with_tool(() => {
+    finished = run_command("crowded.json").stdout
+    expect run_command("--effort 0 crowded.json").stdout == finished.replace(
+      "No program is better.",
+      "This is the best program that was found. A fuller or fairer one may exist.",
+    )
+    expect run_command("--json --effort 0 crowded.json").stdout
+      == run_command("--json crowded.json").stdout.replace(`"is_best": true`, `"is_best": false`)
+  })
+}
+
+test "the command prints the library's plan for the effort that it's given" with scenarios {
+  effort = each(0, 50_000)
+  expected = report.as_json(fair_hours.plan(Brief.from_json(meeting), effort))
+  with_tool(() => {
+    expect run_command("--json --effort {effort} -", input: meeting.utf8_lossy()).stdout == expected
   })
 }
 

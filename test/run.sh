@@ -8,3 +8,11 @@ cat out
 test "$code" = 1
 test "$(grep -c '^2027-03-' out)" = 4
 grep -qF 'Open data panel: no slot is within the allowed hours for Ben and Ravi together' out
+
+# A plan that can't be written has its own exit code.
+if [ -e /dev/full ]; then
+  code=0
+  "$PROGRAM" "$(dirname "$0")/../examples/meeting.json" > /dev/full 2> errors || code=$?
+  test "$code" = 3
+  grep -q '^fair-hours: the output is incomplete' errors
+fi
