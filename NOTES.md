@@ -7,7 +7,8 @@
 - **Does "so far" reach back to earlier meetings?** It may. A region's `past_burden` counts when
   times are chosen, but is no part of the burden that's returned, which is this program's alone.
 - **What is an overnight rest?** The whole gap between a speaker's last session of one waking day
-  and their first of a later one. A waking day begins when they get up, and not at midnight.
+  and their first of a later one. A waking day begins when they get up, and not at midnight. Any
+  minute of their night ends the day, even if the clock then goes back to before their bedtime.
 - **What is left out when not everything fits?** As few sessions as the search can manage, and then
   those listed last. Choosing by burden would drop the sessions with the largest audiences.
 

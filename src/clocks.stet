@@ -60,6 +60,15 @@ pub fn OffsetTable.local(self, minute: Minute) -> LocalMinute {
   minute + if made == 0 { @initial } else { @changes[made - 1].offset }
 }
 
+// Says whether the clock is left alone after `first`, up to and including `last`.
+pub fn OffsetTable.is_steady(self, first: Minute, last: Minute) -> Bool {
+  claim if result {
+    every minute in first..=last { @local(minute) == @local(first) + (minute - first) }
+  }
+
+  @changes_made(first) == @changes_made(last)
+}
+
 // A part of a span, and what the local clock reads as it starts.
 pub data Piece { span: Span, local: LocalMinute }
 

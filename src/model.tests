@@ -64,9 +64,9 @@ fn is_free(given: Brief, starts: Starts, name: Str, index: Int, start: Moment) -
     if gap < 0 { return false }
     if gap >= speaker.min_rest_minutes { continue }
 
-    // A clock that goes back can put up to an hour of bedtime inside a day, but that's no night.
-    asleep = minutes_of(gap_start, gap).count(now => not is_during(given, name, speaker.awake, now))
-    if asleep > 60 { return false }
+    if minutes_of(gap_start, gap).any(now => not is_during(given, name, speaker.awake, now)) {
+      return false
+    }
   }
 
   true

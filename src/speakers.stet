@@ -39,6 +39,8 @@ pub data Speaker {
   min_rest_minutes: Size,
 }
 
+fn Speaker.night(self) -> Hours { Hours { from: @awake.to, to: @awake.from } }
+
 // Numbers the speaker's days, each of which begins when they get up.
 pub fn Speaker.waking_day(self, minute: Minute) -> Int {
   (@clock.local(minute) - @awake.from).floor_div(minutes_per_day)
@@ -61,14 +63,13 @@ pub spec fn Speaker.allows_session(self, span: Span) -> Bool {
 fn Speaker.allows_piece(self, piece: Piece, day: Int) -> Bool {
   claim if @clock.is_one_hour(piece) { result == @allows_all(piece.span, day) }
 
-  night = Hours { from: @awake.to, to: @awake.from }
   prove every hours in @forbidden {
     if @clock.is_one_hour(piece) and hours.touches(piece) {
       not @allows(piece.span.start + hours.minutes_until(piece.local))
     }
   }
 
-  not night.touches(piece)
+  @is_up_for(piece)
     and not @forbidden.any(hours => hours.touches(piece))
     and @waking_day(piece.span.start) == day
 }
@@ -81,12 +82,22 @@ pub fn Speaker.can_present(self, span: Span) -> Bool {
   @clock.cut(span).all(piece => @allows_piece(piece, day))
 }
 
+// The speaker is up in every minute from `start` until `end`.
+pub spec fn Speaker.stays_up(self, start: Minute, end: Minute) -> Bool {
+  every minute in start..end { @awake.has(@clock.local(minute)) }
+}
+
+// A clock that goes back can give the same day's number to both sides of a night, and one that goes
+// forward can skip a night, so it takes both tests to tell that no day has ended.
+pub spec fn Speaker.are_in_one_day(self, one: Minute, other: Minute) -> Bool {
+  @waking_day(one) == @waking_day(other) and @stays_up(min(one, other), max(one, other))
+}
+
 // No minute is in both spans, and any two in different waking days have the full rest between them.
 pub spec fn Speaker.rests_between(self, first: Span, second: Span) -> Bool {
   every one in first.start..first.end {
     every other in second.start..second.end {
-      one != other
-        and (@waking_day(one) == @waking_day(other) or (other - one).abs() > @min_rest_minutes)
+      one != other and (@are_in_one_day(one, other) or (other - one).abs() > @min_rest_minutes)
     }
   }
 }
@@ -97,8 +108,39 @@ pub fn Speaker.can_present_both(self, first: Span, second: Span) -> Bool {
     result == @rests_between(first, second)
   }
 
-  gap = max(first.start, second.start) - min(first.end, second.end)
-  gap >= @min_rest_minutes or (gap >= 0 and @waking_day(first.start) == @waking_day(second.start))
+  last_on = min(first.end, second.end) - 1
+  next_on = max(first.start, second.start)
+  gap = next_on - last_on - 1
+  gap >= @min_rest_minutes or (gap >= 0 and @is_still_up(last_on, next_on))
+}
+
+// Says whether two waking minutes are in one day.
+fn Speaker.is_still_up(self, earlier: Minute, later: Minute) -> Bool {
+  require earlier < later
+  claim if @allows(earlier) and @allows(later) { result == @are_in_one_day(earlier, later) }
+
+  if @waking_day(earlier) != @waking_day(later) { return false }
+  @clock.is_steady(earlier, later)
+    or @clock.cut(Span { start: earlier, end: later }).all(piece => @is_up_for(piece))
+}
+
+fn Speaker.is_up_for(self, piece: Piece) -> Bool {
+  claim if @clock.is_one_hour(piece) { result == @stays_up(piece.span.start, piece.span.end) }
+
+  prove if @clock.is_one_hour(piece) and @night().touches(piece) {
+    not @awake.has(@clock.local(piece.span.start + @night().minutes_until(piece.local)))
+  }
+
+  not @night().touches(piece)
+}
+
+// Whatever their clock does, a speaker who goes to bed between two sessions has their full rest.
+pub proof fn a_night_is_never_short(speaker: Speaker, first: Span, night: Minute, second: Span) {
+  require speaker.rests_between(first, second)
+  require first.end <= night < second.start, not speaker.awake.has(speaker.clock.local(night))
+  claim second.start - first.end >= speaker.min_rest_minutes
+
+  prove not speaker.are_in_one_day(first.end - 1, second.start)
 }
 
 // Waking days miss no night: if a speaker's bedtime falls between two waking minutes on their

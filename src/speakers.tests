@@ -65,3 +65,18 @@ test "a session can't run through a night that the clocks skip" {
   speaker = Speaker { ..awake_between(2, 1), clock: summer_time() }
   expect not speaker.can_present(span_at("2027-03-28T00:30", 60))
 }
+
+test "a night needs its rest even if the clock goes back to the day before" {
+  // The speaker goes to bed on Wednesday at 23:00, and seven hours later it's Wednesday at 07:00.
+  changes: List<Change> = [Change { at: minute("2027-01-06T18:00"), offset: -11 * 60 }]
+  speaker = Speaker { ..awake_between(7, 23), clock: OffsetTable { initial: 12 * 60, changes } }
+  evening = span_at("2027-01-06T10:00", 60)
+  expect not speaker.can_present_both(evening, span_at("2027-01-06T18:00", 60))
+  expect not speaker.can_present_both(span_at("2027-01-06T21:59", 60), evening)
+  expect speaker.can_present_both(evening, span_at("2027-01-06T22:00", 60))
+}
+
+test "a clock change while the speaker is up doesn't end their day" {
+  owl = Speaker { ..awake_between(12, 4), clock: summer_time() }
+  expect owl.can_present_both(span_at("2027-03-27T23:00", 60), span_at("2027-03-28T02:00", 60))
+}
