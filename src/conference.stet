@@ -157,18 +157,53 @@ fn checked_slot(slot: brief.Slot, subject: Str) -> Slot {
 }
 
 pub fn Slot.offers(self, span: Span) -> Bool {
+  // The span begins a whole number of steps into the slot, and doesn't overrun it.
+  claim result
+    == (span.end <= @span.end
+      and any steps in 0..@span.minutes() { span.start == @span.start + steps * @every })
+
   @span.start <= span.start and span.end <= @span.end and (span.start - @span.start) % @every == 0
+}
+
+fn Slot.candidates(self, minutes: Positive) -> List<Span> {
+  claim every span in result { span.minutes() == minutes and @offers(span) }
+  claim every span: Span {
+    if span.minutes() == minutes and @offers(span) { result.has(span) }
+  }
+
+  if @span.minutes() < minutes { return [] }
+  List.filled_by((@span.minutes() - minutes) / @every + 1, step => {
+    start = @span.start + step * @every
+    Span { start, end: start + minutes }
+  })
+}
+
+// Some slot offers this span to a session of this length.
+pub spec fn Conference.offers(self, minutes: Int, span: Span) -> Bool {
+  span.minutes() == minutes and any slot in @slots { slot.offers(span) }
 }
 
 // Returns each span of this length that a slot offers, earliest first.
 pub fn Conference.candidates(self, minutes: Positive) -> List<Span> {
+  claim every span in result { @offers(minutes, span) }
+  claim every span: Span {
+    if @offers(minutes, span) { result.has(span) }
+  }
+
+  claim every later in 0..result.size {
+    every earlier in 0..later { result[earlier].start < result[later].start }
+  }
+
   var spans = List<Span>()
-  for slot in @slots {
-    if slot.span.minutes() < minutes { continue }
-    for step in 0..=(slot.span.minutes() - minutes) / slot.every {
-      start = slot.span.start + step * slot.every
-      spans.push(Span { start, end: start + minutes })
+  for index, slot in @slots {
+    invariant every span in spans { @offers(minutes, span) }
+    invariant every span: Span {
+      if span.minutes() == minutes and any done in @slots[..index] { done.offers(span) } {
+        spans.has(span)
+      }
     }
+
+    spans += slot.candidates(minutes)
   }
 
   spans.sort_by_int(span => span.start)

@@ -8,6 +8,26 @@ pub fn weekday(local: LocalMinute) -> Weekday {
   Weekday.all[(local.floor_div(minutes_per_day) + Int(Weekday.thu)).floor_mod(7)]
 }
 
+// The first day of 1970 is a Thursday, and at each midnight the next day of the week begins.
+pub proof fn days_follow_the_calendar(local: LocalMinute, next: LocalMinute) {
+  require next == local + 1
+  claim weekday(0) == :thu
+  claim weekday(next)
+    == if next.floor_mod(minutes_per_day) == 0 { day_after(weekday(local)) } else { weekday(local) }
+}
+
+spec fn day_after(day: Weekday) -> Weekday {
+  match day {
+    :mon => :tue
+    :tue => :wed
+    :wed => :thu
+    :thu => :fri
+    :fri => :sat
+    :sat => :sun
+    :sun => :mon
+  }
+}
+
 // Discomfort is counted in whole points, so that every sum is exact.
 pub type Points = Int where it >= 0
 
@@ -30,6 +50,12 @@ pub data Place {
 
 // Returns what a minute costs while the local clock reads `local`.
 pub fn Place.rate(self, local: LocalMinute) -> Points {
+  // It's the entry for the hour that the clock shows, in the table for that kind of day.
+  spec rates = if @weekend.has(weekday(local)) { @discomfort.weekend } else { @discomfort.weekday }
+  claim every shown in 0..24 {
+    if shown * 60 <= local.floor_mod(minutes_per_day) < (shown + 1) * 60 { result == rates[shown] }
+  }
+
   hour = local.floor_div(60).floor_mod(24)
   if @weekend.has(weekday(local)) { @discomfort.weekend[hour] } else { @discomfort.weekday[hour] }
 }

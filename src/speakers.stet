@@ -20,6 +20,10 @@ pub Hours is FromText {
 }
 
 pub fn Hours.has(self, local: LocalMinute) -> Bool {
+  // It's less time since the clock last read `from` than the hours are long.
+  claim result
+    == ((local - @from).floor_mod(minutes_per_day) < (@to - @from).floor_mod(minutes_per_day))
+
   time = local.floor_mod(minutes_per_day)
   if @from < @to { @from <= time < @to } else { @from <= time or time < @to }
 }
