@@ -1,4 +1,6 @@
 // A brief that has been checked, with its names replaced by positions in lists.
+part matching
+
 import ./brief { Brief, Positive }
 import ./clocks { Change, Minute, OffsetTable, Span }
 import ./places { Place, Points }
@@ -34,15 +36,10 @@ pub Mistake is Shown {
 }
 
 pub fn Conference.of(given: Brief) -> Conference {
-  places = given.places.map((name, place) => checked_place(given, name, place))
-  speakers = given.speakers.map((name, speaker) => Speaker {
-    name,
-    clock: places[position(given.places, "place", speaker.place, "speaker \"{name}\"")].clock,
-    awake: speaker.awake,
-    forbidden: speaker.forbidden,
-    min_rest_minutes: speaker.min_rest_minutes,
-  })
+  claim if succeeds { result.matches(given) }
 
+  places = checked_places(given)
+  speakers = checked_speakers(given, places)
   sessions = given.sessions.map(session => checked_session(given, session))
 
   var regions = List<Region>(), slots = List<Slot>()
@@ -56,16 +53,15 @@ pub fn Conference.of(given: Brief) -> Conference {
 }
 
 fn position<T>(entries: Map<Text, T>, kind: Str, name: Str, subject: Str) -> Size {
-  var index = 0
-  for key, _ in entries {
-    if key == name { return index }
-    index += 1
-  }
+  claim if succeeds { result < entries.size and entries.key_at(result) == name }
 
-  fail Mistake { subject, problem: "there's no {kind} called \"{name}\"" }
+  entries.position(name)
+    else fail Mistake { subject, problem: "there's no {kind} called \"{name}\"" }
 }
 
 fn whole_minute(moment: Moment, subject: Str) -> Minute {
+  claim if succeeds { is_at(result, moment) }
+
   if moment.micros() % 1m.micros() != 0 {
     fail Mistake { subject, problem: "a time has to be a whole minute" }
   }
@@ -74,7 +70,20 @@ fn whole_minute(moment: Moment, subject: Str) -> Minute {
     else fail Mistake { subject, problem: "a time has to be in the years 0 to 9999" }
 }
 
+fn checked_places(given: Brief) -> List<Place> {
+  claim if succeeds { places_match(result, given) }
+
+  var places = List<Place>()
+  for at in 0..given.places.size {
+    places.push(checked_place(given, given.places.key_at(at), given.places.value_at(at)))
+  }
+
+  places
+}
+
 fn checked_place(given: Brief, name: Str, place: brief.Place) -> Place {
+  claim if succeeds { result.name == name and place_matches(result, place, given) }
+
   subject = "place \"{name}\""
   changes = place.changes.map(change => Change {
     at: whole_minute(change.at, subject),
@@ -94,7 +103,27 @@ fn checked_place(given: Brief, name: Str, place: brief.Place) -> Place {
   }
 }
 
+fn checked_speakers(given: Brief, places: [Place]) -> List<Speaker> {
+  proved require places_match(places, given)
+  claim if succeeds { speakers_match(result, given, places) }
+
+  var speakers = List<Speaker>()
+  for name, speaker in given.speakers {
+    speakers.push(Speaker {
+      name,
+      clock: places[position(given.places, "place", speaker.place, "speaker \"{name}\"")].clock,
+      awake: speaker.awake,
+      forbidden: speaker.forbidden,
+      min_rest_minutes: speaker.min_rest_minutes,
+    })
+  }
+
+  speakers
+}
+
 fn checked_session(given: Brief, session: brief.Session) -> Session {
+  claim if succeeds { session_matches(result, session, given) }
+
   subject = "session \"{session.title}\""
   if given.sessions.count(other => other.title == session.title) > 1 {
     fail Mistake { subject, problem: "another session has the same title" }
@@ -122,6 +151,10 @@ fn checked_region(
   places: [Place],
   sessions: [Session],
 ) -> Region {
+  claim if succeeds {
+    result.name == name and region_matches(result, region, index, places, sessions)
+  }
+
   too_large = Mistake {
     subject: "region \"{name}\"",
     problem: "its numbers are too large to add up exactly",
@@ -148,6 +181,8 @@ fn checked_region(
 }
 
 fn checked_slot(slot: brief.Slot, subject: Str) -> Slot {
+  claim if succeeds { slot_matches(result, slot) }
+
   start = whole_minute(slot.start, subject)
   end = Minute.of(i128(start) + slot.minutes)
     else fail Mistake { subject, problem: "it ends after the year 9999" }

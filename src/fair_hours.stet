@@ -24,6 +24,7 @@ pub const default_effort = 20_000_000
 
 // Fails with a `conference.Mistake` if the brief doesn't make sense.
 pub fn plan(given: Brief, effort: Size = default_effort) -> Plan {
+  claim if succeeds { result.conference.matches(given) }
   claim if succeeds {
     result.program.keeps_the_rules(result.conference)
       and result.program.is_scored_by_the_minute(result.conference)
