@@ -18,13 +18,26 @@ pub data Plan {
   is_best: Bool,  // The search ruled out every other program. If not, more effort may do better.
 }
 
+// Each session is either placed or explained, and just once.
+pub spec fn Plan.accounts_for_every_session(self) -> Bool {
+  every left_out in @unplaced { left_out.session < @conference.sessions.size }
+    and every session in 0..@conference.sessions.size {
+      @program.sittings.count(sitting => sitting.session == session)
+          + @unplaced.count(left_out => left_out.session == session)
+        == 1
+    }
+}
+
 // About how many times the search tries a session in a slot, once it has a first program. It isn't
 // a time limit, so that the same brief gives the same plan on every machine.
 pub const default_effort = 20_000_000
 
 // Fails with a `conference.Mistake` if the brief doesn't make sense.
 pub fn plan(given: Brief, effort: Size = default_effort) -> Plan {
-  claim if succeeds { result.conference.matches(given) }
+  claim if succeeds {
+    result.conference.matches(given) and result.accounts_for_every_session()
+  }
+
   claim if succeeds {
     result.program.keeps_the_rules(result.conference)
       and result.program.is_scored_by_the_minute(result.conference)
@@ -36,6 +49,11 @@ pub fn plan(given: Brief, effort: Size = default_effort) -> Plan {
 
   var unplaced = List<Unplaced>()
   for session, choice in draft.chosen {
+    invariant every wanted, chosen in draft.chosen {
+      unplaced.count(left_out => left_out.session == wanted)
+        == if wanted < session and chosen is none { 1 } else { 0 }
+    }
+
     if choice is none {
       unplaced.push(Unplaced { session, reason: blockers.explain(draft, session) })
     }

@@ -10,9 +10,17 @@ pub type Program {
   pub readonly sittings: List<Sitting>,  // The earliest is first.
   pub readonly burdens: List<Int>,       // There's one for each region.
 }
+  claim are_earliest_first(@sittings)
+
   // Each region's burden equals the sum of its sessions' scores exactly.
   claim every sitting in @sittings { sitting.scores.size == @burdens.size }
   claim every region, burden in @burdens { burden == total(@sittings, region) }
+
+spec fn are_earliest_first(sittings: [Sitting]) -> Bool {
+  every later, sitting in sittings {
+    every earlier in 0..later { sittings[earlier].span.start <= sitting.span.start }
+  }
+}
 
 spec fn total(sittings: [Sitting], region: Int) -> Int {
   sittings.sum(sitting => sitting.scores.get(region) else 0)
@@ -28,6 +36,7 @@ pub type Breach =
 // Checks and scores a proposal, which has a span for each session, or none if it's left out.
 pub fn Program.of(conference: Conference, spans: [Span?]) -> Program {
   require spans.size == conference.sessions.size
+  claim if succeeds { result.holds_just(spans) }
   claim if succeeds {
     result.keeps_the_rules(conference) and result.is_scored_by_the_minute(conference)
   }
@@ -39,6 +48,18 @@ pub fn Program.of(conference: Conference, spans: [Span?]) -> Program {
     region => sittings.sum(sitting => sitting.scores[region]),
   )
   Program { sittings, burdens }
+}
+
+// Each proposed session is held once, at the time that was proposed, and nothing else is held.
+pub spec fn Program.holds_just(self, spans: [Span?]) -> Bool { are_just(@sittings, spans) }
+
+spec fn are_just(sittings: [Sitting], spans: [Span?]) -> Bool {
+  every sitting in sittings {
+    sitting.session < spans.size and spans[sitting.session] == sitting.span
+  }
+    and every session, span in spans {
+      sittings.count(sitting => sitting.session == session) == if span is none { 0 } else { 1 }
+    }
 }
 
 pub spec fn Program.keeps_the_rules(self, conference: Conference) -> Bool {
@@ -62,16 +83,21 @@ spec fn is_scored(conference: Conference, sitting: Sitting) -> Bool {
 // few tracks as there can be.
 fn lay_out(conference: Conference, spans: [Span?]) -> List<Sitting> {
   claim every sitting in result { is_scored(conference, sitting) }
+  claim are_just(result, spans) and are_earliest_first(result)
 
-  var placed = List<(Size, Span)>()
-  for session, proposed in spans {
-    if proposed is some(span) { placed.push((session, span)) }
-  }
-
-  placed.sort_by_int(((_, span)) => span.start)
-
+  placed = in_order_of_time(spans)
   var sittings = List<Sitting>(), busy_until = List<Int>()
-  for (session, span) in placed {
+  for at, (session, span) in placed {
+    invariant sittings.size == at
+    invariant every done, sitting in sittings {
+      sitting.session == placed[done].0 and sitting.span == placed[done].1
+    }
+
+    invariant every wanted in 0..spans.size {
+      sittings.count(sitting => sitting.session == wanted)
+        == placed[..at].count(entry => entry.0 == wanted)
+    }
+
     track = busy_until.find_where(end => end <= span.start) else busy_until.size
     if track == busy_until.size { busy_until.push(span.end) } else { busy_until[track] = span.end }
     scores = conference.scores(conference.sessions[session], span)
@@ -79,6 +105,30 @@ fn lay_out(conference: Conference, spans: [Span?]) -> List<Sitting> {
   }
 
   sittings
+}
+
+fn in_order_of_time(spans: [Span?]) -> List<(Size, Span)> {
+  claim every entry in result { entry.0 < spans.size and spans[entry.0] == entry.1 }
+  claim every session, span in spans {
+    result.count(entry => entry.0 == session) == if span is none { 0 } else { 1 }
+  }
+
+  claim every later, entry in result {
+    every earlier in 0..later { result[earlier].1.start <= entry.1.start }
+  }
+
+  var placed = List<(Size, Span)>()
+  for session, proposed in spans {
+    invariant every wanted, span in spans {
+      placed.count(entry => entry.0 == wanted)
+        == if wanted >= session or span is none { 0 } else { 1 }
+    }
+
+    if proposed is some(span) { placed.push((session, span)) }
+  }
+
+  placed.sort_by_int(((_, span)) => span.start)
+  placed
 }
 
 spec fn are_lawful(conference: Conference, sittings: [Sitting]) -> Bool {
