@@ -124,7 +124,7 @@ pub fn Draft.obstacles(self, session: Size, index: Size) -> List<Size> {
 
 // Returns how the burden would be shared if these scores were added.
 pub fn Draft.profile_with(self, scores: [Int]) -> Profile {
-  Profile.of(@conference.regions, region => @burdens[region] + scores[region])
+  Profile.of(@conference.regions, @burdens, scores)
 }
 
 // Returns the fairest choice that fits a session that isn't placed. A tie goes to the earliest.
@@ -146,6 +146,17 @@ pub data Standing { placed: List<Bool>, profile: Profile }
 // More sessions are better, then ones that are listed earlier, and then a fairer burden. Fairness
 // comes last, or it would favor dropping the sessions with the largest audiences.
 pub fn Standing.is_better(self, other: Standing) -> Bool {
+  claim if @count() != other.count() { result == (@count() > other.count()) }
+  claim if @count() == other.count() {
+    every first in 0..min(@placed.size, other.placed.size) {
+      if @placed[..first] == other.placed[..first] and @placed[first] != other.placed[first] {
+        result == @placed[first]
+      }
+    }
+  }
+
+  claim if @placed == other.placed { result == @profile.outranks(other.profile) }
+
   if @placed == other.placed { return @profile.is_fairer(other.profile) }
   if @count() == other.count() { @placed > other.placed } else { @count() > other.count() }
 }
@@ -157,7 +168,7 @@ pub type Snapshot { chosen: List<Size?>, pub readonly standing: Standing }
 
 pub fn Draft.snapshot(self) -> Snapshot {
   placed = @chosen.map(choice => choice is not none)
-  profile = Profile.of(@conference.regions, region => @burdens[region])
+  profile = @profile_with(List.filled(@burdens.size, 0))
   Snapshot { chosen: @chosen, standing: Standing { placed, profile } }
 }
 

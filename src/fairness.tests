@@ -3,7 +3,8 @@ fn region(members: Positive, past_burden: Size = 0) -> Region {
 }
 
 fn prefers(regions: [Region], first: [Int], second: [Int]) -> Bool {
-  Profile.of(regions, at => first[at]).is_fairer(Profile.of(regions, at => second[at]))
+  nothing = List.filled(regions.size, 0)
+  Profile.of(regions, first, nothing).is_fairer(Profile.of(regions, nothing, second))
 }
 
 test "sharing is preferred to a smaller total that one region bears" {
