@@ -1,7 +1,11 @@
 // A program that's being worked on, with running totals that make it quick to try a move.
+part proofs/draft
+
+import ./brief { Positive }
 import ./clocks { Span }
-import ./conference { Conference }
+import ./conference { Conference, Session }
 import ./fairness { Profile }
+import ./timetable
 
 // A time that a slot offers a session, and that all of its speakers' hours allow.
 pub data Choice { span: Span, scores: List<Int>, ticks: Ticks }
@@ -14,40 +18,100 @@ pub type Draft {
   pub readonly conference: read Conference,
   pub readonly choices: List<List<Choice>>,  // Each session's are in order of time.
   pub readonly chosen: List<Size?>,          // Which of its choices each session has.
+  pub readonly spans: List<Span?>,           // The time of that choice.
   pub readonly burdens: List<Int>,
   sessions_of: List<List<Size>>,  // The sessions that each speaker is in.
   ticks: List<Int>,
   running: List<Int>,  // How many sessions are on at each tick.
 }
+  // The tables that are made at the start say what the conference does.
+  claim are_the_ticks(@conference, @ticks)
+  claim are_the_choices(@conference, @ticks, @choices)
+  claim are_the_speakers_sessions(@conference, @sessions_of)
+
+  // No running total is ever out of date.
+  claim @chosen.size == @choices.size and @spans.size == @choices.size
+  claim every session, time in @spans { is_time_of(time, @choices[session], @chosen[session]) }
+  claim @burdens.size == @conference.regions.size and @running.size == @ticks.size
+  claim every region, burden in @burdens { burden == timetable.burden(@conference, @spans, region) }
+  claim every at, count in @running { count == timetable.running_at(@spans, @ticks[at]) }
 
 // Returns a draft in which nothing is placed.
 pub fn Draft.new(conference: Conference) -> Draft {
-  lengths = Set.of(conference.sessions.map(session => session.minutes)).keys()
-  var ticks =
-    lengths.flat_map(minutes => conference.candidates(minutes).map(span => Int(span.start)))
-  ticks.sort()
-  ticks.dedup()
+  claim identical(result.conference, conference)
 
-  var choices = List<List<Choice>>()
-  var sessions_of = List.filled(conference.speakers.size, List<Size>())
+  ticks = ticks_of(conference)
+  Draft {
+    conference,
+    choices: conference.sessions.map(session => choices_for(conference, ticks, session)),
+    chosen: List<Size?>.filled(conference.sessions.size, none),
+    spans: List<Span?>.filled(conference.sessions.size, none),
+    burdens: List.filled(conference.regions.size, 0),
+    sessions_of: sessions_by_speaker(conference),
+    running: List.filled(ticks.size, 0),
+    ticks,
+  }
+}
+
+fn ticks_of(conference: Conference) -> List<Int> {
+  claim are_the_ticks(conference, result)
+
+  var lengths = List<Positive>(), ticks = List<Int>()
   for index, session in conference.sessions {
-    for speaker in session.speakers { sessions_of[speaker].push(index) }
-    allowed = conference.candidates(session.minutes)
-      .filter(span => session.speakers.all(id => conference.speakers[id].can_present(span)))
-    choices.push(allowed.map(span => Choice {
-      span,
-      scores: conference.scores(session, span),
-      ticks: ticks_in(ticks, span),
-    }))
+    invariant every done in conference.sessions[..index] { lengths.has(done.minutes) }
+    invariant every minutes in lengths { has_every_start(conference, minutes, ticks) }
+
+    if lengths.has(session.minutes) { continue }
+    lengths.push(session.minutes)
+    ticks += conference.candidates(session.minutes).map(span => Int(span.start))
   }
 
-  chosen = List<Size?>.filled(conference.sessions.size, none)
-  burdens = List.filled(conference.regions.size, 0)
-  running = List.filled(ticks.size, 0)
-  Draft { conference, choices, chosen, burdens, sessions_of, ticks, running }
+  ticks.sort()
+  ticks.dedup()
+  ticks
+}
+
+fn choices_for(conference: Conference, ticks: [Int], session: Session) -> List<Choice> {
+  proved require are_ascending(ticks)
+  claim are_choices_for(conference, ticks, session, result)
+
+  allowed = conference.candidates(session.minutes)
+    .filter(span => session.speakers.all(id => conference.speakers[id].can_present(span)))
+  allowed.map(span => Choice {
+    span,
+    scores: conference.scores(session, span),
+    ticks: ticks_in(ticks, span),
+  })
+}
+
+fn sessions_by_speaker(conference: Conference) -> List<List<Size>> {
+  claim are_the_speakers_sessions(conference, result)
+
+  var sessions_of = List.filled(conference.speakers.size, List<Size>())
+  for index, session in conference.sessions {
+    invariant lists_sessions_before(conference, sessions_of, index)
+
+    for at, speaker in session.speakers {
+      invariant sessions_of.size == conference.speakers.size
+      invariant every id, listed in sessions_of {
+        every other: Size {
+          listed.has(other)
+            == (other < index and timetable.speaks_in(conference, id, other)
+              or other == index and session.speakers[..at].has(id))
+        }
+      }
+
+      sessions_of[speaker].push(index)
+    }
+  }
+
+  sessions_of
 }
 
 fn ticks_in(ticks: [Int], span: Span) -> Ticks {
+  proved require are_ascending(ticks)
+  claim result.are_those_in(span, ticks)
+
   Ticks {
     from: ticks.partition_point(tick => tick < span.start),
     to: ticks.partition_point(tick => tick < span.end),
@@ -61,45 +125,81 @@ pub fn Draft.hardest_first(self) -> List<Size> {
   possible.sorted_by(session => @choices[session].size)
 }
 
-pub fn Draft.span(self, session: Size) -> Span? { @choices[session][try @chosen[session]].span }
-
-pub fn Draft.spans(self) -> List<Span?> { List.filled_by(@chosen.size, session => @span(session)) }
-
-pub fn Draft.place(edit self, session: Size, choice: Size) {
+pub fn Draft.place(edit self, session: Size, index: Size) {
   require @chosen[session] is none
+  claim @chosen == (old @chosen).with_item_at(session, index)
+  claim @spans == (old @spans).with_item_at(session, @choices[session][index].span)
 
-  @chosen[session] = choice
-  @tally(session, choice, 1)
+  choice = @choices[session][index]
+  proof timetable.burden_after_move(@conference, @spans, session, choice.span)
+  @chosen[session] = index
+  @spans[session] = choice.span
+  tally(edit @burdens, edit @running, choice, 1)
 }
 
 // Takes a session out of the program, if it's in it.
 pub fn Draft.lift(edit self, session: Size) {
-  if @chosen[session].take() is some(choice) { @tally(session, choice, -1) }
+  claim @chosen == (old @chosen).with_item_at(session, none)
+  claim @spans == (old @spans).with_item_at(session, none)
+
+  index = @chosen[session] else return
+  proof timetable.burden_after_move(@conference, @spans, session, none)
+  @chosen[session] = none
+  @spans[session] = none
+  tally(edit @burdens, edit @running, @choices[session][index], -1)
 }
 
-fn Draft.tally(edit self, session: Size, index: Size, sign: Int) {
-  choice = @choices[session][index]
-  for region, score in choice.scores { @burdens[region] += sign * score }
-  for tick in choice.ticks.from..choice.ticks.to { @running[tick] += sign }
+fn tally(edit burdens: [Int], edit running: [Int], choice: Choice, sign: Int) {
+  claim every region, score in choice.scores {
+    burdens[region] == (old burdens)[region] + sign * score
+  }
+
+  claim every tick, count in running {
+    count
+      == (old running)[tick] + if choice.ticks.from <= tick < choice.ticks.to { sign } else { 0 }
+  }
+
+  for region, score in choice.scores { burdens[region] += sign * score }
+  for tick in choice.ticks.from..choice.ticks.to { running[tick] += sign }
 }
 
 fn Draft.has_room(self, ticks: Ticks) -> Bool {
+  claim result == every at in ticks.from..ticks.to { @running[at] < @conference.tracks }
+
   @running[ticks.from..ticks.to].all(count => count < @conference.tracks)
 }
 
-pub fn Draft.has_free_track(self, span: Span) -> Bool { @has_room(ticks_in(@ticks, span)) }
+pub fn Draft.has_free_track(self, span: Span) -> Bool {
+  claim if any session in @conference.sessions { @conference.offers(session.minutes, span) } {
+    result == timetable.has_free_track(@conference, @spans, span)
+  }
+
+  ticks = ticks_in(@ticks, span)
+  proof ticks_suffice(self, ticks, span)
+  @has_room(ticks)
+}
 
 // Says whether a placed session keeps its speaker from this span, by an overlap or a short rest.
 fn Draft.is_in_the_way(self, session: Size, speaker: Size, span: Span) -> Bool {
-  @span(session) is some(taken) and not @conference.speakers[speaker].can_present_both(taken, span)
+  @spans[session] is some(taken) and not @conference.speakers[speaker].can_present_both(taken, span)
 }
 
 pub fn Draft.is_busy(self, speaker: Size, span: Span) -> Bool {
+  claim if timetable.is_willing(@conference, speaker, span) {
+    result == not timetable.is_rested(@conference, @spans, speaker, span)
+  }
+
+  proof placed_sessions_are_possible(self)
   @sessions_of[speaker].any(session => @is_in_the_way(session, speaker, span))
 }
 
 // Says whether a session that isn't placed could take this choice.
 pub fn Draft.fits(self, session: Size, choice: Choice) -> Bool {
+  claim if session < @choices.size and @choices[session].has(choice) {
+    result == timetable.is_open(@conference, @spans, @conference.sessions[session], choice.span)
+  }
+
+  proof ticks_suffice(self, choice.ticks, choice.span)
   @has_room(choice.ticks)
     and not @conference.sessions[session].speakers.any(speaker => @is_busy(speaker, choice.span))
 }
@@ -116,7 +216,7 @@ pub fn Draft.obstacles(self, session: Size, index: Size) -> List<Size> {
   full = @running[choice.ticks.from..choice.ticks.to].find(@conference.tracks) else return found
   minute = @ticks[choice.ticks.from + full]
   for other in 0..@chosen.size {
-    if @span(other) is some(span) and span.start <= minute < span.end { found.push(other) }
+    if @spans[other] is some(span) and span.start <= minute < span.end { found.push(other) }
   }
 
   found

@@ -45,7 +45,7 @@ pub fn plan(given: Brief, effort: Size = default_effort) -> Plan {
 
   conference = Conference.of(given)
   search.Arrangement { draft, is_best } = search.arrange(conference, effort)
-  program = Program.of(conference, draft.spans()) catch _ { panic("the search keeps the rules") }
+  program = Program.of(conference, draft.spans) catch _ { panic("the search keeps the rules") }
 
   var unplaced = List<Unplaced>()
   for session, choice in draft.chosen {

@@ -90,7 +90,7 @@ fn force(edit draft: Draft, edit rng: random.Rng, target: Size) -> List<Size> {
   }
 
   // A few others may move too, to make up for what this one costs their regions.
-  if draft.span(rng.below(draft.chosen.size)) is some(elsewhere) {
+  if draft.spans[rng.below(draft.chosen.size)] is some(elsewhere) {
     lifted += lift_around(edit draft, elsewhere.start, rng.below(max_neighbors))
   }
 
@@ -136,7 +136,7 @@ fn lift_around(edit draft: Draft, minute: Int, count: Int) -> List<Size> {
 fn nearest(draft: Draft, minute: Int) -> Size? {
   var best: (Int, Size)? = none
   for session in 0..draft.chosen.size {
-    span = draft.span(session) else continue
+    span = draft.spans[session] else continue
     distance = (span.start - minute).abs()
     if best is some((closest, _)) and closest <= distance { continue }
     best = (distance, session)

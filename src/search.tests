@@ -4,7 +4,7 @@ import ./samples { east_and_west, session, slot }
 
 fn program_for(given: Brief) -> Program {
   conference = Conference.of(given)
-  Program.of(conference, arrange(conference, 100_000).draft.spans())
+  Program.of(conference, arrange(conference, 100_000).draft.spans)
 }
 
 fn four_sessions() -> Brief {

@@ -1,0 +1,123 @@
+// What a draft's tables hold, and why counting tracks at the ticks is enough.
+part of draft
+
+spec fn are_ascending(ticks: [Int]) -> Bool {
+  every later, tick in ticks {
+    every earlier in 0..later { ticks[earlier] < tick }
+  }
+}
+
+spec fn has_every_start(conference: Conference, minutes: Int, ticks: [Int]) -> Bool {
+  every span: Span {
+    if conference.offers(minutes, span) { ticks.has(span.start) }
+  }
+}
+
+spec fn are_the_ticks(conference: Conference, ticks: [Int]) -> Bool {
+  are_ascending(ticks)
+    and every session in conference.sessions { has_every_start(conference, session.minutes, ticks) }
+}
+
+spec fn Ticks.are_those_in(self, span: Span, ticks: [Int]) -> Bool {
+  @from <= @to <= ticks.size
+    and every at, tick in ticks { (@from <= at < @to) == (span.start <= tick < span.end) }
+}
+
+spec fn are_the_choices(conference: Conference, ticks: [Int], choices: [List<Choice>]) -> Bool {
+  choices.size == conference.sessions.size and every index, own in choices {
+    are_choices_for(conference, ticks, conference.sessions[index], own)
+  }
+}
+
+// There's a choice for each possible time and no other, in order.
+spec fn are_choices_for(
+  conference: Conference,
+  ticks: [Int],
+  session: Session,
+  choices: [Choice],
+) -> Bool {
+  every choice in choices { is_choice_for(conference, ticks, session, choice) }
+    and every span: Span {
+      if timetable.is_possible(conference, session, span) {
+        any choice in choices { choice.span == span }
+      }
+    }
+    and every later, choice in choices {
+      every earlier in 0..later { choices[earlier].span.start < choice.span.start }
+    }
+}
+
+spec fn is_choice_for(
+  conference: Conference,
+  ticks: [Int],
+  session: Session,
+  choice: Choice,
+) -> Bool {
+  timetable.is_possible(conference, session, choice.span)
+    and choice.ticks.are_those_in(choice.span, ticks)
+    and choice.scores.size == conference.regions.size
+    and every region, score in choice.scores {
+      score == conference.owed(session.audience, choice.span, region)
+    }
+}
+
+spec fn are_the_speakers_sessions(conference: Conference, sessions_of: [List<Size>]) -> Bool {
+  lists_sessions_before(conference, sessions_of, conference.sessions.size)
+}
+
+spec fn lists_sessions_before(conference: Conference, sessions_of: [List<Size>], end: Int) -> Bool {
+  sessions_of.size == conference.speakers.size and every id, listed in sessions_of {
+    every index: Size {
+      listed.has(index) == (index < end and timetable.speaks_in(conference, id, index))
+    }
+  }
+}
+
+spec fn is_time_of(time: Span?, choices: [Choice], chosen: Size?) -> Bool {
+  index = chosen else return time is none
+  index < choices.size and time == choices[index].span
+}
+
+proof fn placed_sessions_are_possible(draft: Draft) {
+  claim every index, time in draft.spans {
+    if time is some(span) {
+      timetable.is_possible(draft.conference, draft.conference.sessions[index], span)
+    }
+  }
+}
+
+// Whatever is on in a minute was already on at the last tick, so no minute is busier than a tick.
+proof fn ticks_suffice(draft: Draft, ticks: Ticks, span: Span) {
+  claim if ticks.are_those_in(span, draft.ticks) and draft.ticks.has(span.start) {
+    timetable.has_free_track(draft.conference, draft.spans, span)
+      == every at in ticks.from..ticks.to { draft.running[at] < draft.conference.tracks }
+  }
+
+  if ticks.are_those_in(span, draft.ticks) and draft.ticks.has(span.start) {
+    if every at in ticks.from..ticks.to { draft.running[at] < draft.conference.tracks } {
+      prove every minute in span.start..span.end {
+        timetable.running_at(draft.spans, minute) < draft.conference.tracks
+      } by {
+        no_busier_than_last_tick(draft, span.start, minute)
+      }
+    }
+  }
+}
+
+proof fn no_busier_than_last_tick(draft: Draft, first: Int, minute: Int) {
+  require draft.ticks.has(first), first <= minute
+  decreases minute - first
+  claim any at, tick in draft.ticks {
+    first <= tick <= minute and timetable.running_at(draft.spans, minute) <= draft.running[at]
+  }
+
+  if not draft.ticks.has(minute) {
+    no_busier_than_last_tick(draft, first, minute - 1)
+    placed_sessions_are_possible(draft)
+    prove every time in draft.spans {
+      if time is some(span) { span.start != minute }
+    }
+
+    prove timetable.running_at(draft.spans, minute) <= timetable.running_at(draft.spans, minute - 1)
+  }
+}

@@ -1,0 +1,66 @@
+// What a program leaves open and what it costs, in the spec's own terms: minute by minute, and with
+// no running totals. Only claims use this. `spans` has each session's time, or none if it's out.
+import ./clocks { Span }
+import ./conference { Conference, Session }
+
+// How many sessions are on in this minute.
+pub spec fn running_at(spans: [Span?], minute: Int) -> Int {
+  spans.count(time => time is some(span) and span.start <= minute < span.end)
+}
+
+pub spec fn has_free_track(conference: Conference, spans: [Span?], span: Span) -> Bool {
+  every minute in span.start..span.end { running_at(spans, minute) < conference.tracks }
+}
+
+// The speaker's hours allow every minute.
+pub spec fn is_willing(conference: Conference, id: Int, span: Span) -> Bool {
+  conference.speakers.get(id) is some(speaker) and speaker.allows_session(span)
+}
+
+// None of the speaker's sessions overlaps this span, or leaves too little rest beside it.
+pub spec fn is_rested(conference: Conference, spans: [Span?], id: Int, span: Span) -> Bool {
+  every index, time in spans {
+    if time is some(taken) and speaks_in(conference, id, index) {
+      conference.speakers.get(id) is some(speaker) and speaker.rests_between(taken, span)
+    }
+  }
+}
+
+pub spec fn speaks_in(conference: Conference, id: Int, index: Int) -> Bool {
+  conference.sessions.get(index) is some(session)
+    and any speaker in session.speakers { speaker == id }
+}
+
+// The session could be held then, if nothing else were on.
+pub spec fn is_possible(conference: Conference, session: Session, span: Span) -> Bool {
+  conference.offers(session.minutes, span)
+    and every id in session.speakers { is_willing(conference, id, span) }
+}
+
+// The session could be added to this program then.
+pub spec fn is_open(conference: Conference, spans: [Span?], session: Session, span: Span) -> Bool {
+  is_possible(conference, session, span)
+    and has_free_track(conference, spans, span)
+    and every id in session.speakers { is_rested(conference, spans, id, span) }
+}
+
+pub spec fn burden(conference: Conference, spans: [Span?], region: Int) -> Int {
+  range_list(0, spans.size).sum(index => cost(conference, index, spans[index], region))
+}
+
+pub spec fn cost(conference: Conference, index: Int, time: Span?, region: Int) -> Int {
+  span = time else return 0
+  session = conference.sessions.get(index) else return 0
+  conference.owed(session.audience, span, region)
+}
+
+// Changing one session's time changes a burden by that session's score alone.
+pub proof fn burden_after_move(conference: Conference, spans: [Span?], index: Int, time: Span?) {
+  require 0 <= index < spans.size
+  claim every region in 0..conference.regions.size {
+    burden(conference, spans.with_item_at(index, time), region)
+      == burden(conference, spans, region)
+        - cost(conference, index, spans[index], region)
+        + cost(conference, index, time, region)
+  }
+}
