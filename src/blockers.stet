@@ -1,5 +1,10 @@
 // Why a session isn't in the program, and who makes it impossible.
+part proofs/blockers
+
+import ./clocks { Span }
+import ./conference { Conference, Session }
 import ./draft { Draft }
+import ./timetable
 
 // Speakers who have no time in common, though they would without any one of them.
 pub type Group = List<Size>
@@ -17,32 +22,110 @@ pub fn Reason.groups(self) -> List<Group> {
   }
 }
 
+// The reason is the truth about this session, in the program that `spans` gives.
+pub spec fn Reason.is_true(self, conference: Conference, spans: [Span?], session: Session) -> Bool {
+  is_offered = any span: Span { conference.offers(session.minutes, span) }
+  is_possible = any span: Span { timetable.is_possible(conference, session, span) }
+  has_room = can_meet(conference, spans, session.minutes, [])
+  match self {
+    :too_long => not is_offered
+    :speaker_hours(groups) => is_offered and are_to_blame(groups, conference, [], session)
+    :no_free_track => is_possible and not has_room
+    :speakers_busy(groups) =>
+      is_possible and has_room and are_to_blame(groups, conference, spans, session)
+  }
+}
+
+// Each group is of the session's own speakers, and can't meet, though it could without any one of
+// them. Nobody is named twice, and those who aren't named can meet.
+spec fn are_to_blame(
+  groups: [Group],
+  conference: Conference,
+  spans: [Span?],
+  session: Session,
+) -> Bool {
+  groups.size > 0
+    and are_separate_parts(groups, session.speakers)
+    and every group in groups { is_to_blame(group, conference, spans, session.minutes) }
+    and can_meet(
+      conference,
+      spans,
+      session.minutes,
+      session.speakers.filter(id => not is_named(id, groups)),
+    )
+}
+
+spec fn is_to_blame(group: [Size], conference: Conference, spans: [Span?], minutes: Int) -> Bool {
+  not can_meet(conference, spans, minutes, group) and every id in group {
+    can_meet(conference, spans, minutes, group.filter(other => other != id))
+  }
+}
+
+spec fn is_named(id: Int, groups: [Group]) -> Bool {
+  any group in groups {
+    any member in group { member == id }
+  }
+}
+
+spec fn are_separate_parts(groups: [Group], speakers: [Size]) -> Bool {
+  every later, group in groups {
+    every id in group {
+      speakers.has(id) and every earlier in 0..later { not groups[earlier].has(id) }
+    }
+  }
+}
+
+// There's a time with a free track that all of these people can make.
+spec fn can_meet(conference: Conference, spans: [Span?], minutes: Int, people: [Size]) -> Bool {
+  any span: Span {
+    is_vacant(conference, spans, minutes, span)
+      and every id in people { can_come(conference, spans, id, span) }
+  }
+}
+
+spec fn is_vacant(conference: Conference, spans: [Span?], minutes: Int, span: Span) -> Bool {
+  conference.offers(minutes, span) and timetable.has_free_track(conference, spans, span)
+}
+
+spec fn can_come(conference: Conference, spans: [Span?], id: Int, span: Span) -> Bool {
+  timetable.is_willing(conference, id, span) and timetable.is_rested(conference, spans, id, span)
+}
+
 // Explains a session that fits nowhere in the draft.
 pub fn explain(draft: Draft, index: Size) -> Reason {
+  claim result.is_true(draft.conference, draft.spans, draft.conference.sessions[index])
+
   session = draft.conference.sessions[index]
-  speakers = draft.conference.speakers
   candidates = draft.conference.candidates(session.minutes)
   if candidates.is_empty() { return :too_long }
 
-  by_hours = blocking_groups(
-    session.speakers,
-    candidates.map(span => session.speakers.filter(id => not speakers[id].can_present(span))),
-  )
+  unwilling = absent_by_hours(draft.conference, session, candidates)
+  by_hours = blocking_groups(session.speakers, unwilling)
+  proof groups_are_to_blame(by_hours, draft.conference, [], session, candidates, unwilling)
   if not by_hours.is_empty() { return :speaker_hours(by_hours) }
 
   free = candidates.filter(span => draft.has_free_track(span))
   if free.is_empty() { return :no_free_track }
 
-  busy = blocking_groups(
-    session.speakers,
-    free.map(
-      span => session.speakers.filter(
-        id => not speakers[id].can_present(span) or draft.is_busy(id, span)
-      )
-    ),
-  )
+  unable = absent_from_draft(draft, session, free)
+  busy = blocking_groups(session.speakers, unable)
+  proof groups_are_to_blame(busy, draft.conference, draft.spans, session, free, unable)
   if busy.is_empty() { panic("the search leaves out no session that fits") }
   :speakers_busy(busy)
+}
+
+fn absent_by_hours(conference: Conference, session: Session, times: [Span]) -> List<List<Size>> {
+  claim are_absences(result, conference, [], session, times)
+
+  times.map(span => session.speakers.filter(id => not conference.speakers[id].can_present(span)))
+}
+
+fn absent_from_draft(draft: Draft, session: Session, times: [Span]) -> List<List<Size>> {
+  claim are_absences(result, draft.conference, draft.spans, session, times)
+
+  times.map(span => session.speakers.filter(id => {
+    not draft.conference.speakers[id].can_present(span) or draft.is_busy(id, span)
+  }))
 }
 
 // `absences` has a list for each time, of the speakers who can't make it.
@@ -61,22 +144,35 @@ spec fn is_needed(speaker: Int, group: [Size], absences: [List<Size>]) -> Bool {
   }
 }
 
+spec fn are_blocking_groups(groups: [Group], speakers: [Size], absences: [List<Size>]) -> Bool {
+  are_separate_parts(groups, speakers)
+    and every group in groups {
+      is_blocking(group, absences) and needs_everyone(group, absences)
+    }
+    // Nobody is overlooked: there's a time that only those who are named would miss.
+    and any absent in absences {
+      every speaker in speakers { not absent.has(speaker) or is_named(speaker, groups) }
+    }
+}
+
+spec fn is_blocking(group: [Size], absences: [List<Size>]) -> Bool {
+  every absent in absences {
+    any speaker in group { absent.has(speaker) }
+  }
+}
+
 // Takes out one group after another, until the remaining speakers have a time in common.
 fn blocking_groups(speakers: [Size], absences: [List<Size>]) -> List<Group> {
   require not absences.is_empty()
-  claim every group in result { blocks(group, absences) and needs_everyone(group, absences) }
-
-  // Nobody is overlooked: there's a time that only those who are named would miss.
-  claim any absent in absences {
-    every speaker in speakers {
-      not absent.has(speaker) or any group in result { group.has(speaker) }
-    }
-  }
+  claim are_blocking_groups(result, speakers, absences)
 
   var groups = List<Group>(), remaining = copy speakers
   while blocks(remaining, absences) {
-    invariant every speaker in speakers {
-      remaining.has(speaker) or any group in groups { group.has(speaker) }
+    invariant every speaker in speakers { remaining.has(speaker) or is_named(speaker, groups) }
+    invariant every speaker in remaining { speakers.has(speaker) and not is_named(speaker, groups) }
+    invariant are_separate_parts(groups, speakers)
+    invariant every group in groups {
+      is_blocking(group, absences) and needs_everyone(group, absences)
     }
 
     group = pare_down(remaining, absences)
@@ -91,6 +187,7 @@ fn blocking_groups(speakers: [Size], absences: [List<Size>]) -> List<Group> {
 fn pare_down(speakers: [Size], absences: [List<Size>]) -> Group {
   require blocks(speakers, absences)
   claim blocks(result, absences) and needs_everyone(result, absences)
+  claim every member in result { speakers.has(member) }
 
   var group = copy speakers
   for index, speaker in reverse speakers {

@@ -28,6 +28,13 @@ pub spec fn Plan.accounts_for_every_session(self) -> Bool {
     }
 }
 
+pub spec fn Plan.gives_true_reasons(self) -> Bool {
+  every left_out in @unplaced {
+    @conference.sessions.get(left_out.session) is some(session)
+      and left_out.reason.is_true(@conference, @program.spans(@conference), session)
+  }
+}
+
 // About how many times the search tries a session in a slot, once it has a first program. It isn't
 // a time limit, so that the same brief gives the same plan on every machine.
 pub const default_effort = 20_000_000
@@ -38,6 +45,7 @@ pub fn plan(given: Brief, effort: Size = default_effort) -> Plan {
     result.conference.matches(given) and result.accounts_for_every_session()
   }
 
+  claim if succeeds { result.gives_true_reasons() }
   claim if succeeds {
     result.program.keeps_the_rules(result.conference)
       and result.program.is_scored_by_the_minute(result.conference)
@@ -49,6 +57,11 @@ pub fn plan(given: Brief, effort: Size = default_effort) -> Plan {
 
   var unplaced = List<Unplaced>()
   for session, choice in draft.chosen {
+    invariant every left_out in unplaced {
+      left_out.session < session
+        and left_out.reason.is_true(conference, draft.spans, conference.sessions[left_out.session])
+    }
+
     invariant every wanted, chosen in draft.chosen {
       unplaced.count(left_out => left_out.session == wanted)
         == if wanted < session and chosen is none { 1 } else { 0 }

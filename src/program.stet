@@ -36,7 +36,10 @@ pub type Breach =
 // Checks and scores a proposal, which has a span for each session, or none if it's left out.
 pub fn Program.of(conference: Conference, spans: [Span?]) -> Program {
   require spans.size == conference.sessions.size
-  claim if succeeds { result.holds_just(spans) }
+  claim if succeeds {
+    result.holds_just(spans) and result.spans(conference) == spans
+  }
+
   claim if succeeds {
     result.keeps_the_rules(conference) and result.is_scored_by_the_minute(conference)
   }
@@ -60,6 +63,12 @@ spec fn are_just(sittings: [Sitting], spans: [Span?]) -> Bool {
     and every session, span in spans {
       sittings.count(sitting => sitting.session == session) == if span is none { 0 } else { 1 }
     }
+}
+
+// Each session's time, or none if it's left out.
+pub spec fn Program.spans(self, conference: Conference) -> [Span?] {
+  range_list(0, conference.sessions.size)
+    .map(session => @sittings.first_where(sitting => sitting.session == session)?.span)
 }
 
 pub spec fn Program.keeps_the_rules(self, conference: Conference) -> Bool {

@@ -10,6 +10,8 @@ pub data Arrangement { draft: Draft, is_best: Bool }
 // Whatever the effort, no session that's left out fits, and none that's placed has a fairer time
 // free.
 pub fn arrange(conference: Conference, effort: Size) -> Arrangement {
+  claim identical(result.draft.conference, conference)
+
   var draft = first_draft(conference)
   is_best = exhaustive.improve(edit draft, effort / 5)
   if not is_best {
