@@ -120,6 +120,8 @@ fn ticks_in(ticks: [Int], span: Span) -> Ticks {
 
 // Returns the sessions that have any choice of time, starting with those that have fewest.
 pub fn Draft.hardest_first(self) -> List<Size> {
+  claim every session, own in @choices { own.is_empty() or result.has(session) }
+
   sessions = List.filled_by(@choices.size, session => Size(session))
   possible = sessions.filter(session => not @choices[session].is_empty())
   possible.sorted_by(session => @choices[session].size)
@@ -229,15 +231,46 @@ pub fn Draft.profile_with(self, scores: [Int]) -> Profile {
 
 // Returns the fairest choice that fits a session that isn't placed. A tie goes to the earliest.
 pub fn Draft.fairest_fit(self, session: Size) -> Size? {
+  claim if result is some(index) { index < @choices[session].size }
+  claim if @spans[session] is none {
+    timetable.is_best_time(@conference, @spans, session, @time_of(session, result))
+  }
+
   var best: (Size, Profile)? = none
   for index, choice in @choices[session] {
+    invariant if best is some((at, profile)) {
+      at < index and profile.describes(@conference.regions, @burdens_with(session, at))
+    }
+
+    invariant every tried in 0..index {
+      if @is_open(session, tried) { best is some((at, _)) and @prefers(session, at, tried) }
+    }
+
     if not @fits(session, choice) { continue }
     profile = @profile_with(choice.scores)
+    proof if best is some((at, to_beat)) {
+      compare_choices(self, session, at, to_beat, index, profile)
+    }
+
     if best is some((_, to_beat)) and not profile.is_fairer(to_beat) { continue }
     best = (index, profile)
   }
 
-  (try best).0
+  found = best.map(((index, _)) => index)
+  proof best_choice_is_best_time(self, session, found)
+  found
+}
+
+// Gives a session its fairest free time, and returns true if that changed anything.
+pub fn Draft.refit(edit self, session: Size) -> Bool {
+  claim if not result {
+    @spans == old @spans and timetable.is_settled(@conference, @spans, session)
+  }
+
+  before = @chosen[session]
+  @lift(session)
+  if @fairest_fit(session) is some(choice) { @place(session, choice) }
+  @chosen[session] != before
 }
 
 // How good a draft is.

@@ -7,6 +7,7 @@ import ./brief { Brief }
 import ./conference { Conference }
 import ./program { Program }
 import ./search
+import ./timetable
 
 pub data Unplaced { session: Size, reason: Reason }
 
@@ -46,6 +47,10 @@ pub fn plan(given: Brief, effort: Size = default_effort) -> Plan {
   }
 
   claim if succeeds { result.gives_true_reasons() }
+  claim if succeeds {
+    timetable.are_settled(result.conference, result.program.spans(result.conference))
+  }
+
   claim if succeeds {
     result.program.keeps_the_rules(result.conference)
       and result.program.is_scored_by_the_minute(result.conference)

@@ -37,6 +37,13 @@ spec fn is_better_above(bar: Load, regions: [Region], burdens: [Int], others: [I
   }
 }
 
+// The same loads are borne, though perhaps by different regions.
+pub spec fn shares_alike(regions: [Region], burdens: [Int], others: [Int]) -> Bool {
+  every bar: Load {
+    worse_off(regions, burdens, bar) == worse_off(regions, others, bar)
+  }
+}
+
 // Every region's load, heaviest first.
 pub type Profile { loads: List<Load> }
   claim every later, load in @loads {
@@ -112,10 +119,14 @@ pub proof fn ranks_agree_with_counts(
 ) {
   require first.describes(regions, burdens), second.describes(regions, others)
   claim first.outranks(second) == shares_better(regions, burdens, others)
+  claim first.outranks(second)
+    or shares_better(regions, others, burdens)
+    or shares_alike(regions, burdens, others)
 
   rank = first_difference(first, second, 0)
   if rank == regions.size {
-    prove every bar: Load { second.above(bar) <= first.above(bar) } by {
+    prove every bar: Load { second.above(bar) == first.above(bar) } by {
+      no_more_above(first, second, rank, bar)
       no_more_above(second, first, rank, bar)
     }
   } else if second.loads[rank].is_heavier(first.loads[rank]) {
@@ -128,8 +139,13 @@ pub proof fn ranks_agree_with_counts(
   }
 }
 
-// Fairness can't go round in a circle, so a time that's no fairer than one that was beaten is no
-// fairer than the winner.
+// Of two ways to share the burden, at most one is the fairer.
+pub proof fn fairer_is_strict(regions: [Region], burdens: [Int], others: [Int]) {
+  require shares_better(regions, burdens, others) or shares_alike(regions, burdens, others)
+  claim not shares_better(regions, others, burdens)
+}
+
+// Fairness can't go round in a circle.
 pub proof fn fairer_is_transitive(regions: [Region], best: [Int], middle: [Int], worst: [Int]) {
   require shares_better(regions, best, middle), shares_better(regions, middle, worst)
   claim shares_better(regions, best, worst)

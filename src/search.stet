@@ -3,6 +3,7 @@ import ./conference { Conference }
 import ./draft { Draft }
 import ./exhaustive
 import ./reshuffle
+import ./timetable
 
 // `is_best` says that every other program was ruled out.
 pub data Arrangement { draft: Draft, is_best: Bool }
@@ -11,6 +12,7 @@ pub data Arrangement { draft: Draft, is_best: Bool }
 // free.
 pub fn arrange(conference: Conference, effort: Size) -> Arrangement {
   claim identical(result.draft.conference, conference)
+  claim timetable.are_settled(conference, result.draft.spans)
 
   var draft = first_draft(conference)
   is_best = exhaustive.improve(edit draft, effort / 5)
@@ -40,14 +42,18 @@ fn first_draft(conference: Conference) -> Draft {
 // Gives each session in turn its fairest free time, until none can be added or moved for the
 // better.
 fn settle(edit draft: Draft, order: [Size]) {
+  claim every session in order { timetable.is_settled(draft.conference, draft.spans, session) }
+
   loop {
-    before = copy draft.chosen
-    for session in order {
-      draft.lift(session)
-      if draft.fairest_fit(session) is some(choice) { draft.place(session, choice) }
+    var has_changed = false
+    for at, session in order {
+      invariant has_changed
+        or every done in order[..at] { timetable.is_settled(draft.conference, draft.spans, done) }
+
+      if draft.refit(session) { has_changed = true }
     }
 
     // This ends, since each move adds a session, is fairer, or is as fair and earlier.
-    if draft.chosen == before { return }
+    if not has_changed { return }
   }
 }

@@ -2,6 +2,7 @@
 // no running totals. Only claims use this. `spans` has each session's time, or none if it's out.
 import ./clocks { Span }
 import ./conference { Conference, Session }
+import ./fairness
 
 // How many sessions are on in this minute.
 pub spec fn running_at(spans: [Span?], minute: Int) -> Int {
@@ -52,6 +53,52 @@ pub spec fn cost(conference: Conference, index: Int, time: Span?, region: Int) -
   span = time else return 0
   session = conference.sessions.get(index) else return 0
   conference.owed(session.audience, span, region)
+}
+
+// Each region's burden, if this session had this time and the others stayed where they are.
+pub spec fn burdens_with(conference: Conference, spans: [Span?], index: Int, span: Span) -> [Int] {
+  require 0 <= index < spans.size
+
+  range_list(0, conference.regions.size)
+    .map(region => burden(conference, spans.with_item_at(index, span), region))
+}
+
+// For this session, `span` is fairer than `other`, or else as fair and no later.
+pub spec fn is_preferred(
+  conference: Conference,
+  spans: [Span?],
+  index: Int,
+  span: Span,
+  other: Span,
+) -> Bool {
+  require 0 <= index < spans.size
+
+  here = burdens_with(conference, spans, index, span)
+  there = burdens_with(conference, spans, index, other)
+  fairness.shares_better(conference.regions, here, there)
+    or (fairness.shares_alike(conference.regions, here, there) and span.start <= other.start)
+}
+
+// `time` is the best that's open to a session that isn't in `others`, and is none only if no time
+// is.
+pub spec fn is_best_time(conference: Conference, others: [Span?], index: Int, time: Span?) -> Bool {
+  0 <= index < others.size
+    and conference.sessions.get(index) is some(session)
+    and every other: Span {
+      if is_open(conference, others, session, other) {
+        time is some(span) and is_preferred(conference, others, index, span, other)
+      }
+    }
+}
+
+// This session couldn't be added if it's out, or moved for the better if it's in.
+pub spec fn is_settled(conference: Conference, spans: [Span?], index: Int) -> Bool {
+  0 <= index < spans.size
+    and is_best_time(conference, spans.with_item_at(index, none), index, spans[index])
+}
+
+pub spec fn are_settled(conference: Conference, spans: [Span?]) -> Bool {
+  every index in 0..conference.sessions.size { is_settled(conference, spans, index) }
 }
 
 // Changing one session's time changes a burden by that session's score alone.

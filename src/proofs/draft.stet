@@ -121,3 +121,108 @@ proof fn no_busier_than_last_tick(draft: Draft, first: Int, minute: Int) {
     prove timetable.running_at(draft.spans, minute) <= timetable.running_at(draft.spans, minute - 1)
   }
 }
+
+spec fn Draft.has_choice(self, session: Int, index: Int) -> Bool {
+  0 <= session < @choices.size and 0 <= index < @choices[session].size
+}
+
+spec fn Draft.time_of(self, session: Int, chosen: Size?) -> Span? {
+  if chosen is some(index) and @has_choice(session, index) {
+    @choices[session][index].span
+  } else {
+    none
+  }
+}
+
+spec fn Draft.is_open(self, session: Int, index: Int) -> Bool {
+  @has_choice(session, index)
+    and timetable.is_open(
+      @conference,
+      @spans,
+      @conference.sessions[session],
+      @choices[session][index].span,
+    )
+}
+
+spec fn Draft.burdens_with(self, session: Int, index: Int) -> [Int] {
+  require @has_choice(session, index)
+
+  fairness.plus(@burdens, @choices[session][index].scores)
+}
+
+spec fn Draft.is_fairer(self, session: Int, index: Int, other: Int) -> Bool {
+  @has_choice(session, index)
+    and @has_choice(session, other)
+    and fairness.shares_better(
+      @conference.regions,
+      @burdens_with(session, index),
+      @burdens_with(session, other),
+    )
+}
+
+spec fn Draft.prefers(self, session: Int, index: Int, other: Int) -> Bool {
+  @has_choice(session, index)
+    and @has_choice(session, other)
+    and (@is_fairer(session, index, other)
+      or index <= other
+        and fairness.shares_alike(
+          @conference.regions,
+          @burdens_with(session, index),
+          @burdens_with(session, other),
+        ))
+}
+
+// The later choice takes over from the best so far only if it's fairer, and then it beats all that
+// the best had seen off.
+proof fn compare_choices(
+  draft: Draft,
+  session: Int,
+  best: Int,
+  to_beat: Profile,
+  later: Int,
+  profile: Profile,
+) {
+  require draft.has_choice(session, best), draft.has_choice(session, later), best < later
+  require to_beat.describes(draft.conference.regions, draft.burdens_with(session, best))
+  require profile.describes(draft.conference.regions, draft.burdens_with(session, later))
+  claim profile.outranks(to_beat) or draft.prefers(session, best, later)
+  claim every tried in 0..later {
+    if profile.outranks(to_beat) and draft.prefers(session, best, tried) {
+      draft.prefers(session, later, tried)
+    }
+  }
+
+  regions = draft.conference.regions
+  (held, offered) = (draft.burdens_with(session, best), draft.burdens_with(session, later))
+  fairness.ranks_agree_with_counts(regions, profile, offered, to_beat, held)
+  prove every tried in 0..later {
+    if profile.outranks(to_beat) and draft.is_fairer(session, best, tried) {
+      draft.is_fairer(session, later, tried)
+    }
+  } by {
+    fairness.fairer_is_transitive(regions, offered, held, draft.burdens_with(session, tried))
+  }
+}
+
+proof fn best_choice_is_best_time(draft: Draft, session: Int, best: Size?) {
+  require 0 <= session < draft.choices.size
+  require if best is some(index) { draft.has_choice(session, index) }
+  require every tried in 0..draft.choices[session].size {
+    if draft.is_open(session, tried) {
+      best is some(index) and draft.prefers(session, index, tried)
+    }
+  }
+
+  claim if draft.spans[session] is none {
+    timetable.is_best_time(draft.conference, draft.spans, session, draft.time_of(session, best))
+  }
+
+  if draft.spans[session] is none {
+    prove every index, choice in draft.choices[session] {
+      draft.burdens_with(session, index)
+        == timetable.burdens_with(draft.conference, draft.spans, session, choice.span)
+    } by {
+      timetable.burden_after_move(draft.conference, draft.spans, session, choice.span)
+    }
+  }
+}
