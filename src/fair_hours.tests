@@ -34,3 +34,43 @@ test "nobody is blamed when the tracks are full" {
 test "a conference with no sessions burdens nobody" {
   expect plan(east_and_west([], [slot("06T12:00", 1)])).program.burdens == [0, 0]
 }
+
+test "a burden may reach the largest Int, and a brief whose burden could pass it is refused" {
+  var given = east_and_west([session("a")], [slot("06T00:00", 1)])
+  given.regions["West"].past_burden = Int.max_value() - 60
+  expect plan(given).program.burdens == [60, 0]
+
+  given.regions["West"].past_burden += 1
+  expect plan(given) fails conference.Mistake { .. }
+}
+
+test "the worst hour counts toward that limit, whichever day and hour it's in" {
+  var given = east_and_west([session("a")], [slot("06T00:00", 1)])
+  (hour, too_much) = (each(0, 23), Int.max_value() / 60 + 1)
+  if each(true, false) {
+    given.discomfort.weekend[hour] = too_much
+  } else {
+    given.discomfort.weekday[hour] = too_much
+  }
+
+  expect plan(given) fails conference.Mistake { .. }
+}
+
+test "sessions that are too costly only together are refused" {
+  var given = east_and_west([session("a"), session("b")], [slot("06T00:00", 2)])
+  given.discomfort.weekday[0] = Int.max_value() / 120
+  expect plan(given).unplaced.is_empty()
+
+  given.discomfort.weekday[0] += 1
+  expect plan(given) fails conference.Mistake { .. }
+}
+
+test "a conference with no regions still gets a program" {
+  var given = east_and_west([session("a")], [slot("06T00:00", 2)])
+  given.sessions[0].audience.clear()
+  given.regions.clear()
+  given.places.clear()
+  given.speakers.clear()
+  expect plan(given).program.sittings.map(sitting => sitting.span)
+    == [samples.span_at("2027-01-06T00:00", 60)]
+}

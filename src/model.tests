@@ -3,8 +3,11 @@
 import random
 import time
 import ./brief { Brief, Session, UtcOffset }
+import ./clocks { Span }
+import ./conference { Conference }
 import ./fair_hours { Plan }
 import ./places { Discomfort, Weekday }
+import ./program { Program }
 import ./speakers { Hours }
 
 // Each session's start, or none if it's left out.
@@ -29,10 +32,11 @@ fn scores(given: Brief, session: Session, start: Moment) -> List<Int> {
   var totals = Map.of(given.regions.keys(), name => (name, 0))
   for name, people in session.audience {
     place = given.places[name]
+    discomfort = place.discomfort else given.discomfort
     for now in minutes_of(start, session.minutes) {
       wall = wall_clock(place, now)
       is_weekend = place.weekend.any(day => Int(day) + 1 == time.date(wall).weekday())
-      rates = if is_weekend { given.discomfort.weekend } else { given.discomfort.weekday }
+      rates = if is_weekend { discomfort.weekend } else { discomfort.weekday }
       totals[place.region] += people * rates[time.time_of_day(wall).hour]
     }
   }
@@ -164,7 +168,8 @@ fn expect_sound(given: Brief, plan: Plan) {
     open = openings(given, starts, sitting.session)
     expect open.has(start)
     expect open.all(
-      other => rank(given, starts) <= rank(given, moved(starts, sitting.session, other))
+      other => (rank(given, starts), start)
+        <= (rank(given, moved(starts, sitting.session, other)), other)
     )
     expect sitting.scores == scores(given, given.sessions[sitting.session], start)
     for region, score in sitting.scores { burdens[region] += score }
@@ -224,12 +229,8 @@ fn expect_fair_blame(
 
 // Makes a brief of about two days, with odd offsets, clock changes and speakers who are shared.
 fn random_brief(seed: Int, session_count: Size, slot_count: Size) -> Brief {
-  var rng = random.new(seed), discomfort = Discomfort { weekday: [0; 24], weekend: [0; 24] }
-  for hour in 0..24 {
-    discomfort.weekday[hour] = rng.below(6)
-    discomfort.weekend[hour] = rng.below(10)
-  }
-
+  var rng = random.new(seed)
+  discomfort = random_discomfort(edit rng)
   opening = Moment.epoch() + 24h * rng.between(-9, 9)
   slots = List.filled_by(slot_count, _ => brief.Slot {
     start: opening + 15m * rng.below(150),
@@ -266,6 +267,7 @@ fn random_brief(seed: Int, session_count: Size, slot_count: Size) -> Brief {
       offset: UtcOffset { minutes: offset },
       changes: [change],
       weekend: rng.sample(Weekday.all, 2),
+      discomfort: if rng.chance(0.25) { random_discomfort(edit rng) } else { none },
     }
 
     given.speakers["speaker {index}"] = brief.Speaker {
@@ -289,6 +291,16 @@ fn random_brief(seed: Int, session_count: Size, slot_count: Size) -> Brief {
   given
 }
 
+fn random_discomfort(edit rng: random.Rng) -> Discomfort {
+  var discomfort = Discomfort { weekday: [0; 24], weekend: [0; 24] }
+  for hour in 0..24 {
+    discomfort.weekday[hour] = rng.below(6)
+    discomfort.weekend[hour] = rng.below(10)
+  }
+
+  discomfort
+}
+
 fn random_hours(edit rng: random.Rng, shortest: Int, longest: Int) -> Hours {
   from = 15 * rng.below(96)
   Hours { from, to: (from + rng.between(shortest, longest)) % 1440 }
@@ -309,6 +321,35 @@ test "a crowded conference keeps every rule, however little effort is spent" (
 ) {
   given = random_brief(seed, 14, 8)
   expect_sound(given, fair_hours.plan(given, 20 * Int(effort)))
+}
+
+// The proofs say that what's accepted keeps the rules, which refusing everything would do too.
+test "a session can be added to a program by hand exactly when the model has room for it" (
+  seed: Int,
+) {
+  given = random_brief(seed, 14, 8)
+  conference = Conference.of(given)
+  var rng = random.new(seed), starts: Starts = given.sessions.map(_ => none)
+  for index, session in given.sessions {
+    times = offered(given, session)
+    open = openings(given, starts, index)
+    for start in times + times.map(each => each + 1m) {
+      expect is_accepted(conference, moved(starts, index, start)) == open.has(start)
+    }
+
+    starts[index] = rng.choice(open)
+  }
+}
+
+fn is_accepted(conference: Conference, starts: Starts) -> Bool {
+  var spans: List<Span?> = starts.map(_ => none)
+  for index, session in conference.sessions {
+    start = (starts[index] else continue).seconds() / 60
+    spans[index] = Span { start, end: start + session.minutes }
+  }
+
+  _ = Program.of(conference, spans) catch _ { return false }
+  true
 }
 
 test "the generated briefs reach every reason for leaving a session out" {

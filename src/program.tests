@@ -41,3 +41,9 @@ test "a speaker can't be in two tracks at once, or have a short night" {
   expect propose([(4, "26T20:00"), (0, "27T08:30")]) fails Breach.overlap_or_short_rest(4, 0, 2)
   expect propose([(4, "26T20:00"), (0, "27T09:00")]).sittings.size == 2
 }
+
+test "a session can't be given more or less than its length" {
+  conference = Conference.of(Brief.from_json(samples.meeting))
+  spans: List<Span?> = [span_at("2027-03-26T14:00", each(59, 61)), none, none, none, none]
+  expect Program.of(conference, spans) fails Breach.not_offered(0)
+}
