@@ -34,6 +34,8 @@ test "numbers that can't be kept exactly are refused" {
   huge = Int.max_value()
   too_large = `region "Asia and Pacific": its numbers are too large to add up exactly`
   expect mistake_after("26T00:00:00Z", "26T00:00:30Z") == "slot 1: a time has to be a whole minute"
+  expect mistake_after("28T01:00:00Z", "28T01:00:00.5Z")
+    == `place "Berlin": a time has to be a whole minute`
   expect mistake_after("4320", "{huge}") == "slot 1: it ends after the year 9999"
   expect mistake_after("30000", "{huge}") == too_large
   expect mistake_after(`"Delhi": 160`, "\"Delhi\": {huge / 200}") == too_large

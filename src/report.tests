@@ -16,3 +16,9 @@ test "a plan from the first or last day that a brief can name is printed" {
   expect as_text(plan).contains("{day} 22:00       60      1  a        Ann ({weekday} 22:00)\n")
   expect as_json(plan).contains("\"end\": \"{day}T23:00:00.000Z\"")
 }
+
+test "a speaker's local time follows their clock's changes" {
+  greta = Conference.of(Brief.from_json(meeting)).speakers[2]
+  expect with_local_time(greta, samples.minute("2027-03-27T22:30")) == "Greta (sat 23:30)"
+  expect with_local_time(greta, samples.minute("2027-03-28T22:30")) == "Greta (mon 00:30)"
+}

@@ -70,3 +70,23 @@ test "a large, overbooked conference keeps the sessions that are listed first" {
   kept = program_for(east_and_west(sessions, [slot("06T00:00", 100)])).sittings
   expect kept.size == 100 and kept.all(sitting => sitting.session < 100)
 }
+
+test "a conference of seven sessions is searched in full" {
+  sessions = List.filled_by(7, index => session("{index}"))
+  expect arrange(Conference.of(east_and_west(sessions, [slot("06T03:00", 7)])), 1_000_000).is_best
+}
+
+test "effort makes a conference that's too large to search in full fairer" {
+  var given = Brief.from_json(samples.meeting)
+  given.sessions = List.filled_by(45, index => brief.Session {
+    ..given.sessions[index % 3],
+    title: "{index}",
+    speakers: [],
+  })
+
+  conference = Conference.of(given)
+  first = arrange(conference, 0).draft.snapshot().standing
+  improved = arrange(conference, 200_000).draft.snapshot().standing
+  expect first.count() == 45 and improved.count() == 45
+  expect improved.profile.is_fairer(first.profile)
+}
