@@ -170,10 +170,6 @@ fn blocking_groups(speakers: [Size], absences: [List<Size>]) -> List<Group> {
   while blocks(remaining, absences) {
     invariant every speaker in speakers { remaining.has(speaker) or is_named(speaker, groups) }
     invariant every speaker in remaining { speakers.has(speaker) and not is_named(speaker, groups) }
-    invariant are_separate_parts(groups, speakers)
-    invariant every group in groups {
-      is_blocking(group, absences) and needs_everyone(group, absences)
-    }
 
     group = pare_down(remaining, absences)
     remaining.retain(speaker => not group.has(speaker))

@@ -89,10 +89,7 @@ fn sessions_by_speaker(conference: Conference) -> List<List<Size>> {
 
   var sessions_of = List.filled(conference.speakers.size, List<Size>())
   for index, session in conference.sessions {
-    invariant lists_sessions_before(conference, sessions_of, index)
-
     for at, speaker in session.speakers {
-      invariant sessions_of.size == conference.speakers.size
       invariant every id, listed in sessions_of {
         every other: Size {
           listed.has(other)

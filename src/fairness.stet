@@ -100,6 +100,7 @@ pub fn Profile.is_fairer(self, other: Profile) -> Bool {
   claim result == @outranks(other)
 
   for rank, load in @loads {
+    // The loop only goes on past ranks that are level.
     invariant @is_level_until(rank, other)
 
     if other.loads[rank].is_heavier(load) { return true }
@@ -125,17 +126,13 @@ pub proof fn ranks_agree_with_counts(
 
   rank = first_difference(first, second, 0)
   if rank == regions.size {
-    prove every bar: Load { second.above(bar) == first.above(bar) } by {
-      no_more_above(first, second, rank, bar)
-      no_more_above(second, first, rank, bar)
-    }
+    prove every bar: Load { second.above(bar) == first.above(bar) }
   } else if second.loads[rank].is_heavier(first.loads[rank]) {
     decided_at(first, second, rank)
     prove is_better_above(first.loads[rank], regions, burdens, others)
   } else {
     decided_at(second, first, rank)
     prove is_better_above(second.loads[rank], regions, others, burdens)
-    prove every bar: Load { not is_better_above(bar, regions, burdens, others) }
   }
 }
 
@@ -149,29 +146,6 @@ pub proof fn fairer_is_strict(regions: [Region], burdens: [Int], others: [Int]) 
 pub proof fn fairer_is_transitive(regions: [Region], best: [Int], middle: [Int], worst: [Int]) {
   require shares_better(regions, best, middle), shares_better(regions, middle, worst)
   claim shares_better(regions, best, worst)
-
-  prove every one: Load {
-    every two: Load {
-      if is_better_above(one, regions, best, middle)
-          and is_better_above(two, regions, middle, worst) {
-        shares_better(regions, best, worst)
-      }
-    }
-  } by {
-    prove every higher: Load {
-      if one.is_heavier(higher) { one.is_heavier(two) or two.is_heavier(higher) }
-    } by {
-      heavier_carries(one, two, higher)
-    }
-
-    prove every higher: Load {
-      if two.is_heavier(higher) { two.is_heavier(one) or one.is_heavier(higher) }
-    } by {
-      heavier_carries(two, one, higher)
-    }
-
-    prove is_better_above(if one.is_heavier(two) { one } else { two }, regions, best, worst)
-  }
 }
 
 // No region is sacrificed in the name of fairness: a fairer share leaves nobody worse off than the

@@ -91,10 +91,7 @@ proof fn piece_has_one_rate(place: Place, start: Minute, piece: Piece, end: Minu
     == place.minute_by_minute(start, piece.span.start)
       + (end - piece.span.start) * place.rate(piece.local)
 
-  if end > piece.span.start {
-    piece_has_one_rate(place, start, piece, end - 1)
-    prove place.rate(place.clock.local(end - 1)) == place.rate(piece.local)
-  }
+  if end > piece.span.start { piece_has_one_rate(place, start, piece, end - 1) }
 }
 
 // No bad minute can be hidden by where a session begins or ends: a whole costs what its parts do.

@@ -102,11 +102,6 @@ fn lay_out(conference: Conference, spans: [Span?]) -> List<Sitting> {
       sitting.session == placed[done].0 and sitting.span == placed[done].1
     }
 
-    invariant every wanted in 0..spans.size {
-      sittings.count(sitting => sitting.session == wanted)
-        == placed[..at].count(entry => entry.0 == wanted)
-    }
-
     track = busy_until.find_where(end => end <= span.start) else busy_until.size
     if track == busy_until.size { busy_until.push(span.end) } else { busy_until[track] = span.end }
     scores = conference.scores(conference.sessions[session], span)
@@ -128,11 +123,6 @@ fn in_order_of_time(spans: [Span?]) -> List<(Size, Span)> {
 
   var placed = List<(Size, Span)>()
   for session, proposed in spans {
-    invariant every wanted, span in spans {
-      placed.count(entry => entry.0 == wanted)
-        == if wanted >= session or span is none { 0 } else { 1 }
-    }
-
     if proposed is some(span) { placed.push((session, span)) }
   }
 

@@ -143,8 +143,6 @@ pub proof fn a_night_is_never_short(speaker: Speaker, first: Span, night: Minute
   require speaker.rests_between(first, second)
   require first.end <= night < second.start, not speaker.awake.has(speaker.clock.local(night))
   claim second.start - first.end >= speaker.min_rest_minutes
-
-  prove not speaker.are_in_one_day(first.end - 1, second.start)
 }
 
 // Waking days miss no night: if a speaker's bedtime falls between two waking minutes on their

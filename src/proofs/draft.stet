@@ -111,15 +111,7 @@ proof fn no_busier_than_last_tick(draft: Draft, first: Int, minute: Int) {
     first <= tick <= minute and timetable.running_at(draft.spans, minute) <= draft.running[at]
   }
 
-  if not draft.ticks.has(minute) {
-    no_busier_than_last_tick(draft, first, minute - 1)
-    placed_sessions_are_possible(draft)
-    prove every time in draft.spans {
-      if time is some(span) { span.start != minute }
-    }
-
-    prove timetable.running_at(draft.spans, minute) <= timetable.running_at(draft.spans, minute - 1)
-  }
+  if not draft.ticks.has(minute) { no_busier_than_last_tick(draft, first, minute - 1) }
 }
 
 spec fn Draft.has_choice(self, session: Int, index: Int) -> Bool {

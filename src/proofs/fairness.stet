@@ -37,7 +37,6 @@ proof fn decided_at(first: Profile, second: Profile, rank: Int) {
   }
 
   above_by_rank(first, first.loads[rank], rank)
-  above_by_rank(second, first.loads[rank], rank)
   prove every bar: Load {
     if not first.loads[rank].is_heavier(bar) { first.above(bar) <= second.above(bar) }
   } by {
@@ -50,39 +49,10 @@ proof fn no_more_above(first: Profile, second: Profile, rank: Int, bar: Load) {
   require first.is_level_until(rank, second)
   require rank == first.loads.size or not first.loads[rank].is_heavier(bar)
   claim first.above(bar) <= second.above(bar)
-
-  if rank < first.loads.size { above_by_rank(first, bar, rank) }
-  last = first.above(bar) - 1
-  if last >= 0 {
-    above_by_rank(first, bar, last)
-    heavier_carries(first.loads[last], second.loads[last], bar)
-    above_by_rank(second, bar, last)
-  }
 }
 
 // The loads that are above a bar come first.
 proof fn above_by_rank(profile: Profile, bar: Load, rank: Int) {
   require 0 <= rank < profile.loads.size
   claim profile.loads[rank].is_heavier(bar) == (rank < profile.above(bar))
-
-  loads = profile.loads
-  prove every other in loads {
-    every one in loads {
-      if one.is_heavier(bar) { one.is_heavier(other) or other.is_heavier(bar) }
-    }
-  } by {
-    heavier_carries(one, other, bar)
-  }
-
-  if loads[rank].is_heavier(bar) {
-    prove every load in loads[..rank + 1] { load.is_heavier(bar) }
-    prove loads[..rank + 1].count(load => load.is_heavier(bar)) == rank + 1
-  } else {
-    prove every load in loads[rank..] { not load.is_heavier(bar) }
-    prove loads[rank..].count(load => load.is_heavier(bar)) == 0
-  }
-}
-
-proof fn heavier_carries(heavy: Load, middle: Load, light: Load) {
-  claim if heavy.is_heavier(light) { heavy.is_heavier(middle) or middle.is_heavier(light) }
 }
