@@ -80,20 +80,39 @@ Groups don't overlap. Where several sets of people would explain a session, one 
 
 ## What's proved, checked and tested
 
-Proved for every input:
-- A session's score for a region equals the minute-by-minute sum over its audience there, through
-  any clock change. Looking up one minute's rate, by its hour and weekday, is only tested.
+The proofs run from a `Brief` to the `Plan` that `fair_hours.plan` returns. They don't say that a
+call returns one: it could refuse the brief, panic or never end, and only tests show that it doesn't.
+
+Proved of every plan:
+- Its conference says what the brief does: the same speakers' hours and rest, clocks, weekends,
+  tables, regions, sessions, audiences, slots and tracks.
+- Each session is either placed or explained, exactly once. The program is in order of time.
+- A session's score for a region equals the minute-by-minute sum over its audience there, by the
+  local hour and day of the week, through any clock change.
 - Each region's burden equals the sum of its sessions' scores exactly.
-- The tests of a speaker's hours and rest accept a time exactly when every minute of it keeps the rule.
-- Given who can't make each time, a named group rules out every time, it wouldn't without any one
-  of its members, and the unnamed speakers have a time in common. Gathering who can't make each time
-  is only tested.
+- With the other sessions left where they are, none that's out could be added, and none that's in
+  could move to a fairer time, or to an earlier one that's as fair. That doesn't make it the best
+  program, which may take moving several.
+- Each reason for leaving a session out is true of this program. A named group is of that session's
+  speakers, rules out every time, and wouldn't without any one of its members. Nobody is named twice,
+  and the unnamed speakers have a time in common.
+
+Proved of the parts:
+- A program from `Program.of` holds just the sessions and times that it was given.
+- Programs are compared as "How times are chosen" says. Fairness can't go round in a circle, and a
+  fairer share leaves no region worse off than the worst off was.
+- The tests of a speaker's hours and rest accept a time exactly when every minute of it keeps the
+  rule. Whatever a speaker's clock does, a night between two sessions means their full rest.
 
 Checked on every call, by a check that's proved to let no breach through: no speaker is on in their
 forbidden hours, loses their rest or is in two sessions at once, and each session is inside a slot,
-alone on its track. The check and its proof share the definitions of being in a range of hours or in
-a slot, which are only tested. The search isn't proved, so if it broke a rule, the call would panic.
+alone on its track. The search isn't proved to keep these rules, so if it broke one, the call would
+panic.
 
-Only tested, against a slow model that tries every program, and by a script on 1,000 sessions: that
-the program is as full and fair as described, and that each session is either placed or explained.
-Reading the brief and printing the plan are tested on examples.
+Only tested:
+- That `is_best` is true only of the best program, and that a small conference gets it, against a
+  slow model that tries every program of four sessions.
+- How full and fair a large conference's program is, on examples and by a script on 1,000 sessions.
+- That `Program.of` accepts every program that keeps the rules, against the same model.
+- Which briefs are refused, reading the JSON, printing the plan, and the command's options and exit
+  codes, on examples.
