@@ -94,13 +94,15 @@ Proved of every plan:
   could move to a fairer time, or to an earlier one that's as fair. That doesn't make it the best
   program, which may take moving several.
 - Each reason for leaving a session out is true of this program. A named group is of that session's
-  speakers, rules out every time, and wouldn't without any one of its members. Nobody is named twice,
+  speakers, rules out every time, and wouldn't without any one of its members. Groups don't overlap,
   and the unnamed speakers have a time in common.
 
 Proved of the parts:
 - A program from `Program.of` holds just the sessions and times that it was given.
-- Programs are compared as "How times are chosen" says. Fairness can't go round in a circle, and a
-  fairer share leaves no region worse off than the worst off was.
+- Given two programs' sessions and loads, they're compared as "How times are chosen" says. How the
+  search gathers and uses those is only tested.
+- Fairness can't go round in a circle, and a fairer share leaves no region worse off than the worst
+  off was.
 - The tests of a speaker's hours and rest accept a time exactly when every minute of it keeps the
   rule. Whatever a speaker's clock does, a night between two sessions means their full rest.
 
