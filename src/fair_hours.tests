@@ -31,6 +31,18 @@ test "nobody is blamed when the tracks are full" {
     == [Unplaced { session: 1, reason: :no_free_track }]
 }
 
+test "a large conference doesn't drop an early session to keep a late one" {
+  // There's room for the first 72. Those with no speaker would like Ann's hours, but can do
+  // without.
+  sessions = List.filled_by(150, index => brief.Session {
+    ..session("{index}", if index < 36 { [] } else { ["Ann"] }),
+    audience: Map.of_pairs([("West", 1)]),
+  })
+
+  unplaced = left_out(sessions, [brief.Slot { ..slot("06T00:00", 72), every: 5 }])
+  expect unplaced.map(each => each.session) == List.filled_by(78, index => Size(72 + index))
+}
+
 test "a conference with no sessions burdens nobody" {
   expect plan(east_and_west([], [slot("06T12:00", 1)])).program.burdens == [0, 0]
 }
