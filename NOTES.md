@@ -22,6 +22,7 @@
 6. No session could move to a free time that's fairer to the regions that have suffered most.
 7. Every session is either in the program or reported with the reason, and nobody is blamed for a
    session unless they're part of what blocks it.
+8. No session is left out that could be held in place of one that's listed later.
 
 ## Other rules
 - Rest is elapsed time, so a night on which the clocks go forward still has all of it.

@@ -52,6 +52,10 @@ pub fn plan(given: Brief, effort: Size = default_effort) -> Plan {
   }
 
   claim if succeeds {
+    timetable.respects_the_order(result.conference, result.program.spans(result.conference))
+  }
+
+  claim if succeeds {
     result.program.keeps_the_rules(result.conference)
       and result.program.is_scored_by_the_minute(result.conference)
   }

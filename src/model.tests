@@ -141,7 +141,7 @@ fn every_program(given: Brief) -> List<Starts> {
   programs
 }
 
-fn moved(take starts: Starts, index: Int, start: Moment) -> Starts {
+fn moved(take starts: Starts, index: Int, start: Moment?) -> Starts {
   starts[index] = start
   starts
 }
@@ -180,6 +180,10 @@ fn expect_sound(given: Brief, plan: Plan) {
   for left_out in plan.unplaced {
     expect openings(given, starts, left_out.session).is_empty()
     expect_true_reason(given, starts, left_out)
+    for later in left_out.session + 1..starts.size {
+      if starts[later] is none { continue }
+      expect openings(given, moved(starts, later, none), left_out.session).is_empty()
+    }
   }
 }
 

@@ -101,6 +101,21 @@ pub spec fn are_settled(conference: Conference, spans: [Span?]) -> Bool {
   every index in 0..conference.sessions.size { is_settled(conference, spans, index) }
 }
 
+// This session is in the program, or else couldn't be held in place of any one that's listed later.
+pub spec fn has_had_its_turn(conference: Conference, spans: [Span?], index: Int) -> Bool {
+  0 <= index < spans.size
+    and conference.sessions.get(index) is some(session)
+    and (spans[index] is not none or every later in index + 1..spans.size {
+      every span: Span {
+        not is_open(conference, spans.with_item_at(later, none), session, span)
+      }
+    })
+}
+
+pub spec fn respects_the_order(conference: Conference, spans: [Span?]) -> Bool {
+  every index in 0..conference.sessions.size { has_had_its_turn(conference, spans, index) }
+}
+
 // Changing one session's time changes a burden by that session's score alone.
 pub proof fn burden_after_move(conference: Conference, spans: [Span?], index: Int, time: Span?) {
   require 0 <= index < spans.size
