@@ -91,8 +91,9 @@ Proved of every plan:
   local hour and day of the week, through any clock change.
 - Each region's burden equals the sum of its sessions' scores exactly.
 - With the other sessions left where they are, none that's out could be added, and none that's in
-  could move to a fairer time, or to an earlier one that's as fair. That doesn't make it the best
-  program, which may take moving several.
+  could move to a fairer time, or to an earlier one that's as fair. Nor could one that's out be held
+  by dropping one that's listed later. That doesn't make it the best program, which may take moving
+  several.
 - Each reason for leaving a session out is true of this program. A named group is of that session's
   speakers, rules out every time, and wouldn't without any one of its members. Groups don't overlap,
   and the unnamed speakers have a time in common.

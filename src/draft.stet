@@ -205,19 +205,46 @@ pub fn Draft.fits(self, session: Size, choice: Choice) -> Bool {
 
 // Returns some of the sessions that keep an unplaced one from a choice, or none if it fits.
 pub fn Draft.obstacles(self, session: Size, index: Size) -> List<Size> {
+  // Any session that's alone in the way is among them.
+  claim every other in 0..@spans.size {
+    if @is_open_without(other, session, index) { @is_open(session, index) or result.has(other) }
+  }
+
   choice = @choices[session][index]
+  if @fits(session, choice) { return [] }
+
   var found = @conference.sessions[session].speakers.flat_map(speaker => {
     @sessions_of[speaker].filter(other => @is_in_the_way(other, speaker, choice.span))
   })
 
+  prove every blocker in found {
+    any speaker in @conference.sessions[session].speakers {
+      @sessions_of[speaker].has(blocker) and @is_in_the_way(blocker, speaker, choice.span)
+    }
+  }
+
+  prove every blocker in found {
+    every other in 0..@spans.size {
+      other == blocker or not @is_open_without(other, session, index)
+    }
+  } by {
+    only_its_going_frees_a_speaker(self, blocker, session, index)
+  }
+
   if not found.is_empty() { return found }
 
-  full = @running[choice.ticks.from..choice.ticks.to].find(@conference.tracks) else return found
+  counts = @running[choice.ticks.from..choice.ticks.to]
+  full = counts.find_where(count => count >= @conference.tracks) else panic("the tracks are full")
   minute = @ticks[choice.ticks.from + full]
   for other in 0..@chosen.size {
+    invariant every done in 0..other {
+      if @spans[done] is some(span) and span.start <= minute < span.end { found.has(done) }
+    }
+
     if @spans[other] is some(span) and span.start <= minute < span.end { found.push(other) }
   }
 
+  proof only_a_running_session_frees_a_track(@conference, @spans, choice.span, minute)
   found
 }
 
@@ -268,6 +295,55 @@ pub fn Draft.refit(edit self, session: Size) -> Bool {
   @lift(session)
   if @fairest_fit(session) is some(choice) { @place(session, choice) }
   @chosen[session] != before
+}
+
+// Adds a session that's left out, if need be by dropping one that's listed later: the last that
+// will do. Returns true if it was added.
+pub fn Draft.displace_later(edit self, session: Size) -> Bool {
+  claim if not result {
+    @spans == old @spans and timetable.has_had_its_turn(@conference, @spans, session)
+  }
+
+  if @chosen[session] is not none { return false }
+  if @refit(session) { return true }
+
+  var last = session
+  for index in 0..@choices[session].size {
+    invariant @spans == old @spans and last >= session
+    invariant last > session or every tried in 0..index {
+      every later in session + 1..@spans.size { not @is_open_without(later, session, tried) }
+    }
+
+    obstacles = @obstacles(session, index)
+    for at, other in obstacles {
+      invariant @spans == old @spans and last >= session
+      invariant last > session or every tried in 0..index {
+        every later in session + 1..@spans.size { not @is_open_without(later, session, tried) }
+      }
+
+      invariant last > session or every later in obstacles[..at] {
+        later <= session or not @is_open_without(later, session, index)
+      }
+
+      if other > last and @fits_without(other, session, index) { last = other }
+    }
+  }
+
+  if last == session { return false }
+  @lift(last)
+  @place(session, @fairest_fit(session) else panic("room was made for it"))
+  true
+}
+
+// Says whether a session that's left out could take a choice if another were dropped.
+fn Draft.fits_without(edit self, other: Size, session: Size, index: Size) -> Bool {
+  claim @spans == old @spans and result == @is_open_without(other, session, index)
+
+  held = @chosen[other] else panic("only a placed session is in the way")
+  @lift(other)
+  does_fit = @fits(session, @choices[session][index])
+  @place(other, held)
+  does_fit
 }
 
 // How good a draft is.

@@ -8,11 +8,12 @@ import ./timetable
 // `is_best` says that every other program was ruled out.
 pub data Arrangement { draft: Draft, is_best: Bool }
 
-// Whatever the effort, no session that's left out fits, and none that's placed has a fairer time
-// free.
+// Whatever the effort, no session that's left out fits, even in place of one that's listed later,
+// and none that's placed has a fairer time free.
 pub fn arrange(conference: Conference, effort: Size) -> Arrangement {
   claim identical(result.draft.conference, conference)
   claim timetable.are_settled(conference, result.draft.spans)
+  claim timetable.respects_the_order(conference, result.draft.spans)
 
   var draft = first_draft(conference)
   is_best = exhaustive.improve(edit draft, effort / 5)
@@ -21,7 +22,7 @@ pub fn arrange(conference: Conference, effort: Size) -> Arrangement {
     reshuffle.improve(edit draft, :balance, effort * 3 / 5)
   }
 
-  settle(edit draft, draft.hardest_first())
+  settle(edit draft)
   Arrangement { draft, is_best }
 }
 
@@ -30,18 +31,31 @@ pub fn arrange(conference: Conference, effort: Size) -> Arrangement {
 fn first_draft(conference: Conference) -> Draft {
   var draft = Draft.new(conference)
   empty = draft.snapshot()
-  settle(edit draft, List.filled_by(conference.sessions.size, session => Size(session)))
+  refit_all(edit draft, List.filled_by(conference.sessions.size, session => Size(session)))
   as_listed = draft.snapshot()
 
   draft.restore(empty)
-  settle(edit draft, draft.hardest_first())
+  refit_all(edit draft, draft.hardest_first())
   if as_listed.standing.is_better(draft.snapshot().standing) { draft.restore(as_listed) }
   draft
 }
 
+// Makes small changes until there's none left that would improve the draft.
+fn settle(edit draft: Draft) {
+  claim timetable.are_settled(draft.conference, draft.spans)
+  claim timetable.respects_the_order(draft.conference, draft.spans)
+
+  loop {
+    refit_all(edit draft, draft.hardest_first())
+
+    // This ends, since each change adds a session, or trades one for another that's listed earlier.
+    if not enforce_the_order(edit draft) { return }
+  }
+}
+
 // Gives each session in turn its fairest free time, until none can be added or moved for the
 // better.
-fn settle(edit draft: Draft, order: [Size]) {
+fn refit_all(edit draft: Draft, order: [Size]) {
   claim every session in order { timetable.is_settled(draft.conference, draft.spans, session) }
 
   loop {
@@ -56,4 +70,23 @@ fn settle(edit draft: Draft, order: [Size]) {
     // This ends, since each move adds a session, is fairer, or is as fair and earlier.
     if not has_changed { return }
   }
+}
+
+// Lets each session that's left out displace a later one, and returns true if any did.
+fn enforce_the_order(edit draft: Draft) -> Bool {
+  claim if not result {
+    draft.spans == old draft.spans and timetable.respects_the_order(draft.conference, draft.spans)
+  }
+
+  var has_changed = false
+  for session in 0..draft.chosen.size {
+    invariant has_changed or draft.spans == old draft.spans
+    invariant has_changed or every done in 0..session {
+      timetable.has_had_its_turn(draft.conference, draft.spans, done)
+    }
+
+    if draft.displace_later(session) { has_changed = true }
+  }
+
+  has_changed
 }

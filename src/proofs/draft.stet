@@ -114,6 +114,35 @@ proof fn no_busier_than_last_tick(draft: Draft, first: Int, minute: Int) {
   if not draft.ticks.has(minute) { no_busier_than_last_tick(draft, first, minute - 1) }
 }
 
+proof fn only_a_running_session_frees_a_track(
+  conference: Conference,
+  spans: [Span?],
+  wanted: Span,
+  minute: Int,
+) {
+  require wanted.start <= minute < wanted.end
+  require timetable.running_at(spans, minute) >= conference.tracks
+  claim every other, time in spans {
+    if timetable.has_free_track(conference, spans.with_item_at(other, none), wanted) {
+      time is some(span) and span.start <= minute < span.end
+    }
+  }
+}
+
+proof fn only_its_going_frees_a_speaker(draft: Draft, blocker: Size, session: Size, index: Size) {
+  require draft.has_choice(session, index)
+  require any speaker in draft.conference.sessions[session].speakers {
+    draft.sessions_of[speaker].has(blocker)
+      and draft.is_in_the_way(blocker, speaker, draft.choices[session][index].span)
+  }
+
+  claim every other in 0..draft.spans.size {
+    other == blocker or not draft.is_open_without(other, session, index)
+  }
+
+  placed_sessions_are_possible(draft)
+}
+
 spec fn Draft.has_choice(self, session: Int, index: Int) -> Bool {
   0 <= session < @choices.size and 0 <= index < @choices[session].size
 }
@@ -131,6 +160,17 @@ spec fn Draft.is_open(self, session: Int, index: Int) -> Bool {
     and timetable.is_open(
       @conference,
       @spans,
+      @conference.sessions[session],
+      @choices[session][index].span,
+    )
+}
+
+spec fn Draft.is_open_without(self, other: Int, session: Int, index: Int) -> Bool {
+  @has_choice(session, index)
+    and 0 <= other < @spans.size
+    and timetable.is_open(
+      @conference,
+      @spans.with_item_at(other, none),
       @conference.sessions[session],
       @choices[session][index].span,
     )
