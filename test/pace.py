@@ -1,0 +1,50 @@
+#!/usr/bin/env python3
+"""Checks that a brief with few starts is planned about as fast as a week with one every 15 minutes."""
+import json
+import os
+import resource
+import subprocess
+
+# Times are compared with each other, so that the machine's speed doesn't matter.
+MAX_RATIO = 4
+EFFORT = 5_000_000
+STARTS_IN_A_WEEK = 7 * 24 * 4
+NIGHTS = [1] * 6 + [0] * 12 + [1] * 6
+OFFSETS = ["-08:00", "-05:00", "+00:00", "+03:00", "+05:30", "+10:00"]
+
+
+def brief(sessions, starts, tracks):
+    return {
+        "discomfort": {"weekday": NIGHTS, "weekend": NIGHTS},
+        "regions": {name: {} for name in OFFSETS},
+        "places": {name: {"region": name, "offset": name, "weekend": []} for name in OFFSETS},
+        "speakers": {
+            str(index): {"place": "+00:00", "awake": "07:00-23:00", "min_rest_minutes": 660}
+            for index in range(sessions)
+        },
+        "sessions": [
+            {
+                "title": str(index),
+                "minutes": 60,
+                "speakers": [str(index)],
+                "audience": {name: 1 + index * at % 7 for at, name in enumerate(OFFSETS)},
+            }
+            for index in range(sessions)
+        ],
+        "slots": [{"start": "2027-03-24T08:00:00Z", "minutes": 45 + 15 * starts, "every": 15}],
+        "tracks": tracks,
+    }
+
+
+def cpu_seconds(**shape):
+    command = [os.environ["PROGRAM"], "--effort", str(EFFORT), "-"]
+    source = json.dumps(brief(**shape))
+    before = resource.getrusage(resource.RUSAGE_CHILDREN).ru_utime
+    run = subprocess.run(command, input=source, text=True, capture_output=True, timeout=120)
+    assert run.returncode == (1 if "Not placed" in run.stdout else 0), run.stderr
+    return resource.getrusage(resource.RUSAGE_CHILDREN).ru_utime - before
+
+
+week = cpu_seconds(sessions=1000, starts=STARTS_IN_A_WEEK, tracks=20)
+ratio = cpu_seconds(sessions=1000, starts=1, tracks=10) / week
+assert ratio <= MAX_RATIO, f"{ratio:.1f} times as long as the week"
