@@ -1,9 +1,10 @@
 #!/usr/bin/env python3
-"""Checks that a brief with few starts is planned about as fast as a week with one every 15 minutes."""
+"""Checks that no shape of brief takes much longer to plan than a week of 1,000 sessions."""
 import json
 import os
 import resource
 import subprocess
+from itertools import product
 
 # Times are compared with each other, so that the machine's speed doesn't matter.
 MAX_RATIO = 4
@@ -13,7 +14,8 @@ NIGHTS = [1] * 6 + [0] * 12 + [1] * 6
 OFFSETS = ["-08:00", "-05:00", "+00:00", "+03:00", "+05:30", "+10:00"]
 
 
-def brief(sessions, starts, tracks):
+def brief(sessions, starts, tracks, overbooked=0):
+    """The first `overbooked` sessions share a speaker, and each of the others has its own."""
     return {
         "discomfort": {"weekday": NIGHTS, "weekend": NIGHTS},
         "regions": {name: {} for name in OFFSETS},
@@ -26,7 +28,7 @@ def brief(sessions, starts, tracks):
             {
                 "title": str(index),
                 "minutes": 60,
-                "speakers": [str(index)],
+                "speakers": [str(0 if index < overbooked else index)],
                 "audience": {name: 1 + index * at % 7 for at, name in enumerate(OFFSETS)},
             }
             for index in range(sessions)
@@ -46,5 +48,14 @@ def cpu_seconds(**shape):
 
 
 week = cpu_seconds(sessions=1000, starts=STARTS_IN_A_WEEK, tracks=20)
-ratio = cpu_seconds(sessions=1000, starts=1, tracks=10) / week
-assert ratio <= MAX_RATIO, f"{ratio:.1f} times as long as the week"
+shapes = [
+    dict(sessions=sessions, starts=starts, tracks=tracks)
+    for sessions, starts, tracks in product([50, 1000], [1, 2, 16], [1, 10, 900])
+] + [
+    dict(sessions=1000, starts=STARTS_IN_A_WEEK, tracks=1),
+    dict(sessions=1000, starts=STARTS_IN_A_WEEK, tracks=20, overbooked=500),
+]
+ratios = [(round(cpu_seconds(**shape) / week, 1), shape) for shape in shapes]
+for ratio, shape in ratios:
+    print(f"{ratio} times as long as the week: {shape}")
+assert all(ratio <= MAX_RATIO for ratio, _ in ratios)
