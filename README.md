@@ -67,7 +67,9 @@ counting its past burden. If that's level, the next worst off decides, and so on
 A conference of a few sessions is searched in full, and the plan then says that no program is better
 (`is_best`). A larger one gets the best that was found, which may leave out a session that a
 cleverer arrangement would fit. A week of 1,000 sessions, with a start every 15 minutes, takes about
-2 seconds and 30 MB. Both grow with the number of sessions times the number of starts.
+2 seconds and 30 MB. Both grow with the number of sessions times the number of starts, and nothing
+limits that. The time also grows with the regions and with each speaker's sessions: 200 regions can
+take over a minute, which a lower `--effort` cuts.
 
 | Why a session is left out | Who is named (`blocked_by`) |
 |-|-|
@@ -116,6 +118,7 @@ Only tested:
 - That `is_best` is true only of the best program, and that a small conference gets it, against a
   slow model that tries every program of four sessions.
 - How full and fair a large conference's program is, on examples and by a script on 1,000 sessions.
+- That few starts, few tracks or an overbooked speaker don't make the search much slower, by a script.
 - That `Program.of` accepts every program that keeps the rules, against the same model.
 - Which briefs are refused, reading the JSON, printing the plan, and the command's options and exit
   codes, on examples.

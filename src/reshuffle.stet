@@ -12,6 +12,10 @@ const max_neighbors = 4
 // The most gaps that a round tries to join.
 const max_gaps = 3
 
+// However few choices a round tries, it looks over every session. This many of those looks take
+// about as long as one try.
+const sessions_per_try = 10
+
 // Packing puts sessions back as early as they fit, which leaves the longest gaps for those that
 // are still out. Balancing puts them where they're fairest.
 pub type Aim = pack | balance
@@ -27,7 +31,8 @@ pub fn improve(edit draft: Draft, aim: Aim, tries: Size) {
     left_out = sessions.filter(session => draft.chosen[session] is none)
     for session in left_out { rounds_out[session] += 1 }
     target = rng.choice(if aim is :pack { left_out } else { sessions }) else break
-    tries_left -= shake(edit draft, edit rng, aim, target)
+    tried = shake(edit draft, edit rng, aim, target)
+    tries_left -= max(tried, draft.chosen.size / sessions_per_try)
 
     // To get out of dead ends, packing may drop several sessions for one that has waited longer,
     // and balancing may keep a round that's no worse than the program of some rounds ago.
