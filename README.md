@@ -107,7 +107,8 @@ Proved of the parts:
 - Fairness can't go round in a circle, and a fairer share leaves no region worse off than the worst
   off was.
 - The tests of a speaker's hours and rest accept a time exactly when every minute of it keeps the
-  rule. Whatever a speaker's clock does, a night between two sessions means their full rest.
+  rule, and it's all in one waking day. Whatever a speaker's clock does, a night between two sessions
+  means their full rest. While their clock isn't changed, nothing but a night ends their day.
 
 Checked on every call, by a check that's proved to let no breach through: no speaker is on in their
 forbidden hours, loses their rest or is in two sessions at once, and each session is inside a slot,

@@ -157,3 +157,14 @@ pub proof fn a_night_ends_the_day(
   require speaker.clock.local(evening) < night < speaker.clock.local(morning)
   claim speaker.waking_day(evening) < speaker.waking_day(morning)
 }
+
+// Waking days invent no night: while their clock is left alone, a speaker who stays up is in one
+// day, so they're never refused a session or made to rest for nothing.
+pub proof fn only_a_night_ends_the_day(speaker: Speaker, first: Minute, last: Minute) {
+  require first <= last, speaker.clock.is_steady(first, last)
+  require every minute in first..=last { speaker.awake.has(speaker.clock.local(minute)) }
+  decreases last - first
+  claim speaker.waking_day(first) == speaker.waking_day(last)
+
+  if first < last { only_a_night_ends_the_day(speaker, first, last - 1) }
+}
