@@ -33,7 +33,8 @@ No program is better.
 
 `--json` prints the plan as JSON, `--effort N` sets how many placements to try (20000000 by default),
 and `-` reads the brief from standard input. The exit code is 0 if every session is placed, 1 if any
-is left out, 2 if the brief is refused and 3 if the output can't be written.
+is left out, 2 if the brief is refused and 3 if the output can't be written. A closed pipe ends it
+by SIGPIPE instead.
 
 ## The library
 
@@ -64,12 +65,14 @@ One program is better than another if it holds more sessions, then if it holds o
 earlier, and then if it's fairer. Fairer means that the worst-off region has less burden per member,
 counting its past burden. If that's level, the next worst off decides, and so on.
 
-A conference of a few sessions is searched in full, and the plan then says that no program is better
-(`is_best`). A larger one gets the best that was found, which may leave out a session that a
-cleverer arrangement would fit. A week of 1,000 sessions, with a start every 15 minutes, takes about
-2 seconds and 30 MB. Both grow with the number of sessions times the number of starts, and nothing
-limits that. The time also grows with the regions and with each speaker's sessions: 200 regions can
-take over a minute, which a lower `--effort` cuts.
+A conference of a few sessions and starts is searched in full, and the plan then says that no
+program is better (`is_best`). A larger one gets the best that was found, which may leave out a
+session that a cleverer arrangement would fit.
+
+A week of 1,000 sessions, with a start every 15 minutes, takes about 2 seconds and 30 MB. Both grow
+with the number of sessions times the number of starts, and nothing limits that. The time also grows
+with the regions and with each speaker's sessions: 200 regions can take over a minute, which a lower
+`--effort` cuts.
 
 | Why a session is left out | Who is named (`blocked_by`) |
 |-|-|
@@ -107,8 +110,8 @@ Proved of the parts:
 - Fairness can't go round in a circle, and a fairer share leaves no region worse off than the worst
   off was.
 - The tests of a speaker's hours and rest accept a time exactly when every minute of it keeps the
-  rule, and it's all in one waking day. Whatever a speaker's clock does, a night between two sessions
-  means their full rest. While their clock isn't changed, nothing but a night ends their day.
+  rule, and it's all in one waking day. Whatever a speaker's clock does, a night between two
+  sessions means their full rest. While their clock isn't changed, nothing but a night ends their day.
 
 Checked on every call, by a check that's proved to let no breach through: no speaker is on in their
 forbidden hours, loses their rest or is in two sessions at once, and each session is inside a slot,
@@ -119,7 +122,7 @@ Only tested:
 - That `is_best` is true only of the best program, and that a small conference gets it, against a
   slow model that tries every program of four sessions.
 - How full and fair a large conference's program is, on examples and by a script on 1,000 sessions.
-- That few starts, few tracks or an overbooked speaker don't make the search much slower, by a script.
+- That few starts, few tracks or an overbooked speaker don't slow the search much, by a script.
 - That `Program.of` accepts every program that keeps the rules, against the same model.
 - Which briefs are refused, reading the JSON, printing the plan, and the command's options and exit
   codes, on examples.

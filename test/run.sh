@@ -21,3 +21,12 @@ if [ -e /dev/full ]; then
   test "$code" = 3
   grep -q '^fair-hours: the output is incomplete' errors
 fi
+
+# A reader that has gone ends the command by the usual signal.
+python3 - "$(dirname "$0")/../examples/meeting.json" <<'END'
+import os, signal, subprocess, sys
+reader, writer = os.pipe()
+os.close(reader)
+run = subprocess.run([os.environ["PROGRAM"], sys.argv[1]], stdout=writer)
+assert run.returncode == -signal.SIGPIPE, run
+END
