@@ -10,7 +10,17 @@
   and their first of a later one. A waking day begins when they get up, and not at midnight. Any
   minute of their night ends the day, even if the clock then goes back to before their bedtime.
 - **What is left out when not everything fits?** As few sessions as the search can manage, and then
-  those listed last. Choosing by burden would drop the sessions with the largest audiences.
+  those listed last. So an hour's keynote that's listed first gives way to two half-hour talks that
+  are listed last. The order could come before the count instead, and fewer sessions would be held.
+  Choosing by burden would drop the sessions with the largest audiences.
+- **Should everyone who clashes be named?** Groups don't overlap, here. If Ben shares no hours with
+  Ravi and none with Uma, only Ben and Ravi are named, and dropping Ravi doesn't save the session.
+  Naming every such group would show that, but a large panel can have very many.
+- **Should speakers be named for a session that another program could hold?** They are, under
+  `speakers_busy`. Only `speaker_hours` means that they make it impossible in every program.
+- **Should a session that can't be held count toward a region's size?** It does, for a region that
+  gives no `members`. So a huge audience for such a session makes the region seem to suffer less
+  for each member. Counting only the sessions that have a possible time would avoid that.
 
 ## Rules that must always hold
 1. No speaker is on during any minute of their night or their other forbidden hours.
