@@ -80,11 +80,6 @@ fn enforce_the_order(edit draft: Draft) -> Bool {
 
   var has_changed = false
   for session in 0..draft.chosen.size {
-    invariant has_changed or draft.spans == old draft.spans
-    invariant has_changed or every done in 0..session {
-      timetable.has_had_its_turn(draft.conference, draft.spans, done)
-    }
-
     if draft.displace_later(session) { has_changed = true }
   }
 

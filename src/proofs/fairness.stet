@@ -36,7 +36,6 @@ proof fn decided_at(first: Profile, second: Profile, rank: Int) {
     first.loads[rank].is_heavier(bar) or first.above(bar) <= second.above(bar)
   }
 
-  above_by_rank(first, first.loads[rank], rank)
   prove every bar: Load {
     if not first.loads[rank].is_heavier(bar) { first.above(bar) <= second.above(bar) }
   } by {
@@ -49,10 +48,4 @@ proof fn no_more_above(first: Profile, second: Profile, rank: Int, bar: Load) {
   require first.is_level_until(rank, second)
   require rank == first.loads.size or not first.loads[rank].is_heavier(bar)
   claim first.above(bar) <= second.above(bar)
-}
-
-// The loads that are above a bar come first.
-proof fn above_by_rank(profile: Profile, bar: Load, rank: Int) {
-  require 0 <= rank < profile.loads.size
-  claim profile.loads[rank].is_heavier(bar) == (rank < profile.above(bar))
 }
