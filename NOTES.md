@@ -1,26 +1,7 @@
 # Notes
 
 ## Open questions about the spec
-- **Is "suffered most" a total, or per person?** Per person, here. A burden counts every attendee,
-  so comparing totals would give a small region all the nights. Regions are compared by burden per
-  member, and a region that gives no `members` is as large as its largest audience.
-- **Does "so far" reach back to earlier meetings?** It may. A region's `past_burden` counts when
-  times are chosen, but is no part of the burden that's returned, which is this program's alone.
-- **What is an overnight rest?** The whole gap between a speaker's last session of one waking day
-  and their first of a later one. A waking day begins when they get up, and not at midnight. Any
-  minute of their night ends the day, even if the clock then goes back to before their bedtime.
-- **What is left out when not everything fits?** As few sessions as the search can manage, and then
-  those listed last. So an hour's keynote that's listed first gives way to two half-hour talks that
-  are listed last. The order could come before the count instead, and fewer sessions would be held.
-  Choosing by burden would drop the sessions with the largest audiences.
-- **Should everyone who clashes be named?** Groups don't overlap, here. If Ben shares no hours with
-  Ravi and none with Uma, only Ben and Ravi are named, and dropping Ravi doesn't save the session.
-  Naming every such group would show that, but a large panel can have very many.
-- **Should speakers be named for a session that another program could hold?** They are, under
-  `speakers_busy`. Only `speaker_hours` means that they make it impossible in every program.
-- **Should a session that can't be held count toward a region's size?** It does, for a region that
-  gives no `members`. So a huge audience for such a session makes the region seem to suffer less
-  for each member. Counting only the sessions that have a possible time would avoid that.
+None.
 
 ## Rules that must always hold
 1. No speaker is on during any minute of their night or their other forbidden hours.
@@ -35,6 +16,20 @@
 8. No session is left out that could be held in place of one that's listed later.
 
 ## Other rules
+- Regions are compared by burden per member, since totals would give a small region all the nights.
+- A region that gives no `members` is as large as its largest audience. A session that can't be held
+  counts too, since its audience shows that those people exist.
+- A region's `past_burden` counts when times are chosen, but is no part of the burden that's
+  returned, which is this program's alone.
+- An overnight rest is the whole gap between a speaker's last session of one waking day and their
+  first of a later one. A waking day begins when they get up, and not at midnight. Any minute of
+  their night ends the day, even if the clock then goes back to before their bedtime.
+- Holding more sessions comes before the listed order. So an hour's keynote that's listed first
+  gives way to two half-hour talks that are listed last.
+- The groups in `blocked_by` don't overlap. If Ben shares no hours with Ravi and none with Uma, only
+  Ben and Ravi are a group.
+- `speakers_busy` names people for this program, even if another could hold the session. Only
+  `speaker_hours` means that they make it impossible in every program.
 - Rest is elapsed time, so a night on which the clocks go forward still has all of it.
 - An hour that a clock change repeats is scored, and forbidden, both times.
 - A session can't run through a night that a clock change skips altogether.
