@@ -193,3 +193,66 @@ test "a brief that's missing, malformed or mistaken exits with 2" with scenarios
     }
   })
 }
+
+// Ben and Bea are up in the morning, Ravi and Uma in the afternoon, and Ana all day. Each session
+// and each slot is an hour long, and a session's title is its speakers' names.
+fn one_day(sessions: [Str], starts: [Str] = ["10:00", "15:00"], tracks: Int = 1) -> Text {
+  hours = json.encode(List.filled(24, 0))
+  listed = sessions.map(title => {
+    speakers = json.encode(title.words().map(name => "{name}"))
+    `{"title": "` + title + `", "minutes": 60, "speakers": ` + speakers + `, "audience": {}}`
+  })
+
+  slots = starts.map(start => `{"start": "2027-06-07T` + start + `:00Z", "minutes": 60}`)
+  """
+    \{
+      "discomfort": \{ "weekday": {hours}, "weekend": {hours} },
+      "regions": \{ "World": \{} },
+      "places": \{ "Here": \{ "region": "World", "offset": "+00:00", "weekend": [] } },
+      "speakers": \{
+        "Ana": \{ "place": "Here", "awake": "06:00-20:00", "min_rest_minutes": 0 },
+        "Bea": \{ "place": "Here", "awake": "06:00-12:00", "min_rest_minutes": 0 },
+        "Ben": \{ "place": "Here", "awake": "06:00-12:00", "min_rest_minutes": 0 },
+        "Ravi": \{ "place": "Here", "awake": "14:00-20:00", "min_rest_minutes": 0 },
+        "Uma": \{ "place": "Here", "awake": "14:00-20:00", "min_rest_minutes": 0 }
+      },
+      "sessions": [{listed.join(", ")}],
+      "slots": [{slots.join(", ")}],
+      "tracks": {tracks}
+    }
+    """
+}
+
+// What the command says of a session that's left out. `advice` is the text under its line.
+data Told { title: Text, reason: Text, cleared_without: List<Text>, advice: List<Text> = [] }
+
+Told is json.Json
+
+// Runs the command for both kinds of output, on a brief that leaves out one session.
+fn told(input: Str) -> Told {
+  plan = json.parse(run_command("--json -", input: input).stdout)
+  [entry] = plan.at("unplaced").decode<List<Told>>() else panic("one session is left out")
+  printed = run_command("-", input: input)
+  expect printed.exit_code == 1
+  Told {
+    ..entry,
+    advice: printed.stdout.lines().filter(line => line.starts_with("    ")).map(line => "{line}"),
+  }
+}
+
+test "of a speaker who clashes with two others, it's said that only their stepping down helps"
+    with scenarios {
+  panel = one_day(["Ben Ravi Uma"])
+  input = if each(true, false) { panel } else { one_day(["Ben Ravi Uma", "Ben", "Ravi"]) }
+  with_tool(() => {
+    expect told(input) == Told {
+      title: "Ben Ravi Uma",
+      reason: "speaker_hours",
+      cleared_without: ["Ben"],
+      advice: ["    This clears if Ben steps down."],
+    }
+
+    plan = json.parse(run_command("--json -", input: input).stdout)
+    expect plan.at("unplaced").item(0).at("blocked_by").json() == `[["Ben","Ravi"]]`
+  })
+}
