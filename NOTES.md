@@ -14,6 +14,8 @@ None.
 7. Every session is either in the program or reported with the reason, and nobody is blamed for a
    session unless they're part of what blocks it.
 8. No session is left out that could be held in place of one that's listed later.
+9. Everyone whose stepping down alone would clear a session's reason is listed for it, and nobody
+   else is.
 
 ## Other rules
 - Regions are compared by burden per member, since totals would give a small region all the nights.

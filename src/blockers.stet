@@ -36,6 +36,26 @@ pub spec fn Reason.is_true(self, conference: Conference, spans: [Span?], session
   }
 }
 
+// The session's speakers, in its order, any one of whom would clear the reason by stepping down.
+pub spec fn Reason.cleared_without(
+  self,
+  conference: Conference,
+  spans: [Span?],
+  session: Session,
+) -> [Size] {
+  match self {
+    :speaker_hours(_) => could_meet_without(conference, [], session)
+    :speakers_busy(_) => could_meet_without(conference, spans, session)
+    :too_long | :no_free_track => []
+  }
+}
+
+spec fn could_meet_without(conference: Conference, spans: [Span?], session: Session) -> [Size] {
+  session.speakers.filter(id => {
+    can_meet(conference, spans, session.minutes, session.speakers.filter(other => other != id))
+  })
+}
+
 // Each group is of the session's own speakers, and can't meet, though it could without any one of
 // them. Nobody is named twice, and those who aren't named can meet.
 spec fn are_to_blame(

@@ -9,7 +9,11 @@ import ./program { Program }
 import ./search
 import ./timetable
 
-pub data Unplaced { session: Size, reason: Reason }
+pub data Unplaced {
+  session: Size,
+  reason: Reason,
+  cleared_without: List<Size>,  // Each speaker whose stepping down, alone, would clear the reason.
+}
 
 // Sessions, speakers and regions are given by their positions in `conference`.
 pub data Plan {
@@ -36,6 +40,14 @@ pub spec fn Plan.gives_true_reasons(self) -> Bool {
   }
 }
 
+pub spec fn Plan.says_whose_stepping_down_helps(self) -> Bool {
+  every left_out in @unplaced {
+    @conference.sessions.get(left_out.session) is some(session)
+      and left_out.cleared_without
+        == left_out.reason.cleared_without(@conference, @program.spans(@conference), session)
+  }
+}
+
 // About how many times the search tries a session in a slot, once it has a first program. It isn't
 // a time limit, so that the same brief gives the same plan on every machine.
 pub const default_effort = 20_000_000
@@ -47,6 +59,7 @@ pub fn plan(given: Brief, effort: Size = default_effort) -> Plan {
   }
 
   claim if succeeds { result.gives_true_reasons() }
+  claim if succeeds { result.says_whose_stepping_down_helps() }
   claim if succeeds {
     timetable.are_settled(result.conference, result.program.spans(result.conference))
   }
@@ -77,7 +90,8 @@ pub fn plan(given: Brief, effort: Size = default_effort) -> Plan {
     }
 
     if choice is none {
-      unplaced.push(Unplaced { session, reason: blockers.explain(draft, session) })
+      reason = blockers.explain(draft, session)
+      unplaced.push(Unplaced { session, reason, cleared_without: [] })
     }
   }
 

@@ -10,25 +10,26 @@ fn left_out(sessions: [brief.Session], slots: [brief.Slot]) -> List<Unplaced> {
 
 test "nobody is blamed for a session that's longer than every slot" {
   expect left_out([session("a", ["Ann"], hours: 3)], [slot("06T02:00", 2)])
-    == [Unplaced { session: 0, reason: :too_long }]
-  expect left_out([session("a", ["Ann"])], []) == [Unplaced { session: 0, reason: :too_long }]
+    == [Unplaced { session: 0, reason: :too_long, cleared_without: [] }]
+  expect left_out([session("a", ["Ann"])], [])
+    == [Unplaced { session: 0, reason: :too_long, cleared_without: [] }]
 }
 
 test "speakers who are never awake together are named, and the other sessions are placed" {
   sessions = [session("a", ["Ann", "Eve"]), session("b", ["Ann", "Bob"])]
   expect left_out(sessions, [slot("06T02:00", 2), slot("06T14:00", 2)])
-    == [Unplaced { session: 0, reason: :speaker_hours([[ann, eve]]) }]
+    == [Unplaced { session: 0, reason: :speaker_hours([[ann, eve]]), cleared_without: [ann, eve] }]
 }
 
 test "a speaker whose rest keeps a session out is named" {
   sessions = [session("a", ["Bob"]), session("b", ["Ann", "Bob"])]
   expect left_out(sessions, [slot("06T22:00", 1), slot("07T07:00", 1)])
-    == [Unplaced { session: 1, reason: :speakers_busy([[bob]]) }]
+    == [Unplaced { session: 1, reason: :speakers_busy([[bob]]), cleared_without: [bob] }]
 }
 
 test "nobody is blamed when the tracks are full" {
   expect left_out([session("a", ["Ann"]), session("b", ["Bob"])], [slot("06T12:00", 1)])
-    == [Unplaced { session: 1, reason: :no_free_track }]
+    == [Unplaced { session: 1, reason: :no_free_track, cleared_without: [] }]
 }
 
 test "a large conference doesn't drop an early session to keep a late one" {

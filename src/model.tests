@@ -180,6 +180,10 @@ fn expect_sound(given: Brief, plan: Plan) {
   for left_out in plan.unplaced {
     expect openings(given, starts, left_out.session).is_empty()
     expect_true_reason(given, starts, left_out)
+    expect left_out.cleared_without.map(id => given.speakers.keys()[id])
+      == given.sessions[left_out.session].speakers.filter(
+        name => is_cleared_without(given, starts, left_out, name)
+      )
     for later in left_out.session + 1..starts.size {
       if starts[later] is none { continue }
       expect openings(given, moved(starts, later, none), left_out.session).is_empty()
@@ -209,6 +213,21 @@ fn expect_true_reason(given: Brief, starts: Starts, left_out: fair_hours.Unplace
         )
       }))
     }
+  }
+}
+
+// Takes the speaker off this one session in the brief, and looks for a time again.
+fn is_cleared_without(
+  take given: Brief,
+  starts: Starts,
+  left_out: fair_hours.Unplaced,
+  name: Str,
+) -> Bool {
+  given.sessions[left_out.session].speakers.retain(other => other != name)
+  match left_out.reason {
+    :speaker_hours(_) => not openings(given, starts.map(_ => none), left_out.session).is_empty()
+    :speakers_busy(_) => not openings(given, starts, left_out.session).is_empty()
+    :too_long | :no_free_track => false
   }
 }
 
