@@ -27,6 +27,7 @@ Per member              222.7              162.5             228.0
 
 Not placed
   Open data panel: no slot is within the allowed hours for Ben and Ravi together
+    This clears if Ben or Ravi steps down.
 
 No program is better.
 ```
@@ -82,6 +83,12 @@ with the regions and with each speaker's sessions: 200 regions can take over a m
 | `speakers_busy`: this program has room, but not when they can come | Each group whose hours, rest and other sessions rule out every free slot |
 
 Groups don't overlap. Where several sets of people would explain a session, one set is given.
+
+To know whom to write to, read `cleared_without`. It lists, in the session's order, every speaker
+whose stepping down from it, alone, would clear the reason. For `speaker_hours`, the others' hours
+would then allow some slot, though the program may have no room there. For `speakers_busy`, the
+session could then be added with nothing else moved. For the other reasons it's empty. The text says
+the same in a second line, if the reason is one of those two and the session has several speakers.
 
 ## What's proved, checked and tested
 

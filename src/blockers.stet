@@ -111,27 +111,34 @@ spec fn can_come(conference: Conference, spans: [Span?], id: Int, span: Span) ->
   timetable.is_willing(conference, id, span) and timetable.is_rested(conference, spans, id, span)
 }
 
-// Explains a session that fits nowhere in the draft.
-pub fn explain(draft: Draft, index: Size) -> Reason {
-  claim result.is_true(draft.conference, draft.spans, draft.conference.sessions[index])
+// Explains a session that fits nowhere in the draft. Returns the reason, and each speaker whose
+// stepping down would clear it.
+pub fn explain(draft: Draft, index: Size) -> (Reason, List<Size>) {
+  claim result.0.is_true(draft.conference, draft.spans, draft.conference.sessions[index])
+  claim result.1
+    == result.0.cleared_without(draft.conference, draft.spans, draft.conference.sessions[index])
 
   session = draft.conference.sessions[index]
   candidates = draft.conference.candidates(session.minutes)
-  if candidates.is_empty() { return :too_long }
+  if candidates.is_empty() { return (:too_long, []) }
 
   unwilling = absent_by_hours(draft.conference, session, candidates)
   by_hours = blocking_groups(session.speakers, unwilling)
   proof groups_are_to_blame(by_hours, draft.conference, [], session, candidates, unwilling)
-  if not by_hours.is_empty() { return :speaker_hours(by_hours) }
+  proof lone_absentees_clear(draft.conference, [], session, candidates, unwilling)
+  if not by_hours.is_empty() {
+    return (:speaker_hours(by_hours), lone_absentees(session.speakers, unwilling))
+  }
 
   free = candidates.filter(span => draft.has_free_track(span))
-  if free.is_empty() { return :no_free_track }
+  if free.is_empty() { return (:no_free_track, []) }
 
   unable = absent_from_draft(draft, session, free)
   busy = blocking_groups(session.speakers, unable)
   proof groups_are_to_blame(busy, draft.conference, draft.spans, session, free, unable)
+  proof lone_absentees_clear(draft.conference, draft.spans, session, free, unable)
   if busy.is_empty() { panic("the search leaves out no session that fits") }
-  :speakers_busy(busy)
+  (:speakers_busy(busy), lone_absentees(session.speakers, unable))
 }
 
 fn absent_by_hours(conference: Conference, session: Session, times: [Span]) -> List<List<Size>> {
@@ -151,6 +158,11 @@ fn absent_from_draft(draft: Draft, session: Session, times: [Span]) -> List<List
 // `absences` has a list for each time, of the speakers who can't make it.
 fn blocks(group: [Size], absences: [List<Size>]) -> Bool {
   absences.all(absent => group.any(speaker => absent.has(speaker)))
+}
+
+// Returns each speaker for whom there's a time that nobody else would miss.
+fn lone_absentees(speakers: [Size], absences: [List<Size>]) -> List<Size> {
+  speakers.filter(speaker => absences.any(absent => absent.all(other => other == speaker)))
 }
 
 // Nobody is blamed for nothing: each member misses some time that all the others could make.

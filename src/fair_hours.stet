@@ -90,8 +90,8 @@ pub fn plan(given: Brief, effort: Size = default_effort) -> Plan {
     }
 
     if choice is none {
-      reason = blockers.explain(draft, session)
-      unplaced.push(Unplaced { session, reason, cleared_without: [] })
+      (reason, cleared_without) = blockers.explain(draft, session)
+      unplaced.push(Unplaced { session, reason, cleared_without })
     }
   }
 

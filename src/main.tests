@@ -76,6 +76,7 @@ test "a plan is printed for people, and a session that's left out makes the exit
 
     Not placed
       Panel: no slot is within the allowed hours for Uma
+        This clears if Uma steps down.
 
     No program is better.
 
@@ -89,7 +90,8 @@ test "a plan is printed as JSON" with scenarios {
   expected = `{"program":[{"title":"Talk","start":"2027-01-06T16:10:00.000Z",`
     + `"end":"2027-01-06T16:55:00.000Z","track":1,"speakers":["Ravi"],"scores":{"Asia":1000}}],`
     + `"burdens":{"Asia":1000},`
-    + `"unplaced":[{"title":"Panel","reason":"speaker_hours","blocked_by":[["Uma"]]}],`
+    + `"unplaced":[{"title":"Panel","reason":"speaker_hours","blocked_by":[["Uma"]],`
+    + `"cleared_without":["Uma"]}],`
     + `"is_best":true}`
   with_tool(() => {
     expect run_command("--json evening.json")
@@ -115,8 +117,10 @@ test "the text gives each session's track, and each reason for leaving one out" 
     Not placed
       Marathon: no slot is long enough
       Panel: no slot is within the allowed hours for Bo, or for Cy and Di together
+        More than one speaker would have to step down.
       Posters: every track is taken whenever it could run
       Encore: hours, rest and other sessions leave no free slot for Ama
+        This clears if Ama steps down.
 
     No program is better.
 
@@ -137,10 +141,11 @@ test "the JSON gives each session's track, and each reason for leaving one out" 
     + `"end":"2027-01-06T13:30:00.000Z","track":1,"speakers":["Ama"],`
     + `"scores":{"West":120,"East":0}}],`
     + `"burdens":{"West":300,"East":900},`
-    + `"unplaced":[{"title":"Marathon","reason":"too_long","blocked_by":[]},`
-    + `{"title":"Panel","reason":"speaker_hours","blocked_by":[["Bo"],["Cy","Di"]]},`
-    + `{"title":"Posters","reason":"no_free_track","blocked_by":[]},`
-    + `{"title":"Encore","reason":"speakers_busy","blocked_by":[["Ama"]]}],`
+    + `"unplaced":[{"title":"Marathon","reason":"too_long","blocked_by":[],"cleared_without":[]},`
+    + `{"title":"Panel","reason":"speaker_hours","blocked_by":[["Bo"],["Cy","Di"]],`
+    + `"cleared_without":[]},`
+    + `{"title":"Posters","reason":"no_free_track","blocked_by":[],"cleared_without":[]},`
+    + `{"title":"Encore","reason":"speakers_busy","blocked_by":[["Ama"]],"cleared_without":["Ama"]}],`
     + `"is_best":true}`
   with_tool(() => {
     expect run_command("--json crowded.json")
@@ -254,5 +259,75 @@ test "of a speaker who clashes with two others, it's said that only their steppi
 
     plan = json.parse(run_command("--json -", input: input).stdout)
     expect plan.at("unplaced").item(0).at("blocked_by").json() == `[["Ben","Ravi"]]`
+  })
+}
+
+test "the example's panel clears without either of two speakers" with scenarios {
+  with_tool(() => {
+    expect told(meeting.utf8_lossy()) == Told {
+      title: "Open data panel",
+      reason: "speaker_hours",
+      cleared_without: ["Ben", "Ravi"],
+      advice: ["    This clears if Ben or Ravi steps down."],
+    }
+  })
+}
+
+test "any number may be listed, in the order of the session's speakers" with scenarios {
+  // Each of the three misses just one of the slots.
+  input = one_day(["Uma Ana Ravi"], ["14:00", "15:00", "16:00"])
+    .replace(`"Ana": {`, `"Ana": { "forbidden": ["14:00-15:00"],`)
+    .replace(`"Ravi": {`, `"Ravi": { "forbidden": ["15:00-16:00"],`)
+    .replace(`"Uma": {`, `"Uma": { "forbidden": ["16:00-17:00"],`)
+  with_tool(() => {
+    expect told(input) == Told {
+      title: "Uma Ana Ravi",
+      reason: "speaker_hours",
+      cleared_without: ["Uma", "Ana", "Ravi"],
+      advice: ["    This clears if Uma or Ana or Ravi steps down."],
+    }
+  })
+}
+
+test "nobody is listed if more than one would have to step down" with scenarios {
+  advice: List<Text> = ["    More than one speaker would have to step down."]
+  with_tool(() => {
+    expect told(one_day(["Ben Bea Ravi Uma"]))
+      == Told { title: "Ben Bea Ravi Uma", reason: "speaker_hours", cleared_without: [], advice }
+    expect told(one_day(["Ben", "Ana Ben Bea"]))
+      == Told { title: "Ana Ben Bea", reason: "speakers_busy", cleared_without: [], advice }
+  })
+}
+
+test "a speaker is listed if the session would fit this program without them" with scenarios {
+  with_tool(() => {
+    expect told(one_day(["Ben", "Ana Ben"])) == Told {
+      title: "Ana Ben",
+      reason: "speakers_busy",
+      cleared_without: ["Ben"],
+      advice: ["    This clears if Ben steps down."],
+    }
+
+    expect told(one_day(["Ravi", "Uma Ravi"], ["15:00"], tracks: 2)) == Told {
+      title: "Uma Ravi",
+      reason: "speakers_busy",
+      cleared_without: ["Ravi"],
+      advice: ["    This clears if Ravi steps down."],
+    }
+  })
+}
+
+test "there's no advice for a talk by one speaker, or when it isn't down to the speakers"
+    with scenarios {
+  with_tool(() => {
+    expect told(one_day(["Ravi"], ["10:00"]))
+      == Told { title: "Ravi", reason: "speaker_hours", cleared_without: ["Ravi"] }
+    expect told(one_day(["Ravi Uma", "Ravi"], ["15:00"], tracks: 2))
+      == Told { title: "Ravi", reason: "speakers_busy", cleared_without: ["Ravi"] }
+    for title in ["Ana", "Ana Uma"] {
+      expect told(one_day(["Ben", "Ravi", title]))
+        == Told { title, reason: "no_free_track", cleared_without: [] }
+      expect told(one_day([title], [])) == Told { title, reason: "too_long", cleared_without: [] }
+    }
   })
 }

@@ -6,7 +6,7 @@ import unicode
 import ./blockers { Reason }
 import ./clocks { Minute, minutes_per_day }
 import ./conference { Conference }
-import ./fair_hours { Plan }
+import ./fair_hours { Plan, Unplaced }
 import ./fairness { Load }
 import ./places
 import ./speakers { Speaker }
@@ -27,7 +27,12 @@ data PlacedEntry {
   scores: Map<Text, Int>,
 }
 
-data UnplacedEntry { title: Text, reason: Text, blocked_by: List<List<Text>> }
+data UnplacedEntry {
+  title: Text,
+  reason: Text,
+  blocked_by: List<List<Text>>,
+  cleared_without: List<Text>,
+}
 
 Document is Json
 
@@ -46,6 +51,7 @@ pub fn as_json(plan: Plan) -> Text {
     title: conference.sessions[left_out.session].title,
     reason: code(left_out.reason),
     blocked_by: left_out.reason.groups().map(group => names(conference, group)),
+    cleared_without: names(conference, left_out.cleared_without),
   })
 
   burdens = by_region(conference, plan.program.burdens)
@@ -76,6 +82,9 @@ pub fn as_text(plan: Plan) -> Text {
     title = plan.conference.sessions[left_out.session].title
     line = "  {title}: {explanation(plan.conference, left_out.reason)}"
     text += printf.replace_control_chars(line) + "\n"
+    if advice(plan.conference, left_out) is some(sentence) {
+      text += "    {printf.replace_control_chars(sentence)}\n"
+    }
   }
 
   text + "\n{verdict(plan.is_best)}\n"
@@ -141,6 +150,14 @@ fn explanation(conference: Conference, reason: Reason) -> Text {
     :no_free_track => "every track is taken whenever it could run"
     :speakers_busy(_) => "hours, rest and other sessions leave no free slot for {people}"
   }
+}
+
+// Says who could step down, if it's down to the speakers and there's more than one of them.
+fn advice(conference: Conference, left_out: Unplaced) -> Text? {
+  if left_out.reason is :too_long | :no_free_track { return none }
+  if conference.sessions[left_out.session].speakers.size < 2 { return none }
+  if left_out.cleared_without.is_empty() { return "More than one speaker would have to step down." }
+  "This clears if {names(conference, left_out.cleared_without).join(" or ")} steps down."
 }
 
 fn together(people: [Text]) -> Text {

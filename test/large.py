@@ -109,6 +109,12 @@ for entry in plan["unplaced"]:
     starts = [OPENING + late * MINUTE for late in range(0, WEEK - minutes + 1, 15)]
     for group in entry["blocked_by"]:
         assert not any(can_meet(group, start, minutes) for start in starts), entry
+    panel = sessions[int(entry["title"])]["speakers"]
+    assert entry["cleared_without"] == [
+        name
+        for name in panel
+        if any(can_meet(set(panel) - {name}, start, minutes) for start in starts)
+    ], entry
 
 # With this many sessions to trade, no region should be left alone at the top.
 loads = sorted(burdens[str(index)] / members for index, members in enumerate(MEMBERS))

@@ -9,7 +9,7 @@ spec fn are_absences(
   times: [Span],
 ) -> Bool {
   absences.size == times.size and every at, absent in absences {
-    every id in session.speakers {
+    every id in absent { session.speakers.has(id) } and every id in session.speakers {
       absent.has(id) == not can_come(conference, spans, id, times[at])
     }
   }
@@ -64,6 +64,32 @@ proof fn groups_are_to_blame(
         absences,
       )
     }
+  }
+}
+
+proof fn lone_absentees_clear(
+  conference: Conference,
+  spans: [Span?],
+  session: Session,
+  times: [Span],
+  absences: [List<Size>],
+) {
+  require are_the_vacancies(times, conference, spans, session.minutes)
+  require are_absences(absences, conference, spans, session, times)
+  claim lone_absentees(session.speakers, absences) == could_meet_without(conference, spans, session)
+
+  prove every id in session.speakers {
+    can_meet(conference, spans, session.minutes, session.speakers.filter(other => other != id))
+      == absences.any(absent => absent.all(other => other == id))
+  } by {
+    meet_unless_blocked(
+      session.speakers.filter(other => other != id),
+      conference,
+      spans,
+      session,
+      times,
+      absences,
+    )
   }
 }
 
