@@ -331,3 +331,44 @@ test "there's no advice for a talk by one speaker, or when it isn't down to the 
     }
   })
 }
+
+test "a refusal says whose entry is wrong" with scenarios {
+  (before, after, message) = each(
+    (
+      `"09:00-01:00"`,
+      `"9:00-01:00"`,
+      `"speakers.Mia.awake": must be a part of the day, such as 07:30-23:00 (line 28)`,
+    ),
+    (
+      `"07:00-23:00", "min_rest_minutes": 660`,
+      `"07:00-23:00"`,
+      `"speakers.Greta.min_rest_minutes": is needed (line 27)`,
+    ),
+    (
+      `"fri"`,
+      `"Fri"`,
+      `"places.Cairo.weekend[0]": must be mon, tue, wed, thu, fri, sat or sun (line 20)`,
+    ),
+    ("900", "0", `"regions.Americas.members": must be at least 1 (line 7)`),
+    (
+      `"Sydney": 80`,
+      `"Sydney": -80`,
+      `"sessions[1].audience.Sydney": must be at least 0, and not too large (line 43)`,
+    ),
+    (`"Mia": `, `"Ben": `, `"speakers.Ben": appears twice (line 28)`),
+    (
+      `"forbidden"`,
+      `"forbiden"`,
+      `"speakers.Ravi.forbiden": line 32: forbiden isn't allowed here. Did you mean forbidden?`,
+    ),
+    (
+      `["Mia", "Ana"]`,
+      `["Mia", "Ana", "Ana"]`,
+      `session "Coral reefs": a speaker is listed twice: "Ana"`,
+    ),
+  )
+  with_tool(() => {
+    expect run_command("-", input: samples.meeting_with(before, after).utf8_lossy())
+      == CommandResult { exit_code: 2, stderr: "fair-hours: {message}\n" }
+  })
+}
