@@ -16,6 +16,7 @@ None.
 8. No session is left out that could be held in place of one that's listed later.
 9. Everyone whose stepping down alone would clear a session's reason is listed for it, and nobody
    else is.
+10. A refusal that's about one speaker, place or region names it.
 
 ## Other rules
 - Regions are compared by burden per member, since totals would give a small region all the nights.
