@@ -42,3 +42,5 @@ None.
   the same plan.
 - A brief is refused for an unknown field or name, a repeated title or speaker, a time that isn't a
   whole minute, hours that cover none or all of the day, or a burden that could pass 2^63 - 1.
+- A refusal shows a name in full, with any control character escaped, as in `\x0a`. A brief that isn't
+  well-formed JSON in UTF-8 is refused as a whole, and no entry is named.

@@ -57,6 +57,13 @@ Start from [examples/meeting.json](examples/meeting.json). Fields in brackets ma
 | `slots` | `start` and `minutes`. A session fits inside one slot, and begins at its start or any multiple of [`every`] minutes later |
 | [`tracks`] | How many sessions may run at once, 1 by default |
 
+A refusal that's about one speaker, place or region names it, on one line:
+
+    fair-hours: "speakers.Mia.awake": must be a part of the day, such as 07:30-23:00 (line 28)
+
+A caller of the library finds the name in the `path` of the `json.Error` from `Brief.from_json`, or
+in the `Mistake` from `fair_hours.plan`.
+
 ## How times are chosen
 
 A session's **score** for a region adds up the discomfort of every minute, for every person who
@@ -109,6 +116,8 @@ Proved of every plan:
 - Each reason for leaving a session out is true of this program. A named group is of that session's
   speakers, rules out every time, and wouldn't without any one of its members. Groups don't overlap,
   and the unnamed speakers have a time in common.
+- `cleared_without` has everyone whose stepping down alone would clear the reason, and nobody else,
+  in the order of the session's speakers.
 
 Proved of the parts:
 - A program from `Program.of` holds just the sessions and times that it was given.
@@ -131,5 +140,6 @@ Only tested:
 - How full and fair a large conference's program is, on examples and by a script on 1,000 sessions.
 - That few starts, few tracks or an overbooked speaker don't slow the search much, by a script.
 - That `Program.of` accepts every program that keeps the rules, against the same model.
+- That a refusal names its speaker, place or region, on generated names and a list of mistakes.
 - Which briefs are refused, reading the JSON, printing the plan, and the command's options and exit
   codes, on examples.

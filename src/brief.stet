@@ -1,6 +1,8 @@
 // What the committee supplies, as it writes it. Build one in code, or read it from JSON.
 import json { Json }
+import system
 import ./clocks { Offset }
+import ./json_paths
 import ./places { Discomfort, Points, Weekday }
 import ./speakers { Hours }
 
@@ -65,4 +67,24 @@ pub UtcOffset is FromText {
 }
 
 // An unknown field is refused, since a misspelled `forbidden` would otherwise forbid nothing.
-pub fn Brief.from_json(source: [u8]) -> Brief { json.decode_strict<Brief>(source) }
+// The error's `path` has the name of any speaker, place or region, as in speakers.Mia.awake.
+pub fn Brief.from_json(source: [u8]) -> Brief {
+  json.decode_strict<Brief>(source) catch e { fail with_names(e, source) }
+}
+
+// The json module shows a Map's key as *, in case it's a secret. A brief's keys are names, which
+// the committee needs to see.
+fn with_names(take error: json.Error, source: [u8]) -> json.Error {
+  shown = "{error.logged_path()}"
+  if not shown.has('*') { return error }
+
+  var path = json_paths.path_at(source, error.offset else panic("a rejected value has an offset"))
+
+  // A missing field has the offset of the object that lacks it.
+  if error.cause is :missing and error.path.cut_last('.') is (_, some(field)) { path += ".{field}" }
+
+  // The line was shown with the *. It still tells apart two entries that have the same name.
+  if shown.cut_text(", line ") is (_, some(line)) { error.reason = "{error.reason} (line {line})" }
+  error.path = path
+  error.with_logged_path(system.unquoted_line(path))
+}

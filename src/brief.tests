@@ -26,6 +26,19 @@ test "malformed offsets and hours are refused" {
   expect Hours.read(each("", "08:00", "08:00-08:00", "00:00-24:00", "8-17", "08:60-17:00")) is none
 }
 
+test "a name that looks like part of a path is given as it is" {
+  name = each("", "*", "Dr. A [B], line 3", `{"Al\": ","}`, "a\nb")
+  source =
+    meeting_with(`"Mia": {`, json.quote(name) + `: {`).replace(`, "min_rest_minutes": 600`, "")
+  _ = Brief.from_json(source) catch e {
+    expect e.path == "speakers.{name}.min_rest_minutes"
+    expect "{e.reason}" == "is needed (line 28)"
+    return
+  }
+
+  panic("the brief is refused")
+}
+
 test "a misspelled field, a repeated name and a bad table are refused" {
   (before, after) = each(
     (`"forbidden"`, `"forbiden"`),
@@ -35,4 +48,17 @@ test "a misspelled field, a repeated name and a bad table are refused" {
     (`"every": 30`, `"every": 0`),
   )
   expect Brief.from_json(meeting_with(before, after)) fails json.Error { .. }
+}
+
+test "a brief that's damaged anywhere is read or refused, and no name is hidden" (
+  at: u16,
+  lost: u8,
+) {
+  from = at % meeting.size
+  rest = meeting[min(from + lost % 40, meeting.size)..]
+  added = each("", `"`, `\`, `\ud800`, "-", ",", "[", "]", `{`, "}", `"a": 1,`)
+  _ = Brief.from_json(concat([meeting[..from], added, rest])) catch e {
+    expect not "{e}".has('*')
+    return
+  }
 }

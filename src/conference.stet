@@ -129,8 +129,13 @@ fn checked_session(given: Brief, session: brief.Session) -> Session {
     fail Mistake { subject, problem: "another session has the same title" }
   }
 
-  if Set.of(session.speakers).size < session.speakers.size {
-    fail Mistake { subject, problem: "a speaker is listed twice" }
+  var listed = Set<Text>()
+  for name in session.speakers {
+    if listed.has(name) {
+      fail Mistake { subject, problem: "a speaker is listed twice: \"{name}\"" }
+    }
+
+    listed.add(name)
   }
 
   var audience = List<Attendance>()

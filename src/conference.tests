@@ -21,7 +21,7 @@ test "an unknown name is refused, with the entry that uses it" {
 
 test "repeats are refused" {
   expect mistake_after(`["Ravi"]`, `["Ravi", "Ravi"]`)
-    == `session "Monsoon models": a speaker is listed twice`
+    == `session "Monsoon models": a speaker is listed twice: "Ravi"`
   expect mistake_after("Monsoon models", "Coral reefs")
     == `session "Coral reefs": another session has the same title`
   expect mistake_after(
