@@ -18,7 +18,9 @@ data Options {
 Options is cli.Cli { file as "BRIEF" }
 
 fn complain(exit_code: u8, message: Str) -> u8 {
-  io.report(exit_code, "fair-hours: {system.unquoted_line(message)}")
+  // `unquoted_line` escapes every control character but the tab.
+  line = system.unquoted_line(message.replace("\t", `\x09`))
+  io.report(exit_code, "fair-hours: {line}")
 }
 
 // The error's own text would cut a very long name short, and escape any quotes in it.

@@ -372,3 +372,11 @@ test "a refusal says whose entry is wrong" with scenarios {
       == CommandResult { exit_code: 2, stderr: "fair-hours: {message}\n" }
   })
 }
+
+test "a refusal escapes the control characters in a name" with scenarios {
+  input = evening.replace(`"Uma": {`, `"U\tm\na\u001b": 0, "Uma": {`)
+  stderr = `fair-hours: "speakers.U\x09m\x0aa\x1b": must be an object (line 10)` + "\n"
+  with_tool(() => {
+    expect run_command("-", input: input) == CommandResult { exit_code: 2, stderr }
+  })
+}

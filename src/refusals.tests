@@ -1,7 +1,6 @@
 // Gives a speaker, a place or a region of the example any name at all, and makes a mistake in
 // what's said of it.
 import json
-import system
 import server/scenarios { CommandResult, run_command }
 import ./brief { Brief }
 import ./main as command
@@ -63,6 +62,18 @@ fn Name.quoted(self) -> Text {
     .join("")
 }
 
+// Each byte of a control character is shown as an escape.
+fn Name.shown(self) -> Text {
+  @text()
+    .char_list()
+    .map(c => if c.is_unsafe_to_print() {
+      "{c}".bytes.map(byte => `\x` + Int(byte).hex(2)).join("")
+    } else {
+      "{c}"
+    })
+    .join("")
+}
+
 fn Slip.source(self, name: Name) -> Text {
   meeting_with(@before, @after).utf8_lossy().replace(json.quote(@owner), name.quoted())
 }
@@ -86,7 +97,7 @@ test "the command's refusal has the whole name, on one line" (name: Name, choice
   scenarios.run(command.main, autostart: false, () => {
     CommandResult { exit_code, stdout, stderr } = run_command("-", input: slip.source(name))
     expect exit_code == 2 and stdout == ""
-    expect stderr.contains("{system.unquoted_line(slip.words.replace(slip.owner, name.text()))}")
+    expect stderr.contains(slip.words.replace(slip.owner, name.shown()))
     expect stderr.ends_with("\n") and stderr.char_list().count(c => c.is_unsafe_to_print()) == 1
   })
 }
