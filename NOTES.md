@@ -10,13 +10,22 @@ None.
    slot that the committee offered.
 4. A session that crosses into a worse hour is scored minute by minute.
 5. Each region's burden equals the sum of its sessions' scores exactly.
-6. No session could move to a free time that's fairer to the regions that have suffered most.
+6. No session could move to a free time that keeps the running order and is fairer to the regions
+   that have suffered most.
 7. Every session is either in the program or reported with the reason, and nobody is blamed for a
    session unless they're part of what blocks it.
-8. No session is left out that could be held in place of one that's listed later.
+8. No session is left out that could be held in place of one that's listed later. Required sessions
+   count as listed before all others.
 9. Everyone whose stepping down alone would clear a session's reason is listed for it, and nobody
    else is.
-10. A refusal that's about one speaker, place or region names it.
+10. A refusal that's about one speaker, place or region names it. One that's about the running order
+    names a session at fault, which for a circle is a session that's on it.
+11. No program breaks the running order. It binds only sessions that are held, but passes through
+    one that's left out.
+12. Nothing else runs during any minute of a session that's `alone`.
+13. No required session is left out that could be added if every optional session were dropped,
+    whatever the size or effort.
+14. Rules 1 and 2 come before the running order, `alone` and `required`.
 
 ## Other rules
 - Regions are compared by burden per member, since totals would give a small region all the nights.
@@ -28,7 +37,15 @@ None.
   first of a later one. A waking day begins when they get up, and not at midnight. Any minute of
   their night ends the day, even if the clock then goes back to before their bedtime.
 - Holding more sessions comes before the listed order. So an hour's keynote that's listed first
-  gives way to two half-hour talks that are listed last.
+  gives way to two half-hour talks that are listed last, unless it's required and they aren't.
+- Being first, last or `alone` doesn't make a session required, and nor does having a required
+  session after it.
+- Sessions that share a position may run in any order, or at once, unless `after` says otherwise.
+- A session that isn't last, and is after one that is, makes a circle. A circle is refused even if
+  a session on it could never be held.
+- A `position` of null is the same as none.
+- The `after` and `before` of a `running_order` reason count positions and chains of `after` too.
+  A tie there goes by the brief's own list, whichever sessions are required.
 - The groups in `blocked_by` don't overlap. If Ben shares no hours with Ravi and none with Uma, only
   Ben and Ravi are a group.
 - `speakers_busy` names people for this program, even if another could hold the session. Only
@@ -37,7 +54,8 @@ None.
 - An hour that a clock change repeats is scored, and forbidden, both times.
 - A session can't run through a night that a clock change skips altogether.
 - A speaker's own discomfort counts only if they're included in the audience.
-- Sessions on different tracks may run at once, whoever is in their audiences.
+- Sessions on different tracks may run at once, whoever is in their audiences. One that's `alone` is
+  shown on track 1.
 - Of equally fair free times, a session takes the earliest. The same brief and effort always give
   the same plan.
 - A brief is refused for an unknown field or name, a repeated title or speaker, a time that isn't a
