@@ -12,7 +12,7 @@ pub type Group = List<Size>
 pub type Reason =
   | too_long                    // No slot is long enough.
   | speaker_hours(List<Group>)  // These speakers' hours rule out every time, whatever else is on.
-  | no_free_track               // Every time has all of its tracks taken.
+  | no_free_track               // No time has a free track, or for a plenary, all of them free.
   | speakers_busy(List<Group>)  // These speakers can't make any time that still has a free track.
 
 pub fn Reason.groups(self) -> List<Group> {
@@ -26,7 +26,7 @@ pub fn Reason.groups(self) -> List<Group> {
 pub spec fn Reason.is_true(self, conference: Conference, spans: [Span?], session: Session) -> Bool {
   is_offered = any span: Span { conference.offers(session.minutes, span) }
   is_possible = any span: Span { timetable.is_possible(conference, session, span) }
-  has_room = can_meet(conference, spans, session.minutes, [])
+  has_room = can_meet(conference, spans, session, [])
   match self {
     :too_long => not is_offered
     :speaker_hours(groups) => is_offered and are_to_blame(groups, conference, [], session)
@@ -52,7 +52,7 @@ pub spec fn Reason.cleared_without(
 
 spec fn could_meet_without(conference: Conference, spans: [Span?], session: Session) -> [Size] {
   session.speakers.filter(id => {
-    can_meet(conference, spans, session.minutes, session.speakers.filter(other => other != id))
+    can_meet(conference, spans, session, session.speakers.filter(other => other != id))
   })
 }
 
@@ -66,18 +66,23 @@ spec fn are_to_blame(
 ) -> Bool {
   groups.size > 0
     and are_separate_parts(groups, session.speakers)
-    and every group in groups { is_to_blame(group, conference, spans, session.minutes) }
+    and every group in groups { is_to_blame(group, conference, spans, session) }
     and can_meet(
       conference,
       spans,
-      session.minutes,
+      session,
       session.speakers.filter(id => not is_named(id, groups)),
     )
 }
 
-spec fn is_to_blame(group: [Size], conference: Conference, spans: [Span?], minutes: Int) -> Bool {
-  not can_meet(conference, spans, minutes, group) and every id in group {
-    can_meet(conference, spans, minutes, group.filter(other => other != id))
+spec fn is_to_blame(
+  group: [Size],
+  conference: Conference,
+  spans: [Span?],
+  session: Session,
+) -> Bool {
+  not can_meet(conference, spans, session, group) and every id in group {
+    can_meet(conference, spans, session, group.filter(other => other != id))
   }
 }
 
@@ -96,15 +101,16 @@ spec fn are_separate_parts(groups: [Group], speakers: [Size]) -> Bool {
 }
 
 // There's a time with a free track that all of these people can make.
-spec fn can_meet(conference: Conference, spans: [Span?], minutes: Int, people: [Size]) -> Bool {
+spec fn can_meet(conference: Conference, spans: [Span?], session: Session, people: [Size]) -> Bool {
   any span: Span {
-    is_vacant(conference, spans, minutes, span)
+    is_vacant(conference, spans, session, span)
       and every id in people { can_come(conference, spans, id, span) }
   }
 }
 
-spec fn is_vacant(conference: Conference, spans: [Span?], minutes: Int, span: Span) -> Bool {
-  conference.offers(minutes, span) and timetable.has_free_track(conference, spans, span)
+spec fn is_vacant(conference: Conference, spans: [Span?], session: Session, span: Span) -> Bool {
+  conference.offers(session.minutes, span)
+    and timetable.has_free_track(conference, spans, session, span)
 }
 
 spec fn can_come(conference: Conference, spans: [Span?], id: Int, span: Span) -> Bool {
@@ -130,7 +136,7 @@ pub fn explain(draft: Draft, index: Size) -> (Reason, List<Size>) {
     return (:speaker_hours(by_hours), lone_absentees(session.speakers, unwilling))
   }
 
-  free = candidates.filter(span => draft.has_free_track(span))
+  free = candidates.filter(span => draft.has_free_track(index, span))
   if free.is_empty() { return (:no_free_track, []) }
 
   unable = absent_from_draft(draft, session, free)

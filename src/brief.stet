@@ -39,6 +39,7 @@ pub data Session {
   minutes: Positive,
   speakers: List<Text>,
   audience: Map<Text, Size>,  // How many people are expected from each place.
+  alone: Bool = false,        // No other session runs during it.
 }
 
 // A session has to fit inside a slot. It begins at `start`, or a multiple of `every` minutes later.

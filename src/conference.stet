@@ -14,6 +14,7 @@ pub data Session {
   minutes: Positive,
   speakers: List<Size>,
   audience: List<Attendance>,
+  alone: Bool,
 }
 
 pub data Slot { span: Span, every: Positive }
@@ -145,7 +146,13 @@ fn checked_session(given: Brief, session: brief.Session) -> Session {
   }
 
   speakers = session.speakers.map(name => position(given.speakers, "speaker", name, subject))
-  Session { title: session.title, minutes: session.minutes, speakers, audience }
+  Session {
+    title: session.title,
+    minutes: session.minutes,
+    speakers,
+    audience,
+    alone: session.alone,
+  }
 }
 
 // Refuses a region whose burden could overflow, so that no later sum has to be checked.
@@ -249,6 +256,11 @@ pub fn Conference.candidates(self, minutes: Positive) -> List<Span> {
   spans.sort_by_int(span => span.start)
   spans.dedup()
   spans
+}
+
+// A plenary needs every track to be free, and leaves none free.
+pub fn Conference.tracks_for(self, session: Session) -> Positive {
+  if session.alone { @tracks } else { 1 }
 }
 
 // Returns a session's score for each region, if it's held in this span.

@@ -22,7 +22,7 @@ pub type Draft {
   pub readonly burdens: List<Int>,
   sessions_of: List<List<Size>>,  // The sessions that each speaker is in.
   ticks: List<Int>,
-  running: List<Int>,  // How many sessions are on at each tick.
+  taken: List<Int>,  // How many tracks are taken at each tick.
 }
   // The tables that are made at the start say what the conference does.
   claim are_the_ticks(@conference, @ticks)
@@ -32,9 +32,9 @@ pub type Draft {
   // No running total is ever out of date.
   claim @chosen.size == @choices.size and @spans.size == @choices.size
   claim every session, time in @spans { is_time_of(time, @choices[session], @chosen[session]) }
-  claim @burdens.size == @conference.regions.size and @running.size == @ticks.size
+  claim @burdens.size == @conference.regions.size and @taken.size == @ticks.size
   claim every region, burden in @burdens { burden == timetable.burden(@conference, @spans, region) }
-  claim every at, count in @running { count == timetable.running_at(@spans, @ticks[at]) }
+  claim every at, count in @taken { count == timetable.taken_at(@conference, @spans, @ticks[at]) }
 
 // Returns a draft in which nothing is placed.
 pub fn Draft.new(conference: Conference) -> Draft {
@@ -48,7 +48,7 @@ pub fn Draft.new(conference: Conference) -> Draft {
     spans: List<Span?>.filled(conference.sessions.size, none),
     burdens: List.filled(conference.regions.size, 0),
     sessions_of: sessions_by_speaker(conference),
-    running: List.filled(ticks.size, 0),
+    taken: List.filled(ticks.size, 0),
     ticks,
   }
 }
@@ -133,7 +133,13 @@ pub fn Draft.place(edit self, session: Size, index: Size) {
   proof timetable.burden_after_move(@conference, @spans, session, choice.span)
   @chosen[session] = index
   @spans[session] = choice.span
-  tally(edit @burdens, edit @running, choice, 1)
+  tally(
+    edit @burdens,
+    edit @taken,
+    choice,
+    1,
+    @conference.tracks_for(@conference.sessions[session]),
+  )
 }
 
 // Takes a session out of the program, if it's in it.
@@ -145,37 +151,50 @@ pub fn Draft.lift(edit self, session: Size) {
   proof timetable.burden_after_move(@conference, @spans, session, none)
   @chosen[session] = none
   @spans[session] = none
-  tally(edit @burdens, edit @running, @choices[session][index], -1)
+  tally(
+    edit @burdens,
+    edit @taken,
+    @choices[session][index],
+    -1,
+    @conference.tracks_for(@conference.sessions[session]),
+  )
 }
 
-fn tally(edit burdens: [Int], edit running: [Int], choice: Choice, sign: Int) {
+fn tally(edit burdens: [Int], edit taken: [Int], choice: Choice, sign: Int, tracks: Int) {
   claim every region, score in choice.scores {
     burdens[region] == (old burdens)[region] + sign * score
   }
 
-  claim every tick, count in running {
+  claim every tick, count in taken {
     count
-      == (old running)[tick] + if choice.ticks.from <= tick < choice.ticks.to { sign } else { 0 }
+      == (old taken)[tick]
+        + if choice.ticks.from <= tick < choice.ticks.to { sign * tracks } else { 0 }
   }
 
   for region, score in choice.scores { burdens[region] += sign * score }
-  for tick in choice.ticks.from..choice.ticks.to { running[tick] += sign }
+  for tick in choice.ticks.from..choice.ticks.to { taken[tick] += sign * tracks }
 }
 
-fn Draft.has_room(self, ticks: Ticks) -> Bool {
-  claim result == every at in ticks.from..ticks.to { @running[at] < @conference.tracks }
-
-  @running[ticks.from..ticks.to].all(count => count < @conference.tracks)
+// Returns how many tracks others may take while this session is on.
+fn Draft.spare_tracks(self, session: Size) -> Int {
+  @conference.tracks - @conference.tracks_for(@conference.sessions[session])
 }
 
-pub fn Draft.has_free_track(self, span: Span) -> Bool {
-  claim if any session in @conference.sessions { @conference.offers(session.minutes, span) } {
-    result == timetable.has_free_track(@conference, @spans, span)
+fn Draft.has_room(self, session: Size, ticks: Ticks) -> Bool {
+  claim result == every at in ticks.from..ticks.to { @taken[at] <= @spare_tracks(session) }
+
+  spare = @spare_tracks(session)
+  @taken[ticks.from..ticks.to].all(count => count <= spare)
+}
+
+pub fn Draft.has_free_track(self, session: Size, span: Span) -> Bool {
+  claim if @conference.offers(@conference.sessions[session].minutes, span) {
+    result == timetable.has_free_track(@conference, @spans, @conference.sessions[session], span)
   }
 
   ticks = ticks_in(@ticks, span)
-  proof ticks_suffice(self, ticks, span)
-  @has_room(ticks)
+  proof ticks_suffice(self, @conference.sessions[session], ticks, span)
+  @has_room(session, ticks)
 }
 
 // Says whether a placed session keeps its speaker from this span, by an overlap or a short rest.
@@ -198,8 +217,8 @@ pub fn Draft.fits(self, session: Size, choice: Choice) -> Bool {
     result == timetable.is_open(@conference, @spans, @conference.sessions[session], choice.span)
   }
 
-  proof ticks_suffice(self, choice.ticks, choice.span)
-  @has_room(choice.ticks)
+  proof ticks_suffice(self, @conference.sessions[session], choice.ticks, choice.span)
+  @has_room(session, choice.ticks)
     and not @conference.sessions[session].speakers.any(speaker => @is_busy(speaker, choice.span))
 }
 
@@ -233,8 +252,9 @@ pub fn Draft.obstacles(self, session: Size, index: Size) -> List<Size> {
 
   if not found.is_empty() { return found }
 
-  counts = @running[choice.ticks.from..choice.ticks.to]
-  full = counts.find_where(count => count >= @conference.tracks) else panic("the tracks are full")
+  counts = @taken[choice.ticks.from..choice.ticks.to]
+  full =
+    counts.find_where(count => count > @spare_tracks(session)) else panic("the tracks are full")
   minute = @ticks[choice.ticks.from + full]
   for other in 0..@chosen.size {
     invariant every done in 0..other {
@@ -244,7 +264,13 @@ pub fn Draft.obstacles(self, session: Size, index: Size) -> List<Size> {
     if @spans[other] is some(span) and span.start <= minute < span.end { found.push(other) }
   }
 
-  proof only_a_running_session_frees_a_track(@conference, @spans, choice.span, minute)
+  proof only_a_running_session_frees_a_track(
+    @conference,
+    @spans,
+    @conference.sessions[session],
+    choice.span,
+    minute,
+  )
   found
 }
 
@@ -379,9 +405,15 @@ pub fn Draft.snapshot(self) -> Snapshot {
 }
 
 pub fn Draft.restore(edit self, snapshot: Snapshot) {
+  // All are lifted first, since two plenaries at once could take more tracks than an Int can count.
+  var moved = List<Size>()
   for session, wanted in snapshot.chosen {
     if @chosen[session] == wanted { continue }
     @lift(session)
-    if wanted is some(choice) { @place(session, choice) }
+    moved.push(session)
+  }
+
+  for session in moved {
+    if snapshot.chosen[session] is some(choice) { @place(session, choice) }
   }
 }

@@ -91,6 +91,7 @@ spec fn speaker_matches(speaker: Speaker, written: brief.Speaker, places: [Place
 spec fn session_matches(session: Session, written: brief.Session, given: Brief) -> Bool {
   session.title == written.title
     and session.minutes == written.minutes
+    and session.alone == written.alone
     and session.speakers.size == written.speakers.size
     and every at, id in session.speakers {
       id < given.speakers.size and given.speakers.key_at(id) == written.speakers[at]

@@ -81,6 +81,7 @@ fn has_track(given: Brief, starts: Starts, index: Int, start: Moment) -> Bool {
     var others = 0
     for at, other in given.sessions {
       if at != index and starts[at] is some(from) and from <= now < end_of(other, from) {
+        if other.alone or given.sessions[index].alone { return false }
         others += 1
       }
     }
@@ -314,6 +315,20 @@ fn random_brief(seed: Int, session_count: Size, slot_count: Size) -> Brief {
   given
 }
 
+// Returns the same brief with a running order, and perhaps another track.
+fn with_running_order(take given: Brief, seed: Int) -> Brief {
+  var rng = random.new(~seed)
+  given.tracks += rng.below(2)
+  for edit session in given.sessions { session.alone = rng.chance(0.2) }
+  given
+}
+
+// Tries the test on a brief with no running order, and on one that has one.
+fn each_brief(seed: Int, session_count: Size, slot_count: Size) -> Brief {
+  given = random_brief(seed, session_count, slot_count)
+  if each(false, true) { with_running_order(given, seed) } else { given }
+}
+
 fn random_discomfort(edit rng: random.Rng) -> Discomfort {
   var discomfort = Discomfort { weekday: [0; 24], weekend: [0; 24] }
   for hour in 0..24 {
@@ -330,7 +345,7 @@ fn random_hours(edit rng: random.Rng, shortest: Int, longest: Int) -> Hours {
 }
 
 test "a small conference gets the best program there is" (seed: Int) {
-  given = random_brief(seed, 4, 1 + seed.floor_mod(4))
+  given = each_brief(seed, 4, 1 + seed.floor_mod(4))
   plan = fair_hours.plan(given)
   expect_sound(given, plan)
   expect plan.is_best
@@ -342,7 +357,7 @@ test "a crowded conference keeps every rule, however little effort is spent" (
   seed: Int,
   effort: u8,
 ) {
-  given = random_brief(seed, 14, 8)
+  given = each_brief(seed, 14, 8)
   expect_sound(given, fair_hours.plan(given, 20 * Int(effort)))
 }
 
@@ -350,7 +365,7 @@ test "a crowded conference keeps every rule, however little effort is spent" (
 test "a session can be added to a program by hand exactly when the model has room for it" (
   seed: Int,
 ) {
-  given = random_brief(seed, 14, 8)
+  given = each_brief(seed, 14, 8)
   conference = Conference.of(given)
   var rng = random.new(seed), starts: Starts = given.sessions.map(_ => none)
   for index, session in given.sessions {

@@ -30,6 +30,7 @@ spec fn total(sittings: [Sitting], region: Int) -> Int {
 pub type Breach =
   | not_offered(session: Size)
   | no_free_track(session: Size)
+  | not_alone(plenary: Size, other: Size)
   | forbidden_hours(session: Size, speaker: Size)
   | overlap_or_short_rest(first: Size, second: Size, speaker: Size)
 
@@ -141,7 +142,7 @@ fn check_rules(conference: Conference, sittings: [Sitting]) {
   claim if succeeds { are_lawful(conference, sittings) }
 
   for later, sitting in sittings {
-    check_alone(conference, sitting)
+    check_sitting(conference, sitting)
     for earlier in 0..later { check_together(conference, sittings[earlier], sitting) }
   }
 }
@@ -157,7 +158,7 @@ spec fn is_allowed(conference: Conference, sitting: Sitting) -> Bool {
     }
 }
 
-fn check_alone(conference: Conference, sitting: Sitting) {
+fn check_sitting(conference: Conference, sitting: Sitting) {
   claim succeeds == is_allowed(conference, sitting)
 
   session = conference.sessions[sitting.session]
@@ -174,11 +175,13 @@ fn check_alone(conference: Conference, sitting: Sitting) {
   }
 }
 
-// The two don't share a track at the same time, and anyone who speaks in both keeps their rest.
+// The two don't overlap if they share a track or either is a plenary, and anyone who speaks in both
+// keeps their rest.
 spec fn are_compatible(conference: Conference, first: Sitting, second: Sitting) -> Bool {
   conference.sessions.get(first.session) is some(one)
     and conference.sessions.get(second.session) is some(other)
     and (first.track != second.track or first.span.end <= second.span.start)
+    and (not (one.alone or other.alone) or first.span.end <= second.span.start)
     and every id in one.speakers {
       if other.speakers.has(id) {
         conference.speakers.get(id) is some(speaker)
@@ -193,6 +196,16 @@ fn check_together(conference: Conference, first: Sitting, second: Sitting) {
 
   if first.track == second.track and first.span.end > second.span.start {
     panic("a track is only given out once it's free")
+  }
+
+  if first.span.end > second.span.start {
+    if conference.sessions[first.session].alone {
+      fail Breach.not_alone(first.session, second.session)
+    }
+
+    if conference.sessions[second.session].alone {
+      fail Breach.not_alone(second.session, first.session)
+    }
   }
 
   for id in conference.sessions[first.session].speakers {

@@ -3,7 +3,11 @@ import ./samples { meeting_with, span_at }
 
 // Proposes starts in March 2027 for the example's sessions, which are named by their positions.
 fn propose(starts: [(Int, Str)], tracks: Int = 1) -> Program {
-  conference = Conference.of(Brief.from_json(meeting_with(`"tracks": 1`, "\"tracks\": {tracks}")))
+  propose_for(Brief.from_json(meeting_with(`"tracks": 1`, "\"tracks\": {tracks}")), starts)
+}
+
+fn propose_for(given: Brief, starts: [(Int, Str)]) -> Program {
+  conference = Conference.of(given)
   var spans: List<Span?> = conference.sessions.map(_ => none)
   for (session, start) in starts {
     spans[session] = span_at("2027-03-{start}", conference.sessions[session].minutes)
@@ -46,4 +50,14 @@ test "a session can't be given more or less than its length" {
   conference = Conference.of(Brief.from_json(samples.meeting))
   spans: List<Span?> = [span_at("2027-03-26T14:00", each(59, 61)), none, none, none, none]
   expect Program.of(conference, spans) fails Breach.not_offered(0)
+}
+
+test "nothing may run during a plenary, though there's a track for it" {
+  var given = Brief { ..Brief.from_json(samples.meeting), tracks: 3 }
+  given.sessions[0].alone = true
+  expect propose_for(given, [
+    (0, "26T14:00"),
+    (2, each("26T13:30", "26T14:00", "26T14:30")),
+  ]) fails Breach.not_alone(0, 2)
+  expect propose_for(given, [(0, "26T13:00"), (2, "26T14:00")]).sittings.size == 2
 }

@@ -90,3 +90,9 @@ test "effort makes a conference that's too large to search in full fairer" {
   expect first.count() == 45 and improved.count() == 45
   expect improved.profile.is_fairer(first.profile)
 }
+
+test "plenaries take turns, however many tracks there are" {
+  var given = Brief { ..four_sessions(), tracks: Int.max_value() }
+  for edit each in given.sessions { each.alone = true }
+  expect Set.of(program_for(given).sittings.map(sitting => sitting.span.start)).size == 4
+}

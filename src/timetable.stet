@@ -4,13 +4,31 @@ import ./clocks { Span }
 import ./conference { Conference, Session }
 import ./fairness
 
-// How many sessions are on in this minute.
-pub spec fn running_at(spans: [Span?], minute: Int) -> Int {
-  spans.count(time => time is some(span) and span.start <= minute < span.end)
+// How many tracks are taken in this minute.
+pub spec fn taken_at(conference: Conference, spans: [Span?], minute: Int) -> Int {
+  range_list(0, spans.size).sum(index => taken_by(conference, index, spans[index], minute))
 }
 
-pub spec fn has_free_track(conference: Conference, spans: [Span?], span: Span) -> Bool {
-  every minute in span.start..span.end { running_at(spans, minute) < conference.tracks }
+pub spec fn taken_by(conference: Conference, index: Int, time: Span?, minute: Int) -> Int {
+  span = time else return 0
+  session = conference.sessions.get(index) else return 0
+  if span.start <= minute < span.end { tracks_needed(conference, session) } else { 0 }
+}
+
+pub spec fn tracks_needed(conference: Conference, session: Session) -> Int {
+  if session.alone { conference.tracks } else { 1 }
+}
+
+// A track is free in every minute, or for a plenary, all of them are.
+pub spec fn has_free_track(
+  conference: Conference,
+  spans: [Span?],
+  session: Session,
+  span: Span,
+) -> Bool {
+  every minute in span.start..span.end {
+    taken_at(conference, spans, minute) + tracks_needed(conference, session) <= conference.tracks
+  }
 }
 
 // The speaker's hours allow every minute.
@@ -41,7 +59,7 @@ pub spec fn is_possible(conference: Conference, session: Session, span: Span) ->
 // The session could be added to this program then.
 pub spec fn is_open(conference: Conference, spans: [Span?], session: Session, span: Span) -> Bool {
   is_possible(conference, session, span)
-    and has_free_track(conference, spans, span)
+    and has_free_track(conference, spans, session, span)
     and every id in session.speakers { is_rested(conference, spans, id, span) }
 }
 

@@ -19,10 +19,10 @@ spec fn are_the_vacancies(
   times: [Span],
   conference: Conference,
   spans: [Span?],
-  minutes: Int,
+  session: Session,
 ) -> Bool {
-  every span in times { is_vacant(conference, spans, minutes, span) } and every span: Span {
-    if is_vacant(conference, spans, minutes, span) { times.has(span) }
+  every span in times { is_vacant(conference, spans, session, span) } and every span: Span {
+    if is_vacant(conference, spans, session, span) { times.has(span) }
   }
 }
 
@@ -34,7 +34,7 @@ proof fn groups_are_to_blame(
   times: [Span],
   absences: [List<Size>],
 ) {
-  require are_the_vacancies(times, conference, spans, session.minutes)
+  require are_the_vacancies(times, conference, spans, session)
   require are_absences(absences, conference, spans, session, times)
   require are_blocking_groups(groups, session.speakers, absences)
   claim if groups.size > 0 { are_to_blame(groups, conference, spans, session) }
@@ -50,10 +50,10 @@ proof fn groups_are_to_blame(
     times,
     absences,
   )
-  prove every group in groups { is_to_blame(group, conference, spans, session.minutes) } by {
+  prove every group in groups { is_to_blame(group, conference, spans, session) } by {
     meet_unless_blocked(group, conference, spans, session, times, absences)
     prove every id in group {
-      can_meet(conference, spans, session.minutes, group.filter(other => other != id))
+      can_meet(conference, spans, session, group.filter(other => other != id))
     } by {
       meet_unless_blocked(
         group.filter(other => other != id),
@@ -74,12 +74,12 @@ proof fn lone_absentees_clear(
   times: [Span],
   absences: [List<Size>],
 ) {
-  require are_the_vacancies(times, conference, spans, session.minutes)
+  require are_the_vacancies(times, conference, spans, session)
   require are_absences(absences, conference, spans, session, times)
   claim lone_absentees(session.speakers, absences) == could_meet_without(conference, spans, session)
 
   prove every id in session.speakers {
-    can_meet(conference, spans, session.minutes, session.speakers.filter(other => other != id))
+    can_meet(conference, spans, session, session.speakers.filter(other => other != id))
       == absences.any(absent => absent.all(other => other == id))
   } by {
     meet_unless_blocked(
@@ -101,8 +101,8 @@ proof fn meet_unless_blocked(
   times: [Span],
   absences: [List<Size>],
 ) {
-  require are_the_vacancies(times, conference, spans, session.minutes)
+  require are_the_vacancies(times, conference, spans, session)
   require are_absences(absences, conference, spans, session, times)
   require every id in people { session.speakers.has(id) }
-  claim can_meet(conference, spans, session.minutes, people) == not is_blocking(people, absences)
+  claim can_meet(conference, spans, session, people) == not is_blocking(people, absences)
 }

@@ -87,16 +87,18 @@ proof fn placed_sessions_are_possible(draft: Draft) {
 }
 
 // Whatever is on in a minute was already on at the last tick, so no minute is busier than a tick.
-proof fn ticks_suffice(draft: Draft, ticks: Ticks, span: Span) {
+proof fn ticks_suffice(draft: Draft, session: Session, ticks: Ticks, span: Span) {
+  spec spare = draft.conference.tracks - timetable.tracks_needed(draft.conference, session)
+
   claim if ticks.are_those_in(span, draft.ticks) and draft.ticks.has(span.start) {
-    timetable.has_free_track(draft.conference, draft.spans, span)
-      == every at in ticks.from..ticks.to { draft.running[at] < draft.conference.tracks }
+    timetable.has_free_track(draft.conference, draft.spans, session, span)
+      == every at in ticks.from..ticks.to { draft.taken[at] <= spare }
   }
 
   if ticks.are_those_in(span, draft.ticks) and draft.ticks.has(span.start) {
-    if every at in ticks.from..ticks.to { draft.running[at] < draft.conference.tracks } {
+    if every at in ticks.from..ticks.to { draft.taken[at] <= spare } {
       prove every minute in span.start..span.end {
-        timetable.running_at(draft.spans, minute) < draft.conference.tracks
+        timetable.taken_at(draft.conference, draft.spans, minute) <= spare
       } by {
         no_busier_than_last_tick(draft, span.start, minute)
       }
@@ -108,7 +110,8 @@ proof fn no_busier_than_last_tick(draft: Draft, first: Int, minute: Int) {
   require draft.ticks.has(first), first <= minute
   decreases minute - first
   claim any at, tick in draft.ticks {
-    first <= tick <= minute and timetable.running_at(draft.spans, minute) <= draft.running[at]
+    first <= tick <= minute
+      and timetable.taken_at(draft.conference, draft.spans, minute) <= draft.taken[at]
   }
 
   if not draft.ticks.has(minute) { no_busier_than_last_tick(draft, first, minute - 1) }
@@ -117,13 +120,16 @@ proof fn no_busier_than_last_tick(draft: Draft, first: Int, minute: Int) {
 proof fn only_a_running_session_frees_a_track(
   conference: Conference,
   spans: [Span?],
+  session: Session,
   wanted: Span,
   minute: Int,
 ) {
   require wanted.start <= minute < wanted.end
-  require timetable.running_at(spans, minute) >= conference.tracks
+  require timetable.taken_at(conference, spans, minute)
+      + timetable.tracks_needed(conference, session)
+    > conference.tracks
   claim every other, time in spans {
-    if timetable.has_free_track(conference, spans.with_item_at(other, none), wanted) {
+    if timetable.has_free_track(conference, spans.with_item_at(other, none), session, wanted) {
       time is some(span) and span.start <= minute < span.end
     }
   }

@@ -1,0 +1,70 @@
+// Runs the command on meetings with a running order, plenaries and required sessions.
+import json { Json }
+import server/scenarios { run_command }
+import ./main as command
+
+// `fields` is JSON for any more of the session's fields.
+fn talk(title: Str, fields: Str = "", by: [Text] = [], minutes: Int = 60, people: Int = 0) -> Text {
+  more = if fields.is_empty() { "" } else { "{fields}, " }
+  """
+    \{ {more}"title": {json.quote(title)}, "minutes": {minutes},
+      "speakers": {json.encode(by)}, "audience": \{ "Here": {people} } }
+    """
+}
+
+fn talks(count: Size) -> List<Text> { List.filled_by(count, index => talk("T{index + 1}")) }
+
+// There's one slot, from 09:00, with a start every hour.
+fn meeting(sessions: [Text], hours: Int, tracks: Int = 1, discomfort: [Int] = [0; 24]) -> Text {
+  """
+    \{
+      "discomfort": \{ "weekday": {json.encode(discomfort)}, "weekend": {json.encode(discomfort)} },
+      "regions": \{ "World": \{} },
+      "places": \{ "Here": \{ "region": "World", "offset": "+00:00", "weekend": [] } },
+      "speakers": \{
+        "Ben": \{ "place": "Here", "awake": "06:00-10:00", "min_rest_minutes": 0 },
+        "Ana": \{ "place": "Here", "awake": "10:00-11:00", "min_rest_minutes": 0 },
+        "Ravi": \{ "place": "Here", "awake": "11:00-20:00", "min_rest_minutes": 0 },
+        "Uma": \{ "place": "Here", "awake": "06:00-20:00", "min_rest_minutes": 0 }
+      },
+      "sessions": [{sessions.join(", ")}],
+      "slots": [\{ "start": "2027-06-07T09:00:00Z", "minutes": {hours * 60}, "every": 60 }],
+      "tracks": {tracks}
+    }
+    """
+}
+
+data Held { title: Text, start: Text }
+data LeftOut { title: Text, reason: Text }
+data Printed { program: List<Held>, unplaced: List<LeftOut> }
+
+Printed is Json
+
+// Returns a line for each session, such as "09:00 Opening" or "Talk: too_long".
+fn outcome(input: Str) -> List<Text> {
+  run = run_command("--json -", input: input)
+  Printed { program, unplaced } = json.decode<Printed>(run.stdout)
+  expect run.exit_code == if unplaced.is_empty() { 0 } else { 1 }
+  program.map(held => "{held.start[11..16]} {held.title}")
+    + unplaced.map(left_out => "{left_out.title}: {left_out.reason}")
+}
+
+fn with_tool(scene: fn()) { scenarios.run(command.main, autostart: false, scene) }
+
+test "a plenary gives way to the talks that would fill its tracks" with scenarios {
+  input = meeting([talk("Keynote", `"alone": true`)] + talks(4), hours: 2, tracks: 2)
+  with_tool(() => {
+    expect outcome(input)
+      == ["09:00 T1", "09:00 T2", "10:00 T3", "10:00 T4", "Keynote: no_free_track"]
+  })
+}
+
+test "a plenary needs every track, and leaves none" with scenarios {
+  (keynote, other) = (talk("Keynote", `"alone": true`), talk("Talk"))
+  with_tool(() => {
+    expect outcome(meeting([keynote, other], hours: 1, tracks: 3))
+      == ["09:00 Keynote", "Talk: no_free_track"]
+    expect outcome(meeting([other, keynote], hours: 1, tracks: 3))
+      == ["09:00 Talk", "Keynote: no_free_track"]
+  })
+}
