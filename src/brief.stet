@@ -39,8 +39,12 @@ pub data Session {
   minutes: Positive,
   speakers: List<Text>,
   audience: Map<Text, Size>,  // How many people are expected from each place.
-  alone: Bool = false,        // No other session runs during it.
+  after: List<Text> = [],     // The titles of sessions that have to end before it starts.
+  position: Position? = none,
+  alone: Bool = false,  // No other session runs during it.
 }
+
+pub type Position = first | last
 
 // A session has to fit inside a slot. It begins at `start`, or a multiple of `every` minutes later.
 pub data Slot { start: Moment, minutes: Positive, every: Positive? = none }
@@ -70,7 +74,20 @@ pub UtcOffset is FromText {
 // An unknown field is refused, since a misspelled `forbidden` would otherwise forbid nothing.
 // The error's `path` has the name of any speaker, place or region, as in speakers.Mia.awake.
 pub fn Brief.from_json(source: [u8]) -> Brief {
-  json.decode_strict<Brief>(source) catch e { fail with_names(e, source) }
+  json.decode_strict<Brief>(source) catch e { fail with_title(with_names(e, source), source) }
+}
+
+// Adds the session's title to an error in its `position`, since the path has only a number. A brief
+// with other faults may have no title to give.
+fn with_title(take error: json.Error, source: [u8]) -> json.Error {
+  (number, field) = error.path.trim_prefix("sessions[").cut_text("].")
+  index = number.to_int() else return error
+  if not (field is some(name) and name.starts_with("position")) { return error }
+
+  document = json.parse(source) catch _ { return error }
+  title = document.at("sessions").item(index).at("title").as_text() else return error
+  error.reason = system.unquoted_line("{error.reason} (session \"{title}\")")
+  error
 }
 
 // The json module shows a Map's key as *, in case it's a secret. A brief's keys are names, which

@@ -1,7 +1,7 @@
 // A brief that has been checked, with its names replaced by positions in lists.
-part matching
+part matching, running_order
 
-import ./brief { Brief, Positive }
+import ./brief { Brief, Position, Positive }
 import ./clocks { Change, Minute, OffsetTable, Span }
 import ./places { Place, Points }
 import ./speakers { Speaker }
@@ -14,7 +14,14 @@ pub data Session {
   minutes: Positive,
   speakers: List<Size>,
   audience: List<Attendance>,
+  after: List<Size>,
+  position: Position?,
   alone: Bool,
+
+  // Every session that this one has to follow, and every one that has to follow it, whether by
+  // position or by any chain of `after`.
+  leaders: List<Size> = [],
+  followers: List<Size> = [],
 }
 
 pub data Slot { span: Span, every: Positive }
@@ -41,7 +48,7 @@ pub fn Conference.of(given: Brief) -> Conference {
 
   places = checked_places(given)
   speakers = checked_speakers(given, places)
-  sessions = given.sessions.map(session => checked_session(given, session))
+  sessions = with_running_order(checked_sessions(given))
 
   var regions = List<Region>(), slots = List<Slot>()
   for name, region in given.regions {
@@ -122,7 +129,16 @@ fn checked_speakers(given: Brief, places: [Place]) -> List<Speaker> {
   speakers
 }
 
-fn checked_session(given: Brief, session: brief.Session) -> Session {
+fn checked_sessions(given: Brief) -> List<Session> {
+  claim if succeeds { sessions_match(result, given) }
+
+  var titles = Map<Text, Size>()
+  for index, session in given.sessions { titles[session.title] = index }
+  given.sessions.map(session => checked_session(given, titles, session))
+}
+
+fn checked_session(given: Brief, titles: Map<Text, Size>, session: brief.Session) -> Session {
+  proved require every title, index in titles { given.sessions.get(index)?.title == title }
   claim if succeeds { session_matches(result, session, given) }
 
   subject = "session \"{session.title}\""
@@ -130,13 +146,12 @@ fn checked_session(given: Brief, session: brief.Session) -> Session {
     fail Mistake { subject, problem: "another session has the same title" }
   }
 
-  var listed = Set<Text>()
-  for name in session.speakers {
-    if listed.has(name) {
-      fail Mistake { subject, problem: "a speaker is listed twice: \"{name}\"" }
-    }
+  if first_repeat(session.speakers) is some(name) {
+    fail Mistake { subject, problem: "a speaker is listed twice: \"{name}\"" }
+  }
 
-    listed.add(name)
+  if first_repeat(session.after) is some(title) {
+    fail Mistake { subject, problem: "a title is listed twice in `after`: \"{title}\"" }
   }
 
   var audience = List<Attendance>()
@@ -146,13 +161,25 @@ fn checked_session(given: Brief, session: brief.Session) -> Session {
   }
 
   speakers = session.speakers.map(name => position(given.speakers, "speaker", name, subject))
+  after = session.after.map(title => titles.value_at(position(titles, "session", title, subject)))
   Session {
     title: session.title,
     minutes: session.minutes,
     speakers,
     audience,
+    after,
+    position: session.position,
     alone: session.alone,
   }
+}
+
+fn first_repeat(names: [Text]) -> Text? {
+  var listed = Set<Text>()
+  for name in names {
+    if not listed.add(name) { return name }
+  }
+
+  none
 }
 
 // Refuses a region whose burden could overflow, so that no later sum has to be checked.

@@ -74,3 +74,18 @@ test "a place's own table replaces the brief's" {
   expect conference.scores(conference.sessions[0], span_at("2027-03-26T14:00", 60))[1]
     == 90 * 60 * 7
 }
+
+test "a session follows those in earlier positions, and all that a chain of `after` leads back to" {
+  var given =
+    samples.east_and_west(["a", "b", "c", "d", "e", "f"].map(title => samples.session(title)), [])
+  given.sessions[0].position = :last
+  given.sessions[1].after = ["c"]
+  given.sessions[2].after = ["d"]
+  given.sessions[4].position = :first
+  given.sessions[5].position = :first
+  sessions = Conference.of(given).sessions
+  expect sessions.map(session => session.leaders)
+    == [[1, 2, 3, 4, 5], [2, 3, 4, 5], [3, 4, 5], [4, 5], [], []]
+  expect sessions.map(session => session.followers)
+    == [[], [0], [0, 1], [0, 1, 2], [0, 1, 2, 3], [0, 1, 2, 3]]
+}

@@ -6,7 +6,6 @@ part of conference
 pub spec fn Conference.matches(self, given: Brief) -> Bool {
   @tracks == given.tracks
     and @regions.size == given.regions.size
-    and @sessions.size == given.sessions.size
     and @slots.size == given.slots.size
     and every at, region in @regions {
       region.name == given.regions.key_at(at)
@@ -14,7 +13,8 @@ pub spec fn Conference.matches(self, given: Brief) -> Bool {
     }
     and places_match(@places, given)
     and speakers_match(@speakers, given, @places)
-    and every at, session in @sessions { session_matches(session, given.sessions[at], given) }
+    and sessions_match(@sessions, given)
+    and have_their_order(@sessions)
     and every at, slot in @slots { slot_matches(slot, given.slots[at]) }
 }
 
@@ -88,10 +88,20 @@ spec fn speaker_matches(speaker: Speaker, written: brief.Speaker, places: [Place
     and any place in places { place.name == written.place and speaker.clock == place.clock }
 }
 
+spec fn sessions_match(sessions: [Session], given: Brief) -> Bool {
+  sessions.size == given.sessions.size
+    and every at, session in sessions { session_matches(session, given.sessions[at], given) }
+}
+
 spec fn session_matches(session: Session, written: brief.Session, given: Brief) -> Bool {
   session.title == written.title
     and session.minutes == written.minutes
+    and session.position == written.position
     and session.alone == written.alone
+    and session.after.size == written.after.size
+    and every at, index in session.after {
+      index < given.sessions.size and given.sessions[index].title == written.after[at]
+    }
     and session.speakers.size == written.speakers.size
     and every at, id in session.speakers {
       id < given.speakers.size and given.speakers.key_at(id) == written.speakers[at]

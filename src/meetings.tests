@@ -1,6 +1,6 @@
 // Runs the command on meetings with a running order, plenaries and required sessions.
 import json { Json }
-import server/scenarios { run_command }
+import server/scenarios { CommandResult, run_command }
 import ./main as command
 
 // `fields` is JSON for any more of the session's fields.
@@ -13,6 +13,11 @@ fn talk(title: Str, fields: Str = "", by: [Text] = [], minutes: Int = 60, people
 }
 
 fn talks(count: Size) -> List<Text> { List.filled_by(count, index => talk("T{index + 1}")) }
+
+const opening = talk("Opening", `"position": "first"`)
+const closing = talk("Closing", `"position": "last"`)
+const part_1 = talk("Part 1")
+const part_2 = talk("Part 2", `"after": ["Part 1"]`)
 
 // There's one slot, from 09:00, with a start every hour.
 fn meeting(sessions: [Text], hours: Int, tracks: Int = 1, discomfort: [Int] = [0; 24]) -> Text {
@@ -67,4 +72,57 @@ test "a plenary needs every track, and leaves none" with scenarios {
     expect outcome(meeting([other, keynote], hours: 1, tracks: 3))
       == ["09:00 Talk", "Keynote: no_free_track"]
   })
+}
+
+fn expect_refusal(sessions: [Text], message: Str) {
+  with_tool(() => {
+    expect run_command("-", input: meeting(sessions, hours: 4, tracks: 2))
+      == CommandResult { exit_code: 2, stderr: "fair-hours: {message}\n" }
+  })
+}
+
+test "an unknown or repeated title in `after` is refused" with scenarios {
+  (after, problem) = each(
+    (`["Part One"]`, `there's no session called "Part One"`),
+    (`["Part 1", "Opening", "Part 1"]`, "a title is listed twice in `after`: \"Part 1\""),
+  )
+  expect_refusal(
+    [closing, talk("Part 2", "\"after\": {after}"), part_1, opening],
+    "session \"Part 2\": {problem}",
+  )
+}
+
+test "any other position is refused, with the session's title" with scenarios {
+  position = each(`"middle"`, `"First"`, `""`, "1", "true", `["first"]`, `{"first": []}`)
+  expect_refusal(
+    [closing, talk("Part \"2\"", "\"position\": {position}")],
+    `"sessions[1].position": must be first or last (session "Part "2"")`,
+  )
+}
+
+test "a circle is refused, and only sessions that are on it are named" with scenarios {
+  after = `"after": ["Part 1"]`
+  (sessions, later, earlier) = each(
+    ([closing, part_2, talk("Part 1", after), opening], "Part 1", "Part 1"),
+    (
+      [
+        talk("Closing", `"position": "last", "after": ["Part 2"]`),
+        part_2,
+        talk("Part 1", `"after": ["Part 2"]`),
+        opening,
+      ],
+      "Part 1",
+      "Part 2",
+    ),
+    (
+      [closing, part_2, part_1, talk("Opening", `"position": "first", ` + after)],
+      "Opening",
+      "Part 1",
+    ),
+    ([closing, part_2, talk("Part 1", `"after": ["Closing"]`), opening], "Part 1", "Closing"),
+  )
+  expect_refusal(
+    sessions,
+    "session \"{later}\": being after \"{earlier}\" makes the running order go in a circle",
+  )
 }

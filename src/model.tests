@@ -90,6 +90,25 @@ fn has_track(given: Brief, starts: Starts, index: Int, start: Moment) -> Bool {
   })
 }
 
+// Says, for each two sessions, whether the first has to end before the second starts.
+fn running_order(given: Brief) -> List<List<Bool>> {
+  var precedes = given.sessions.map(one => given.sessions.map(other => {
+    other.after.has(one.title)
+      or (one.position == :first and other.position != :first)
+      or (other.position == :last and one.position != :last)
+  }))
+
+  for middle in 0..precedes.size {
+    for one in 0..precedes.size {
+      for other in 0..precedes.size {
+        if precedes[one][middle] and precedes[middle][other] { precedes[one][other] = true }
+      }
+    }
+  }
+
+  precedes
+}
+
 fn offered(given: Brief, session: Session) -> List<Moment> {
   var starts = List<Moment>()
   for slot in given.slots {
@@ -397,4 +416,28 @@ test "the generated briefs reach every reason for leaving a session out" {
   expect reasons.has(:too_long) and reasons.has(:no_free_track)
   expect reasons.any(reason => reason is :speaker_hours(_))
   expect reasons.any(reason => reason is :speakers_busy(_))
+}
+
+test "an order is refused exactly when it has a circle, and otherwise is the model's" (seed: Int) {
+  var given = random_brief(seed, 6, 1), rng = random.new(seed)
+  titles = given.sessions.map(session => session.title)
+  for edit session in given.sessions {
+    session.after = titles.filter(_ => rng.chance(0.1))
+    if rng.chance(0.2) { session.position = rng.choice(brief.Position.all) }
+  }
+
+  precedes = running_order(given)
+  indexes = List.filled_by(titles.size, index => Size(index))
+  on_circles = indexes.filter(index => precedes[index][index]).map(index => titles[index])
+  conference = Conference.of(given) catch mistake {
+    named = titles.filter(title => "{mistake}".contains(title))
+    expect not named.is_empty() and named.all(title => on_circles.has(title))
+    return
+  }
+
+  expect on_circles.is_empty()
+  for index, session in conference.sessions {
+    expect session.leaders == indexes.filter(other => precedes[other][index])
+    expect session.followers == indexes.filter(other => precedes[index][other])
+  }
 }
