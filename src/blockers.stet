@@ -9,16 +9,21 @@ import ./timetable
 // Speakers who have no time in common, though they would without any one of them.
 pub type Group = List<Size>
 
+// Of the sessions that are held, `after` is the one that a session must follow and that ends last,
+// and `before` is the one that it must precede and that starts first.
+pub data Between { after: Size?, before: Size? }
+
 pub type Reason =
   | too_long                    // No slot is long enough.
   | speaker_hours(List<Group>)  // These speakers' hours rule out every time, whatever else is on.
   | no_free_track               // No time has a free track, or for a plenary, all of them free.
-  | speakers_busy(List<Group>)  // These speakers can't make any time that still has a free track.
+  | running_order(Between)      // No time that has a free track keeps its order.
+  | speakers_busy(List<Group>)  // These speakers can't make any free time that keeps its order.
 
 pub fn Reason.groups(self) -> List<Group> {
   match self {
     :speaker_hours(groups) | :speakers_busy(groups) => groups
-    :too_long | :no_free_track => []
+    :too_long | :no_free_track | :running_order(_) => []
   }
 }
 
@@ -26,11 +31,21 @@ pub fn Reason.groups(self) -> List<Group> {
 pub spec fn Reason.is_true(self, conference: Conference, spans: [Span?], session: Session) -> Bool {
   is_offered = any span: Span { conference.offers(session.minutes, span) }
   is_possible = any span: Span { timetable.is_possible(conference, session, span) }
+  has_track = any span: Span {
+    conference.offers(session.minutes, span)
+      and timetable.has_free_track(conference, spans, session, span)
+  }
+
   has_room = can_meet(conference, spans, session, [])
   match self {
     :too_long => not is_offered
     :speaker_hours(groups) => is_offered and are_to_blame(groups, conference, [], session)
-    :no_free_track => is_possible and not has_room
+    :no_free_track => is_possible and not has_track
+    :running_order(between) => is_possible
+      and has_track
+      and not has_room
+      and timetable.ends_last(spans, session.leaders, between.after)
+      and timetable.starts_first(spans, session.followers, between.before)
     :speakers_busy(groups) =>
       is_possible and has_room and are_to_blame(groups, conference, spans, session)
   }
@@ -46,7 +61,7 @@ pub spec fn Reason.cleared_without(
   match self {
     :speaker_hours(_) => could_meet_without(conference, [], session)
     :speakers_busy(_) => could_meet_without(conference, spans, session)
-    :too_long | :no_free_track => []
+    :too_long | :no_free_track | :running_order(_) => []
   }
 }
 
@@ -100,7 +115,7 @@ spec fn are_separate_parts(groups: [Group], speakers: [Size]) -> Bool {
   }
 }
 
-// There's a time with a free track that all of these people can make.
+// There's a time with a free track, and in the running order, that all of these people can make.
 spec fn can_meet(conference: Conference, spans: [Span?], session: Session, people: [Size]) -> Bool {
   any span: Span {
     is_vacant(conference, spans, session, span)
@@ -111,6 +126,7 @@ spec fn can_meet(conference: Conference, spans: [Span?], session: Session, peopl
 spec fn is_vacant(conference: Conference, spans: [Span?], session: Session, span: Span) -> Bool {
   conference.offers(session.minutes, span)
     and timetable.has_free_track(conference, spans, session, span)
+    and timetable.keeps_its_order(spans, session, span)
 }
 
 spec fn can_come(conference: Conference, spans: [Span?], id: Int, span: Span) -> Bool {
@@ -139,10 +155,19 @@ pub fn explain(draft: Draft, index: Size) -> (Reason, List<Size>) {
   free = candidates.filter(span => draft.has_free_track(index, span))
   if free.is_empty() { return (:no_free_track, []) }
 
-  unable = absent_from_draft(draft, session, free)
+  window = draft.window(index)
+  vacant = free.filter(span => window.holds(span))
+  if vacant.is_empty() {
+    return (
+      :running_order(Between { after: window.after?.session, before: window.before?.session }),
+      [],
+    )
+  }
+
+  unable = absent_from_draft(draft, session, vacant)
   busy = blocking_groups(session.speakers, unable)
-  proof groups_are_to_blame(busy, draft.conference, draft.spans, session, free, unable)
-  proof lone_absentees_clear(draft.conference, draft.spans, session, free, unable)
+  proof groups_are_to_blame(busy, draft.conference, draft.spans, session, vacant, unable)
+  proof lone_absentees_clear(draft.conference, draft.spans, session, vacant, unable)
   if busy.is_empty() { panic("the search leaves out no session that fits") }
   (:speakers_busy(busy), lone_absentees(session.speakers, unable))
 }

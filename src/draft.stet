@@ -6,6 +6,7 @@ import ./clocks { Span }
 import ./conference { Conference, Session }
 import ./fairness { Profile }
 import ./timetable
+import ./windows { Window }
 
 // A time that a slot offers a session, and that all of its speakers' hours allow.
 pub data Choice { span: Span, scores: List<Int>, ticks: Ticks }
@@ -211,26 +212,37 @@ pub fn Draft.is_busy(self, speaker: Size, span: Span) -> Bool {
   @sessions_of[speaker].any(session => @is_in_the_way(session, speaker, span))
 }
 
-// Says whether a session that isn't placed could take this choice.
-pub fn Draft.fits(self, session: Size, choice: Choice) -> Bool {
-  claim if session < @choices.size and @choices[session].has(choice) {
+// This looks at all of the session's leaders and followers, so ask once for many choices.
+pub fn Draft.window(self, session: Size) -> Window {
+  claim result.is_that_of(@conference.sessions[session], @spans)
+
+  Window.of(@conference.sessions[session], @spans)
+}
+
+// Says whether a session that isn't placed, and has this window, could take this choice.
+pub fn Draft.fits(self, session: Size, window: Window, choice: Choice) -> Bool {
+  claim if @has_window(session, window) and @choices[session].has(choice) {
     result == timetable.is_open(@conference, @spans, @conference.sessions[session], choice.span)
   }
 
   proof ticks_suffice(self, @conference.sessions[session], choice.ticks, choice.span)
-  @has_room(session, choice.ticks)
+  window.holds(choice.span)
+    and @has_room(session, choice.ticks)
     and not @conference.sessions[session].speakers.any(speaker => @is_busy(speaker, choice.span))
 }
 
 // Returns some of the sessions that keep an unplaced one from a choice, or none if it fits.
-pub fn Draft.obstacles(self, session: Size, index: Size) -> List<Size> {
+pub fn Draft.obstacles(self, session: Size, window: Window, index: Size) -> List<Size> {
   // Any session that's alone in the way is among them.
   claim every other in 0..@spans.size {
-    if @is_open_without(other, session, index) { @is_open(session, index) or result.has(other) }
+    if @has_window(session, window) and @is_open_without(other, session, index) {
+      @is_open(session, index) or result.has(other)
+    }
   }
 
   choice = @choices[session][index]
-  if @fits(session, choice) { return [] }
+  if @fits(session, window, choice) { return [] }
+  if window.crossed_by(choice.span) is some(bound) { return [bound.session] }
 
   var found = @conference.sessions[session].speakers.flat_map(speaker => {
     @sessions_of[speaker].filter(other => @is_in_the_way(other, speaker, choice.span))
@@ -279,6 +291,12 @@ pub fn Draft.profile_with(self, scores: [Int]) -> Profile {
   Profile.of(@conference.regions, @burdens, scores)
 }
 
+// Returns the earliest choice that fits a session that isn't placed.
+pub fn Draft.earliest_fit(self, session: Size) -> Size? {
+  window = @window(session)
+  @choices[session].find_where(choice => @fits(session, window, choice))
+}
+
 // Returns the fairest choice that fits a session that isn't placed. A tie goes to the earliest.
 pub fn Draft.fairest_fit(self, session: Size) -> Size? {
   claim if result is some(index) { index < @choices[session].size }
@@ -286,6 +304,7 @@ pub fn Draft.fairest_fit(self, session: Size) -> Size? {
     timetable.is_best_time(@conference, @spans, session, @time_of(session, result))
   }
 
+  window = @window(session)
   var best: (Size, Profile)? = none
   for index, choice in @choices[session] {
     invariant if best is some((at, profile)) {
@@ -296,7 +315,7 @@ pub fn Draft.fairest_fit(self, session: Size) -> Size? {
       if @is_open(session, tried) { best is some((at, _)) and @prefers(session, at, tried) }
     }
 
-    if not @fits(session, choice) { continue }
+    if not @fits(session, window, choice) { continue }
     profile = @profile_with(choice.scores)
     proof if best is some((at, to_beat)) {
       compare_choices(self, session, at, to_beat, index, profile)
@@ -333,6 +352,7 @@ pub fn Draft.displace_later(edit self, session: Size) -> Bool {
   if @chosen[session] is not none { return false }
   if @refit(session) { return true }
 
+  window = @window(session)
   var last = session
   for index in 0..@choices[session].size {
     invariant @spans == old @spans and last >= session
@@ -340,7 +360,7 @@ pub fn Draft.displace_later(edit self, session: Size) -> Bool {
       every later in session + 1..@spans.size { not @is_open_without(later, session, tried) }
     }
 
-    obstacles = @obstacles(session, index)
+    obstacles = @obstacles(session, window, index)
     for at, other in obstacles {
       invariant @spans == old @spans and last >= session
       invariant last > session or every tried in 0..index {
@@ -367,7 +387,7 @@ fn Draft.fits_without(edit self, other: Size, session: Size, index: Size) -> Boo
 
   held = @chosen[other] else panic("only a placed session is in the way")
   @lift(other)
-  does_fit = @fits(session, @choices[session][index])
+  does_fit = @fits(session, @window(session), @choices[session][index])
   @place(other, held)
   does_fit
 }

@@ -54,10 +54,11 @@ fn Search.explore(edit self, edit draft: Draft, depth: Size) -> Bool {
   }
 
   session = @order[depth]
+  window = draft.window(session)
   for choice in 0..draft.choices[session].size {
     if @tries_left == 0 { return false }
     @tries_left -= 1
-    if not draft.fits(session, draft.choices[session][choice]) { continue }
+    if not draft.fits(session, window, draft.choices[session][choice]) { continue }
     draft.place(session, choice)
     if not @explore(edit draft, depth + 1) { return false }
     draft.lift(session)

@@ -126,3 +126,115 @@ test "a circle is refused, and only sessions that are on it are named" with scen
     "session \"{later}\": being after \"{earlier}\" makes the running order go in a circle",
   )
 }
+
+test "the program keeps the running order, however the sessions are listed" with scenarios {
+  with_tool(() => {
+    expect outcome(meeting([closing, part_2, part_1, opening], hours: 4, tracks: 2))
+      == ["09:00 Opening", "10:00 Part 1", "11:00 Part 2", "12:00 Closing"]
+  })
+}
+
+test "order passes through a session that's left out, though that costs more" with scenarios {
+  var discomfort = [0; 24]
+  discomfort[10] = 5
+  sessions = [
+    talk("C", `"after": ["B"]`, people: 1),
+    talk("B", `"after": ["A"]`, minutes: 180),
+    talk("A"),
+  ]
+  input = meeting(sessions, hours: 2, discomfort: discomfort)
+  with_tool(() => {
+    expect outcome(input) == ["09:00 A", "10:00 C", "B: too_long"]
+    expect json.parse(run_command("--json -", input: input).stdout).at("burdens").json()
+      == `{"World":300}`
+  })
+}
+
+// Checks all that's said of the one session that's left out, in the JSON and in the text.
+fn expect_told(input: Str, entry: Str, lines: Str) {
+  expect json.parse(run_command("--json -", input: input).stdout).at("unplaced").json()
+    == "[{entry}]"
+  expect run_command("-", input: input).stdout.contains("\nNot placed\n{lines}\n\n")
+}
+
+fn out_of_order(title: Str, bounds: Str) -> Text {
+  `{"title":"`
+    + title
+    + `","reason":"running_order","blocked_by":[],"cleared_without":[],`
+    + bounds
+    + "}"
+}
+
+test "a session with no free time after its leader says so" with scenarios {
+  input = meeting([talk("Part 1", by: ["Ravi"]), part_2], hours: 3)
+  with_tool(() => {
+    expect outcome(input) == ["11:00 Part 1", "Part 2: running_order"]
+    expect_told(
+      input,
+      out_of_order("Part 2", `"after":"Part 1","before":null`),
+      "  Part 2: no free slot comes after Part 1",
+    )
+  })
+}
+
+test "a session with no free time before its follower says so" with scenarios {
+  input = meeting([part_2, talk("Part 1", by: each(["Ravi"], ["Ravi", "Uma"]))], hours: 3)
+  with_tool(() => {
+    expect outcome(input) == ["09:00 Part 2", "Part 1: running_order"]
+    expect_told(
+      input,
+      out_of_order("Part 1", `"after":null,"before":"Part 2"`),
+      "  Part 1: no free slot comes before Part 2",
+    )
+  })
+}
+
+test "a session with no free time between the opening and the closing says so" with scenarios {
+  sessions = [
+    talk("Opening", `"position": "first"`, ["Ana"]),
+    talk("Closing", `"position": "last"`, ["Ravi"]),
+    talk("Talk"),
+  ]
+  input = meeting(sessions, hours: 3)
+  with_tool(() => {
+    expect outcome(input) == ["10:00 Opening", "11:00 Closing", "Talk: running_order"]
+    expect_told(
+      input,
+      out_of_order("Talk", `"after":"Opening","before":"Closing"`),
+      "  Talk: no free slot comes after Opening and before Closing",
+    )
+  })
+}
+
+test "of two that bound a session alike, the one that's listed first is named" with scenarios {
+  sessions = [
+    talk("A"),
+    talk("B"),
+    talk("Y", `"position": "last"`),
+    talk("Z", `"position": "last"`),
+    talk("Talk", `"after": ["B", "A"]`),
+  ]
+  input = meeting(sessions, hours: 2, tracks: 3)
+  with_tool(() => {
+    expect_told(
+      input,
+      out_of_order("Talk", `"after":"A","before":"Y"`),
+      "  Talk: no free slot comes after A and before Y",
+    )
+  })
+}
+
+test "speakers are blamed only for the free times that keep the order" with scenarios {
+  input = meeting(
+    [talk("Part 1", by: ["Ana"]), talk("Part 2", `"after": ["Part 1"]`, ["Uma", "Ben"])],
+    hours: 3,
+  )
+  with_tool(() => {
+    expect outcome(input) == ["10:00 Part 1", "Part 2: speakers_busy"]
+    expect_told(
+      input,
+      `{"title":"Part 2","reason":"speakers_busy","blocked_by":[["Ben"]],"cleared_without":["Ben"]}`,
+      "  Part 2: hours, rest and other sessions leave no free slot for Ben\n    This clears if Ben steps down.",
+    )
+  })
+}

@@ -109,6 +109,31 @@ fn running_order(given: Brief) -> List<List<Bool>> {
   precedes
 }
 
+// Returns the held sessions that this one must follow and must precede, with their ends and starts.
+fn neighbors(
+  given: Brief,
+  starts: Starts,
+  index: Int,
+) -> (List<(Size, Moment)>, List<(Size, Moment)>) {
+  precedes = running_order(given)
+  var earlier = List<(Size, Moment)>(), later = List<(Size, Moment)>()
+  for at, other in given.sessions {
+    start = starts[at] else continue
+    if precedes[at][index] { earlier.push((at, end_of(other, start))) }
+    if precedes[index][at] { later.push((at, start)) }
+  }
+
+  (earlier, later)
+}
+
+fn in_order(given: Brief, starts: Starts, index: Int, times: [Moment]) -> List<Moment> {
+  (earlier, later) = neighbors(given, starts, index)
+  times.filter(start => {
+    earlier.all(((_, end)) => end <= start)
+      and later.all(((_, next)) => end_of(given.sessions[index], start) <= next)
+  })
+}
+
 fn offered(given: Brief, session: Session) -> List<Moment> {
   var starts = List<Moment>()
   for slot in given.slots {
@@ -126,7 +151,7 @@ fn offered(given: Brief, session: Session) -> List<Moment> {
 // Returns the times that a session could take, with the others left where they are.
 fn openings(given: Brief, starts: Starts, index: Int) -> List<Moment> {
   session = given.sessions[index]
-  offered(given, session).filter(start => {
+  in_order(given, starts, index, offered(given, session)).filter(start => {
     session.speakers.all(
       name => is_willing(given, name, session, start) and is_free(given, starts, name, index, start)
     ) and has_track(given, starts, index, start)
@@ -216,17 +241,28 @@ fn expect_true_reason(given: Brief, starts: Starts, left_out: fair_hours.Unplace
   session = given.sessions[index]
   times = offered(given, session)
   free_times = times.filter(start => has_track(given, starts, index, start))
+  ordered_times = in_order(given, starts, index, free_times)
   has_hours =
     times.any(start => session.speakers.all(name => is_willing(given, name, session, start)))
   match left_out.reason {
     :too_long => expect times.is_empty()
     :no_free_track => expect has_hours and free_times.is_empty()
+    :running_order(between) => {
+      expect has_hours and not free_times.is_empty() and ordered_times.is_empty()
+      (earlier, later) = neighbors(given, starts, index)
+      last_end = earlier.map(((_, end)) => end).max()
+      first_start = later.map(((_, start)) => start).min()
+      expect between.after
+        == earlier.first_where(((_, end)) => end == last_end).map(((at, _)) => at)
+      expect between.before
+        == later.first_where(((_, start)) => start == first_start).map(((at, _)) => at)
+    }
     :speaker_hours(groups) => expect_fair_blame(given, session, groups, people => {
       times.any(start => people.all(name => is_willing(given, name, session, start)))
     })
     :speakers_busy(groups) => {
       expect has_hours
-      expect_fair_blame(given, session, groups, people => free_times.any(start => {
+      expect_fair_blame(given, session, groups, people => ordered_times.any(start => {
         people.all(
           name => is_willing(given, name, session, start)
             and is_free(given, starts, name, index, start)
@@ -247,7 +283,7 @@ fn is_cleared_without(
   match left_out.reason {
     :speaker_hours(_) => not openings(given, starts.map(_ => none), left_out.session).is_empty()
     :speakers_busy(_) => not openings(given, starts, left_out.session).is_empty()
-    :too_long | :no_free_track => false
+    :too_long | :no_free_track | :running_order(_) => false
   }
 }
 
@@ -338,7 +374,26 @@ fn random_brief(seed: Int, session_count: Size, slot_count: Size) -> Brief {
 fn with_running_order(take given: Brief, seed: Int) -> Brief {
   var rng = random.new(~seed)
   given.tracks += rng.below(2)
-  for edit session in given.sessions { session.alone = rng.chance(0.2) }
+
+  // Each session may be after those that come before it in a line, so there's no circle.
+  var line = List.filled_by(given.sessions.size, index => index), earlier = List<Text>()
+  rng.shuffle(edit line)
+  (firsts, lasts) = (rng.below(3), rng.below(3))
+  for at, index in line {
+    edit session = given.sessions[index]
+    session.position = if at < firsts {
+      :first
+    } else if at >= line.size - lasts {
+      :last
+    } else {
+      none
+    }
+
+    session.after = rng.sample(earlier, rng.below(3))
+    session.alone = rng.chance(0.2)
+    earlier.push(session.title)
+  }
+
   given
 }
 
@@ -390,7 +445,7 @@ test "a session can be added to a program by hand exactly when the model has roo
   for index, session in given.sessions {
     times = offered(given, session)
     open = openings(given, starts, index)
-    for start in times + times.map(each => each + 1m) {
+    for start in in_order(given, starts, index, times + times.map(each => each + 1m)) {
       expect is_accepted(conference, moved(starts, index, start)) == open.has(start)
     }
 
@@ -416,6 +471,12 @@ test "the generated briefs reach every reason for leaving a session out" {
   expect reasons.has(:too_long) and reasons.has(:no_free_track)
   expect reasons.any(reason => reason is :speaker_hours(_))
   expect reasons.any(reason => reason is :speakers_busy(_))
+
+  ordered = List
+    .filled_by(40, seed => with_running_order(random_brief(seed, 4, 1 + seed % 4), seed))
+    .flat_map(given => fair_hours.plan(given).unplaced.map(left_out => left_out.reason))
+  expect ordered.any(reason => reason is :running_order(_))
+  expect ordered.any(reason => reason is :speakers_busy(_))
 }
 
 test "an order is refused exactly when it has a circle, and otherwise is the model's" (seed: Int) {

@@ -3,7 +3,7 @@ import json { Json }
 import printf
 import time
 import unicode
-import ./blockers { Reason }
+import ./blockers { Between, Reason }
 import ./clocks { Minute, minutes_per_day }
 import ./conference { Conference }
 import ./fair_hours { Plan, Unplaced }
@@ -32,6 +32,10 @@ data UnplacedEntry {
   reason: Text,
   blocked_by: List<List<Text>>,
   cleared_without: List<Text>,
+
+  // Only `running_order` has these two. The outer none leaves one out, and the inner is a null.
+  after: Text?? = none,
+  before: Text?? = none,
 }
 
 Document is Json
@@ -47,21 +51,36 @@ pub fn as_json(plan: Plan) -> Text {
     scores: by_region(conference, sitting.scores),
   })
 
-  unplaced = plan.unplaced.map(left_out => UnplacedEntry {
+  unplaced = plan.unplaced.map(left_out => unplaced_entry(conference, left_out))
+  burdens = by_region(conference, plan.program.burdens)
+  json.pretty(json.encode(Document { program, burdens, unplaced, is_best: plan.is_best })) + "\n"
+}
+
+fn unplaced_entry(conference: Conference, left_out: Unplaced) -> UnplacedEntry {
+  var entry = UnplacedEntry {
     title: conference.sessions[left_out.session].title,
     reason: code(left_out.reason),
     blocked_by: left_out.reason.groups().map(group => names(conference, group)),
     cleared_without: names(conference, left_out.cleared_without),
-  })
+  }
 
-  burdens = by_region(conference, plan.program.burdens)
-  json.pretty(json.encode(Document { program, burdens, unplaced, is_best: plan.is_best })) + "\n"
+  if left_out.reason is :running_order(between) {
+    entry.after = some(title_of(conference, between.after))
+    entry.before = some(title_of(conference, between.before))
+  }
+
+  entry
+}
+
+fn title_of(conference: Conference, session: Size?) -> Text? {
+  conference.sessions[try session].title
 }
 
 table code(reason: Reason) -> Str {
   :too_long         => "too_long"
   :speaker_hours(_) => "speaker_hours"
   :no_free_track    => "no_free_track"
+  :running_order(_) => "running_order"
   :speakers_busy(_) => "speakers_busy"
 }
 
@@ -148,13 +167,21 @@ fn explanation(conference: Conference, reason: Reason) -> Text {
     :too_long => "no slot is long enough"
     :speaker_hours(_) => "no slot is within the allowed hours for {people}"
     :no_free_track => "every track is taken whenever it could run"
+    :running_order(between) => "no free slot comes {bounds(conference, between)}"
     :speakers_busy(_) => "hours, rest and other sessions leave no free slot for {people}"
   }
 }
 
+fn bounds(conference: Conference, between: Between) -> Text {
+  var halves = List<Text>()
+  if title_of(conference, between.after) is some(title) { halves.push("after {title}") }
+  if title_of(conference, between.before) is some(title) { halves.push("before {title}") }
+  halves.join(" and ")
+}
+
 // Says who could step down, if it's down to the speakers and there's more than one of them.
 fn advice(conference: Conference, left_out: Unplaced) -> Text? {
-  if left_out.reason is :too_long | :no_free_track { return none }
+  if left_out.reason is :too_long | :no_free_track | :running_order(_) { return none }
   if conference.sessions[left_out.session].speakers.size < 2 { return none }
   if left_out.cleared_without.is_empty() { return "More than one speaker would have to step down." }
   "This clears if {names(conference, left_out.cleared_without).join(" or ")} steps down."

@@ -74,7 +74,7 @@ fn shake(edit draft: Draft, edit rng: random.Rng, aim: Aim, target: Size) -> Int
   for session in lifted {
     draft.lift(session)
     found = match aim {
-      :pack => draft.choices[session].find_where(choice => draft.fits(session, choice))
+      :pack => draft.earliest_fit(session)
       :balance => draft.fairest_fit(session)
     }
 
@@ -89,7 +89,7 @@ fn force(edit draft: Draft, edit rng: random.Rng, target: Size) -> List<Size> {
   draft.lift(target)
   forced = rng.below(draft.choices[target].size)
   var lifted = List<Size>()
-  while rng.choice(draft.obstacles(target, forced)) is some(obstacle) {
+  while rng.choice(draft.obstacles(target, draft.window(target), forced)) is some(obstacle) {
     draft.lift(obstacle)
     lifted.push(obstacle)
   }
@@ -112,7 +112,8 @@ fn join_gaps(edit draft: Draft, edit rng: random.Rng, target: Size) -> List<Size
     // There's a gap after a session that could start later.
     choice = draft.chosen[session] else continue
     draft.lift(session)
-    if draft.choices[session].get(choice + 1) is some(later) and draft.fits(session, later) {
+    if draft.choices[session].get(choice + 1) is some(later)
+        and draft.fits(session, draft.window(session), later) {
       gaps.push(later.span.start)
     }
 

@@ -50,6 +50,41 @@ pub spec fn speaks_in(conference: Conference, id: Int, index: Int) -> Bool {
     and any speaker in session.speakers { speaker == id }
 }
 
+pub spec fn time_of(spans: [Span?], index: Int) -> Span? {
+  if 0 <= index < spans.size { spans[index] } else { none }
+}
+
+// The span is after each of the session's leaders that's held, and before each such follower.
+pub spec fn keeps_its_order(spans: [Span?], session: Session, span: Span) -> Bool {
+  every leader in session.leaders {
+    if time_of(spans, leader) is some(taken) { taken.end <= span.start }
+  }
+    and every follower in session.followers {
+      if time_of(spans, follower) is some(taken) { span.end <= taken.start }
+    }
+}
+
+// `found` is the one of these sessions that ends last, and is none only if none of them is held. A
+// tie goes to the one that's listed first.
+pub spec fn ends_last(spans: [Span?], sessions: [Size], found: Size?) -> Bool {
+  last = found else return every index in sessions { time_of(spans, index) is none }
+  sessions.has(last) and time_of(spans, last) is some(span) and every index in sessions {
+    if time_of(spans, index) is some(other) {
+      other.end < span.end or (other.end == span.end and last <= index)
+    }
+  }
+}
+
+// The same, for the one that starts first.
+pub spec fn starts_first(spans: [Span?], sessions: [Size], found: Size?) -> Bool {
+  first = found else return every index in sessions { time_of(spans, index) is none }
+  sessions.has(first) and time_of(spans, first) is some(span) and every index in sessions {
+    if time_of(spans, index) is some(other) {
+      span.start < other.start or (other.start == span.start and first <= index)
+    }
+  }
+}
+
 // The session could be held then, if nothing else were on.
 pub spec fn is_possible(conference: Conference, session: Session, span: Span) -> Bool {
   conference.offers(session.minutes, span)
@@ -60,6 +95,7 @@ pub spec fn is_possible(conference: Conference, session: Session, span: Span) ->
 pub spec fn is_open(conference: Conference, spans: [Span?], session: Session, span: Span) -> Bool {
   is_possible(conference, session, span)
     and has_free_track(conference, spans, session, span)
+    and keeps_its_order(spans, session, span)
     and every id in session.speakers { is_rested(conference, spans, id, span) }
 }
 

@@ -153,6 +153,10 @@ spec fn Draft.has_choice(self, session: Int, index: Int) -> Bool {
   0 <= session < @choices.size and 0 <= index < @choices[session].size
 }
 
+spec fn Draft.has_window(self, session: Int, window: Window) -> Bool {
+  @conference.sessions.get(session) is some(wanted) and window.is_that_of(wanted, @spans)
+}
+
 spec fn Draft.time_of(self, session: Int, chosen: Size?) -> Span? {
   if chosen is some(index) and @has_choice(session, index) {
     @choices[session][index].span
