@@ -445,7 +445,7 @@ test "a session can be added to a program by hand exactly when the model has roo
   for index, session in given.sessions {
     times = offered(given, session)
     open = openings(given, starts, index)
-    for start in in_order(given, starts, index, times + times.map(each => each + 1m)) {
+    for start in times + times.map(each => each + 1m) {
       expect is_accepted(conference, moved(starts, index, start)) == open.has(start)
     }
 

@@ -31,6 +31,7 @@ pub type Breach =
   | not_offered(session: Size)
   | no_free_track(session: Size)
   | not_alone(plenary: Size, other: Size)
+  | out_of_order(leader: Size, follower: Size)
   | forbidden_hours(session: Size, speaker: Size)
   | overlap_or_short_rest(first: Size, second: Size, speaker: Size)
 
@@ -47,6 +48,7 @@ pub fn Program.of(conference: Conference, spans: [Span?]) -> Program {
 
   sittings = lay_out(conference, spans)
   check_rules(conference, sittings)
+  check_order(conference, spans)
   burdens = List.filled_by(
     conference.regions.size,
     region => sittings.sum(sitting => sitting.scores[region]),
@@ -73,7 +75,7 @@ pub spec fn Program.spans(self, conference: Conference) -> [Span?] {
 }
 
 pub spec fn Program.keeps_the_rules(self, conference: Conference) -> Bool {
-  are_lawful(conference, @sittings)
+  are_lawful(conference, @sittings) and are_in_running_order(conference, @sittings)
 }
 
 pub spec fn Program.is_scored_by_the_minute(self, conference: Conference) -> Bool {
@@ -144,6 +146,32 @@ fn check_rules(conference: Conference, sittings: [Sitting]) {
   for later, sitting in sittings {
     check_sitting(conference, sitting)
     for earlier in 0..later { check_together(conference, sittings[earlier], sitting) }
+  }
+}
+
+// No session starts until each of its leaders that's held has ended.
+spec fn are_in_running_order(conference: Conference, sittings: [Sitting]) -> Bool {
+  every later in sittings {
+    conference.sessions.get(later.session) is some(session) and every earlier in sittings {
+      if session.leaders.has(earlier.session) { earlier.span.end <= later.span.start }
+    }
+  }
+}
+
+fn check_order(conference: Conference, spans: [Span?]) {
+  claim succeeds == every index, session in conference.sessions {
+    every leader in session.leaders {
+      if spans[index] is some(span) and spans[leader] is some(earlier) { earlier.end <= span.start }
+    }
+  }
+
+  for index, session in conference.sessions {
+    span = spans[index] else continue
+    for leader in session.leaders {
+      if spans[leader] is some(earlier) and earlier.end > span.start {
+        fail Breach.out_of_order(leader, index)
+      }
+    }
   }
 }
 

@@ -61,3 +61,25 @@ test "nothing may run during a plenary, though there's a track for it" {
   ]) fails Breach.not_alone(0, 2)
   expect propose_for(given, [(0, "26T13:00"), (2, "26T14:00")]).sittings.size == 2
 }
+
+test "a session may not start until those that it's after have ended, even through one that's out" {
+  var given = Brief { ..Brief.from_json(samples.meeting), tracks: 3 }
+  given.sessions[2].after = ["Coral reefs"]
+  given.sessions[1].after = ["Opening keynote"]
+  expect propose_for(given, [
+    (0, "26T13:00"),
+    (2, each("26T08:00", "26T13:30")),
+  ]) fails Breach.out_of_order(0, 2)
+  expect propose_for(given, [(0, "26T13:00"), (2, "26T14:00")]).sittings.size == 2
+}
+
+test "nothing may overlap a first or last session, unless it has the same position" {
+  var given = Brief { ..Brief.from_json(samples.meeting), tracks: 3 }
+  starts = [(0, "26T13:00"), (2, "26T13:00")]
+  given.sessions[2].position = :first
+  expect propose_for(given, starts) fails Breach.out_of_order(2, 0)
+  given.sessions[2].position = :last
+  expect propose_for(given, starts) fails Breach.out_of_order(0, 2)
+  given.sessions[0].position = :last
+  expect propose_for(given, starts).sittings.size == 2
+}
