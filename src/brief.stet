@@ -13,7 +13,7 @@ pub data Brief {
   regions: Map<Text, Region>,
   places: Map<Text, Place>,
   speakers: Map<Text, Speaker>,
-  sessions: List<Session>,  // If they don't all fit, earlier ones are preferred.
+  sessions: List<Session>,  // If they don't all fit, required and then earlier ones are preferred.
   slots: List<Slot>,
   tracks: Positive = 1,  // How many sessions may run at once.
 }
@@ -41,7 +41,8 @@ pub data Session {
   audience: Map<Text, Size>,  // How many people are expected from each place.
   after: List<Text> = [],     // The titles of sessions that have to end before it starts.
   position: Position? = none,
-  alone: Bool = false,  // No other session runs during it.
+  alone: Bool = false,     // No other session runs during it.
+  required: Bool = false,  // It outranks every session that's optional.
 }
 
 pub type Position = first | last

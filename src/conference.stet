@@ -17,6 +17,7 @@ pub data Session {
   after: List<Size>,
   position: Position?,
   alone: Bool,
+  required: Bool,
 
   // Every session that this one has to follow, and every one that has to follow it, whether by
   // position or by any chain of `after`.
@@ -170,6 +171,7 @@ fn checked_session(given: Brief, titles: Map<Text, Size>, session: brief.Session
     after,
     position: session.position,
     alone: session.alone,
+    required: session.required,
   }
 }
 
@@ -283,6 +285,16 @@ pub fn Conference.candidates(self, minutes: Positive) -> List<Span> {
   spans.sort_by_int(span => span.start)
   spans.dedup()
   spans
+}
+
+pub fn Conference.every_session(self) -> List<Size> {
+  List.filled_by(@sessions.size, session => Size(session))
+}
+
+// Numbers the sessions from the most important: those that are required, and then the others, each
+// in the listed order.
+pub fn Conference.rank(self, session: Size) -> Int {
+  if @sessions[session].required { session } else { @sessions.size + session }
 }
 
 // A plenary needs every track to be free, and leaves none free.

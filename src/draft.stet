@@ -21,7 +21,8 @@ pub type Draft {
   pub readonly chosen: List<Size?>,          // Which of its choices each session has.
   pub readonly spans: List<Span?>,           // The time of that choice.
   pub readonly burdens: List<Int>,
-  sessions_of: List<List<Size>>,  // The sessions that each speaker is in.
+  pub readonly required: List<Size>,  // The sessions that are required.
+  sessions_of: List<List<Size>>,      // The sessions that each speaker is in.
   ticks: List<Int>,
   taken: List<Int>,  // How many tracks are taken at each tick.
 }
@@ -48,6 +49,7 @@ pub fn Draft.new(conference: Conference) -> Draft {
     chosen: List<Size?>.filled(conference.sessions.size, none),
     spans: List<Span?>.filled(conference.sessions.size, none),
     burdens: List.filled(conference.regions.size, 0),
+    required: conference.every_session().filter(session => conference.sessions[session].required),
     sessions_of: sessions_by_speaker(conference),
     taken: List.filled(ticks.size, 0),
     ticks,
@@ -120,8 +122,7 @@ fn ticks_in(ticks: [Int], span: Span) -> Ticks {
 pub fn Draft.hardest_first(self) -> List<Size> {
   claim every session, own in @choices { own.is_empty() or result.has(session) }
 
-  sessions = List.filled_by(@choices.size, session => Size(session))
-  possible = sessions.filter(session => not @choices[session].is_empty())
+  possible = @conference.every_session().filter(session => not @choices[session].is_empty())
   possible.sorted_by(session => @choices[session].size)
 }
 
@@ -355,23 +356,28 @@ pub fn Draft.displace_later(edit self, session: Size) -> Bool {
   window = @window(session)
   var last = session
   for index in 0..@choices[session].size {
-    invariant @spans == old @spans and last >= session
-    invariant last > session or every tried in 0..index {
-      every later in session + 1..@spans.size { not @is_open_without(later, session, tried) }
+    invariant @spans == old @spans
+      and last < @spans.size
+      and @conference.rank(last) >= @conference.rank(session)
+    invariant last != session or every tried in 0..index {
+      every later in 0..@spans.size { not @could_replace(later, session, tried) }
     }
 
     obstacles = @obstacles(session, window, index)
     for at, other in obstacles {
-      invariant @spans == old @spans and last >= session
-      invariant last > session or every tried in 0..index {
-        every later in session + 1..@spans.size { not @is_open_without(later, session, tried) }
+      invariant @spans == old @spans
+        and last < @spans.size
+        and @conference.rank(last) >= @conference.rank(session)
+      invariant last != session or every tried in 0..index {
+        every later in 0..@spans.size { not @could_replace(later, session, tried) }
       }
 
-      invariant last > session or every later in obstacles[..at] {
-        later <= session or not @is_open_without(later, session, index)
-      }
+      invariant last != session
+        or every later in obstacles[..at] { not @could_replace(later, session, index) }
 
-      if other > last and @fits_without(other, session, index) { last = other }
+      if @conference.rank(other) > @conference.rank(last) and @fits_without(other, session, index) {
+        last = other
+      }
     }
   }
 
@@ -385,43 +391,68 @@ pub fn Draft.displace_later(edit self, session: Size) -> Bool {
 fn Draft.fits_without(edit self, other: Size, session: Size, index: Size) -> Bool {
   claim @spans == old @spans and result == @is_open_without(other, session, index)
 
-  held = @chosen[other] else panic("only a placed session is in the way")
+  choice = @chosen[other] else panic("only a placed session is in the way")
   @lift(other)
   does_fit = @fits(session, @window(session), @choices[session][index])
-  @place(other, held)
+  @place(other, choice)
   does_fit
 }
 
-// How good a draft is.
-pub data Standing { placed: List<Bool>, profile: Profile }
+// How good a draft is. `placed` says whether each session is held, and `required` says the same of
+// just the required ones.
+pub data Standing { required: List<Bool>, placed: List<Bool>, profile: Profile }
 
-// More sessions are better, then ones that are listed earlier, and then a fairer burden. Fairness
-// comes last, or it would favor dropping the sessions with the largest audiences.
+// The required sessions decide, then all of them, and then a fairer burden. Fairness comes last, or
+// it would favor dropping the sessions with the largest audiences.
 pub fn Standing.is_better(self, other: Standing) -> Bool {
-  claim if @count() != other.count() { result == (@count() > other.count()) }
-  claim if @count() == other.count() {
-    every first in 0..min(@placed.size, other.placed.size) {
-      if @placed[..first] == other.placed[..first] and @placed[first] != other.placed[first] {
-        result == @placed[first]
+  claim if @required != other.required { result == holds_more(@required, other.required) }
+  claim if @required == other.required {
+    result
+      == if @placed == other.placed {
+        @profile.outranks(other.profile)
+      } else {
+        holds_more(@placed, other.placed)
+      }
+  }
+
+  if @required != other.required { return holds_more(@required, other.required) }
+  if @placed != other.placed { return holds_more(@placed, other.placed) }
+  @profile.is_fairer(other.profile)
+}
+
+// More sessions are better, and then ones that are listed earlier.
+fn holds_more(placed: [Bool], others: [Bool]) -> Bool {
+  claim if held(placed) != held(others) { result == (held(placed) > held(others)) }
+  claim if held(placed) == held(others) {
+    every first in 0..min(placed.size, others.size) {
+      if placed[..first] == others[..first] and placed[first] != others[first] {
+        result == placed[first]
       }
     }
   }
 
-  claim if @placed == other.placed { result == @profile.outranks(other.profile) }
-
-  if @placed == other.placed { return @profile.is_fairer(other.profile) }
-  if @count() == other.count() { @placed > other.placed } else { @count() > other.count() }
+  if held(placed) == held(others) { placed > others } else { held(placed) > held(others) }
 }
 
-pub fn Standing.count(self) -> Int { @placed.count(is_placed => is_placed) }
+fn held(placed: [Bool]) -> Int { placed.count(is_placed => is_placed) }
+
+pub fn Standing.count(self) -> Int { held(@placed) }
+
+// Returns the standing of a program that holds these sessions, with these scores added.
+pub fn Draft.standing(self, take placed: List<Bool>, scores: [Int]) -> Standing {
+  Standing {
+    required: @required.map(session => placed[session]),
+    placed,
+    profile: @profile_with(scores),
+  }
+}
 
 // A draft's state, to compare with later and perhaps to go back to.
 pub type Snapshot { chosen: List<Size?>, pub readonly standing: Standing }
 
 pub fn Draft.snapshot(self) -> Snapshot {
   placed = @chosen.map(choice => choice is not none)
-  profile = @profile_with(List.filled(@burdens.size, 0))
-  Snapshot { chosen: @chosen, standing: Standing { placed, profile } }
+  Snapshot { chosen: @chosen, standing: @standing(placed, List.filled(@burdens.size, 0)) }
 }
 
 pub fn Draft.restore(edit self, snapshot: Snapshot) {

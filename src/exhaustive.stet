@@ -1,5 +1,5 @@
 // Finds the best program of a small conference, by branch and bound.
-import ./draft { Draft, Snapshot, Standing }
+import ./draft { Draft, Snapshot }
 
 // A search of more sessions than this would hardly ever finish, and it recurses once for each.
 const max_sessions = 40
@@ -46,7 +46,7 @@ fn floors(draft: Draft, order: [Size]) -> List<List<Int>> {
 
 // Tries every way to go on with the sessions from `depth`. Returns false if the tries ran out.
 fn Search.explore(edit self, edit draft: Draft, depth: Size) -> Bool {
-  at_best = Standing { placed: @hoped_for, profile: draft.profile_with(@floors[depth]) }
+  at_best = draft.standing(@hoped_for, @floors[depth])
   if not at_best.is_better(@best.standing) { return true }
   if depth == @order.size {
     @best = draft.snapshot()

@@ -65,7 +65,11 @@ pub fn plan(given: Brief, effort: Size = default_effort) -> Plan {
   }
 
   claim if succeeds {
-    timetable.respects_the_order(result.conference, result.program.spans(result.conference))
+    timetable.respects_the_listing(result.conference, result.program.spans(result.conference))
+  }
+
+  claim if succeeds {
+    timetable.puts_required_first(result.conference, result.program.spans(result.conference))
   }
 
   claim if succeeds {

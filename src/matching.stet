@@ -98,6 +98,7 @@ spec fn session_matches(session: Session, written: brief.Session, given: Brief) 
     and session.minutes == written.minutes
     and session.position == written.position
     and session.alone == written.alone
+    and session.required == written.required
     and session.after.size == written.after.size
     and every at, index in session.after {
       index < given.sessions.size and given.sessions[index].title == written.after[at]

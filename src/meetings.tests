@@ -64,6 +64,15 @@ test "a plenary gives way to the talks that would fill its tracks" with scenario
   })
 }
 
+test "a plenary that's required has an hour to itself" with scenarios {
+  input =
+    meeting([talk("Keynote", `"alone": true, "required": true`)] + talks(4), hours: 2, tracks: 2)
+  with_tool(() => {
+    expect outcome(input)
+      == ["09:00 Keynote", "10:00 T1", "10:00 T2", "T3: no_free_track", "T4: no_free_track"]
+  })
+}
+
 test "a plenary needs every track, and leaves none" with scenarios {
   (keynote, other) = (talk("Keynote", `"alone": true`), talk("Talk"))
   with_tool(() => {
@@ -236,5 +245,31 @@ test "speakers are blamed only for the free times that keep the order" with scen
       `{"title":"Part 2","reason":"speakers_busy","blocked_by":[["Ben"]],"cleared_without":["Ben"]}`,
       "  Part 2: hours, rest and other sessions leave no free slot for Ben\n    This clears if Ben steps down.",
     )
+  })
+}
+
+const required = `"required": true`
+const assembly = talk("Assembly", required, minutes: 180)
+
+test "a required session outranks any number of optional ones, and required ones listed later"
+    with scenarios {
+  sessions = each(talks(3) + [assembly], [assembly, talk("T1"), talk("T2", required), talk("T3")])
+  with_tool(() => {
+    expect outcome(meeting(sessions, hours: 3))
+      == ["09:00 Assembly", "T1: no_free_track", "T2: no_free_track", "T3: no_free_track"]
+  })
+}
+
+test "two required sessions outrank one, which is reported like any other" with scenarios {
+  input = meeting([assembly, talk("T1"), talk("T2", required), talk("T3", required)], hours: 3)
+  with_tool(() => {
+    expect outcome(input) == ["09:00 T1", "10:00 T2", "11:00 T3", "Assembly: no_free_track"]
+  })
+}
+
+test "a speaker's hours come before a required session" with scenarios {
+  input = meeting([talk("Talk"), talk("Assembly", required, ["Ravi"])], hours: 2)
+  with_tool(() => {
+    expect outcome(input) == ["09:00 Talk", "Assembly: speaker_hours"]
   })
 }

@@ -160,7 +160,7 @@ fn openings(given: Brief, starts: Starts, index: Int) -> List<Moment> {
 
 // A lower rank is better. Each region's members divide 12, so its load is a whole number of
 // twelfths.
-fn rank(given: Brief, starts: Starts) -> (Int, List<Bool>, List<Int>) {
+fn rank(given: Brief, starts: Starts) -> (Int, List<Bool>, Int, List<Bool>, List<Int>) {
   regions = given.regions.values()
   var loads: List<Int> = regions.map(region => region.past_burden)
   for index, session in given.sessions {
@@ -172,7 +172,14 @@ fn rank(given: Brief, starts: Starts) -> (Int, List<Bool>, List<Int>) {
   }
 
   is_left_out = starts.map(start => start is none)
-  (is_left_out.count(is_out => is_out), is_left_out, loads.sorted().reversed())
+  is_missed = List.filled_by(starts.size, at => given.sessions[at].required and is_left_out[at])
+  (
+    is_missed.count(is_out => is_out),
+    is_missed,
+    is_left_out.count(is_out => is_out),
+    is_left_out,
+    loads.sorted().reversed(),
+  )
 }
 
 fn every_program(given: Brief) -> List<Starts> {
@@ -229,9 +236,17 @@ fn expect_sound(given: Brief, plan: Plan) {
       == given.sessions[left_out.session].speakers.filter(
         name => is_cleared_without(given, starts, left_out, name)
       )
-    for later in left_out.session + 1..starts.size {
-      if starts[later] is none { continue }
-      expect openings(given, moved(starts, later, none), left_out.session).is_empty()
+    is_required = given.sessions[left_out.session].required
+    var required_only = copy starts
+    for other, session in given.sessions {
+      if not session.required { required_only[other] = none }
+      is_later = (not session.required, other) > (not is_required, left_out.session)
+      if starts[other] is none or not is_later { continue }
+      expect openings(given, moved(starts, other, none), left_out.session).is_empty()
+    }
+
+    if is_required {
+      expect openings(given, required_only, left_out.session).is_empty()
     }
   }
 }
@@ -391,6 +406,7 @@ fn with_running_order(take given: Brief, seed: Int) -> Brief {
 
     session.after = rng.sample(earlier, rng.below(3))
     session.alone = rng.chance(0.2)
+    session.required = rng.chance(0.3)
     earlier.push(session.title)
   }
 

@@ -38,8 +38,7 @@ pub fn improve(edit draft: Draft, aim: Aim, tries: Size) {
     // and balancing may keep a round that's no worse than the program of some rounds ago.
     next = draft.snapshot()
     is_kept = match aim {
-      :pack => next.standing.count() > current.standing.count()
-        or total_wait(rounds_out, next.standing) <= total_wait(rounds_out, current.standing)
+      :pack => is_worth_keeping(draft, rounds_out, next.standing, current.standing)
       :balance =>
         not current.standing.is_better(next.standing) or not recent[round].is_better(next.standing)
     }
@@ -53,11 +52,23 @@ pub fn improve(edit draft: Draft, aim: Aim, tries: Size) {
   draft.restore(best)
 }
 
+// Judges a round of packing by the required sessions, or by all of them if those are unchanged.
+fn is_worth_keeping(draft: Draft, rounds_out: [Int], next: Standing, current: Standing) -> Bool {
+  if next.required == current.required {
+    return next.count() > current.count()
+      or total_wait(rounds_out, next.placed) <= total_wait(rounds_out, current.placed)
+  }
+
+  // The extra round keeps one that has never waited from being dropped for nothing.
+  waits = draft.required.map(at => rounds_out[at] + 1)
+  next.is_better(current) or total_wait(waits, next.required) <= total_wait(waits, current.required)
+}
+
 // Adds up how many rounds the sessions that are out have spent out.
-fn total_wait(rounds_out: [Int], standing: Standing) -> Int {
+fn total_wait(rounds_out: [Int], placed: [Bool]) -> Int {
   var total = 0
   for session, rounds in rounds_out {
-    if not standing.placed[session] { total += rounds }
+    if not placed[session] { total += rounds }
   }
 
   total

@@ -2,6 +2,7 @@
 import ./conference { Conference }
 import ./draft { Draft }
 import ./exhaustive
+import ./required
 import ./reshuffle
 import ./timetable
 
@@ -9,11 +10,12 @@ import ./timetable
 pub data Arrangement { draft: Draft, is_best: Bool }
 
 // Whatever the effort, no session that's left out fits, even in place of one that's listed later,
-// and none that's placed has a fairer time free.
+// and none that's placed has a fairer time free. Optional sessions keep out no required one.
 pub fn arrange(conference: Conference, effort: Size) -> Arrangement {
   claim identical(result.draft.conference, conference)
   claim timetable.are_settled(conference, result.draft.spans)
-  claim timetable.respects_the_order(conference, result.draft.spans)
+  claim timetable.respects_the_listing(conference, result.draft.spans)
+  claim timetable.puts_required_first(conference, result.draft.spans)
 
   var draft = first_draft(conference)
   is_best = exhaustive.improve(edit draft, effort / 5)
@@ -31,25 +33,30 @@ pub fn arrange(conference: Conference, effort: Size) -> Arrangement {
 fn first_draft(conference: Conference) -> Draft {
   var draft = Draft.new(conference)
   empty = draft.snapshot()
-  refit_all(edit draft, List.filled_by(conference.sessions.size, session => Size(session)))
+  refit_all(edit draft, required_first(conference, conference.every_session()))
   as_listed = draft.snapshot()
 
   draft.restore(empty)
-  refit_all(edit draft, draft.hardest_first())
+  refit_all(edit draft, required_first(conference, draft.hardest_first()))
   if as_listed.standing.is_better(draft.snapshot().standing) { draft.restore(as_listed) }
   draft
+}
+
+fn required_first(conference: Conference, take sessions: List<Size>) -> List<Size> {
+  sessions.sorted_by(session => not conference.sessions[session].required)
 }
 
 // Makes small changes until there's none left that would improve the draft.
 fn settle(edit draft: Draft) {
   claim timetable.are_settled(draft.conference, draft.spans)
-  claim timetable.respects_the_order(draft.conference, draft.spans)
+  claim timetable.respects_the_listing(draft.conference, draft.spans)
+  claim timetable.puts_required_first(draft.conference, draft.spans)
 
   loop {
     refit_all(edit draft, draft.hardest_first())
 
-    // This ends, since each change adds a session, or trades one for another that's listed earlier.
-    if not enforce_the_order(edit draft) { return }
+    // This ends, since each change adds a session, or trades some for one that outranks them.
+    if not enforce_the_listing(edit draft) and not required.admit(edit draft) { return }
   }
 }
 
@@ -73,13 +80,13 @@ fn refit_all(edit draft: Draft, order: [Size]) {
 }
 
 // Lets each session that's left out displace a later one, and returns true if any did.
-fn enforce_the_order(edit draft: Draft) -> Bool {
+fn enforce_the_listing(edit draft: Draft) -> Bool {
   claim if not result {
-    draft.spans == old draft.spans and timetable.respects_the_order(draft.conference, draft.spans)
+    draft.spans == old draft.spans and timetable.respects_the_listing(draft.conference, draft.spans)
   }
 
   var has_changed = false
-  for session in 0..draft.chosen.size {
+  for session in required_first(draft.conference, draft.conference.every_session()) {
     if draft.displace_later(session) { has_changed = true }
   }
 

@@ -155,19 +155,51 @@ pub spec fn are_settled(conference: Conference, spans: [Span?]) -> Bool {
   every index in 0..conference.sessions.size { is_settled(conference, spans, index) }
 }
 
+pub spec fn is_required(conference: Conference, index: Int) -> Bool {
+  conference.sessions.get(index) is some(session) and session.required
+}
+
+// Required sessions count as listed before all others.
+pub spec fn is_listed_later(conference: Conference, index: Int, other: Int) -> Bool {
+  if is_required(conference, index) == is_required(conference, other) {
+    index > other
+  } else {
+    is_required(conference, other)
+  }
+}
+
 // This session is in the program, or else couldn't be held in place of any one that's listed later.
 pub spec fn has_had_its_turn(conference: Conference, spans: [Span?], index: Int) -> Bool {
   0 <= index < spans.size
     and conference.sessions.get(index) is some(session)
-    and (spans[index] is not none or every later in index + 1..spans.size {
-      every span: Span {
-        not is_open(conference, spans.with_item_at(later, none), session, span)
+    and (spans[index] is not none or every later in 0..spans.size {
+      if is_listed_later(conference, later, index) {
+        every span: Span {
+          not is_open(conference, spans.with_item_at(later, none), session, span)
+        }
       }
     })
 }
 
-pub spec fn respects_the_order(conference: Conference, spans: [Span?]) -> Bool {
+pub spec fn respects_the_listing(conference: Conference, spans: [Span?]) -> Bool {
   every index in 0..conference.sessions.size { has_had_its_turn(conference, spans, index) }
+}
+
+// The same program, with every optional session dropped.
+pub spec fn required_only(conference: Conference, spans: [Span?]) -> [Span?] {
+  range_list(0, spans.size)
+    .map(index => if is_required(conference, index) { spans[index] } else { none })
+}
+
+// No required session is left out that could be added if every optional one were dropped.
+pub spec fn puts_required_first(conference: Conference, spans: [Span?]) -> Bool {
+  every index, session in conference.sessions {
+    if session.required and time_of(spans, index) is none {
+      every span: Span {
+        not is_open(conference, required_only(conference, spans), session, span)
+      }
+    }
+  }
 }
 
 // Changing one session's time changes a burden by that session's score alone.

@@ -56,6 +56,14 @@ pub fn Window.crossed_by(self, span: Span) -> Bound? {
 
 pub fn Window.holds(self, span: Span) -> Bool { @crossed_by(span) is none }
 
+// Returns every held session that would be out of order with this one in this span.
+pub fn out_of_order(session: Session, span: Span, spans: [Span?]) -> List<Size> {
+  session.leaders.filter(leader => spans[leader] is some(taken) and span.start < taken.end)
+    + session.followers.filter(
+      follower => spans[follower] is some(taken) and taken.start < span.end
+    )
+}
+
 // Only the last leader and the first follower have to be looked at.
 pub proof fn bounds_suffice(window: Window, session: Session, spans: [Span?]) {
   require window.is_that_of(session, spans)

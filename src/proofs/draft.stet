@@ -186,6 +186,10 @@ spec fn Draft.is_open_without(self, other: Int, session: Int, index: Int) -> Boo
     )
 }
 
+spec fn Draft.could_replace(self, other: Int, session: Int, index: Int) -> Bool {
+  timetable.is_listed_later(@conference, other, session) and @is_open_without(other, session, index)
+}
+
 spec fn Draft.burdens_with(self, session: Int, index: Int) -> [Int] {
   require @has_choice(session, index)
 
