@@ -25,6 +25,9 @@ pub data Session {
   followers: List<Size> = [],
 }
 
+// A session leans further toward the start of the meeting than any of its followers does.
+pub fn Session.lean(self) -> Int { @followers.size - @leaders.size }
+
 pub data Slot { span: Span, every: Positive }
 
 // Each list is in the brief's order.

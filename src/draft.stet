@@ -298,6 +298,11 @@ pub fn Draft.earliest_fit(self, session: Size) -> Size? {
   @choices[session].find_where(choice => @fits(session, window, choice))
 }
 
+pub fn Draft.latest_fit(self, session: Size) -> Size? {
+  window = @window(session)
+  @choices[session].find_last_where(choice => @fits(session, window, choice))
+}
+
 // Returns the fairest choice that fits a session that isn't placed. A tie goes to the earliest.
 pub fn Draft.fairest_fit(self, session: Size) -> Size? {
   claim if result is some(index) { index < @choices[session].size }

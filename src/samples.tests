@@ -71,3 +71,11 @@ pub fn slot(start: Str, hours: Int) -> brief.Slot {
     every: 60,
   }
 }
+
+// Each lecture is after the one before it.
+pub fn course(name: Str, count: Size) -> List<brief.Session> {
+  List.filled_by(count, index => brief.Session {
+    ..session("{name} {index}"),
+    after: if index == 0 { [] } else { ["{name} {index - 1}"] },
+  })
+}

@@ -1,6 +1,6 @@
 // Chooses the sessions' times.
 import ./conference { Conference }
-import ./draft { Draft }
+import ./draft { Draft, Snapshot }
 import ./exhaustive
 import ./required
 import ./reshuffle
@@ -33,13 +33,53 @@ pub fn arrange(conference: Conference, effort: Size) -> Arrangement {
 fn first_draft(conference: Conference) -> Draft {
   var draft = Draft.new(conference)
   empty = draft.snapshot()
-  refit_all(edit draft, required_first(conference, conference.every_session()))
-  as_listed = draft.snapshot()
+  var best = copy empty
+  for order in [draft.hardest_first(), conference.every_session()] {
+    refit_all(edit draft, required_first(conference, order))
+    keep_better(edit best, draft.snapshot())
+    draft.restore(empty)
+  }
 
-  draft.restore(empty)
-  refit_all(edit draft, required_first(conference, draft.hardest_first()))
-  if as_listed.standing.is_better(draft.snapshot().standing) { draft.restore(as_listed) }
+  if conference.sessions.any(session => session.alone or not session.leaders.is_empty()) {
+    order = outermost_first(draft)
+    for each_order in [order, required_first(conference, order)] {
+      fill_from_the_ends(edit draft, each_order)
+      keep_better(edit best, draft.snapshot())
+      draft.restore(empty)
+    }
+  }
+
+  draft.restore(best)
   draft
+}
+
+fn keep_better(edit best: Snapshot, take other: Snapshot) {
+  if other.standing.is_better(best.standing) { best = other }
+}
+
+// Begins with the sessions that are nearest the start or the end of the running order. Of the
+// others, plenaries come first, while there are still times with nothing on.
+fn outermost_first(draft: Draft) -> List<Size> {
+  sessions = draft.conference.sessions
+  draft.hardest_first().sorted_by(at => (-sessions[at].lean().abs(), not sessions[at].alone))
+}
+
+// A session that takes its fairest time may leave no room for those before or after it. So each is
+// put as near as it fits to its own end of the meeting, and only then do they move to fairer times.
+fn fill_from_the_ends(edit draft: Draft, order: [Size]) {
+  sessions = draft.conference.sessions
+  for session in order {
+    found = if sessions[session].lean() > 0 {
+      draft.earliest_fit(session)
+    } else {
+      draft.latest_fit(session)
+    }
+
+    if found is some(choice) { draft.place(session, choice) }
+  }
+
+  _ = required.admit(edit draft)
+  refit_all(edit draft, order.reversed())
 }
 
 fn required_first(conference: Conference, take sessions: List<Size>) -> List<Size> {

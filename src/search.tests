@@ -1,6 +1,6 @@
 import ./brief { Brief }
 import ./program { Program }
-import ./samples { east_and_west, session, slot }
+import ./samples { course, east_and_west, session, slot }
 
 fn program_for(given: Brief) -> Program {
   conference = Conference.of(given)
@@ -95,4 +95,39 @@ test "plenaries take turns, however many tracks there are" {
   var given = Brief { ..four_sessions(), tracks: Int.max_value() }
   for edit each in given.sessions { each.alone = true }
   expect Set.of(program_for(given).sittings.map(sitting => sitting.span.start)).size == 4
+}
+
+// Returns the titles that are left out with no effort at all.
+fn left_out_at_first(given: Brief) -> List<Text> {
+  conference = Conference.of(given)
+  chosen = arrange(conference, 0).draft.chosen
+  conference.every_session().filter(at => chosen[at] is none).map(at => given.sessions[at].title)
+}
+
+test "a course that fills the meeting is held, whichever way it's listed" {
+  lectures = course("lecture", 60)
+  sessions = if each(true, false) { lectures } else { lectures.reversed() }
+  expect left_out_at_first(east_and_west(sessions, [slot("06T09:00", 60)])).is_empty()
+}
+
+test "an opening, a closing, keynotes and pairs that fill the meeting are all held" {
+  sessions = List.filled_by(100, index => session("talk {index}"))
+    + List
+      .filled_by(100, index => course("pair {index}, part", 2).reversed())
+      .flat_map(pair => pair)
+    + List.filled_by(3, index => brief.Session { ..session("keynote {index}"), alone: true })
+    + [
+      brief.Session { ..session("closing"), position: :last },
+      brief.Session { ..session("opening"), position: :first },
+    ]
+  expect left_out_at_first(Brief { ..east_and_west(sessions, [slot("06T09:00", 105)]), tracks: 3 })
+    .is_empty()
+}
+
+test "an overbooked meeting holds a required course, and fills the rest with the first talks" {
+  talks = List.filled_by(100, index => session("talk {index}"))
+  lectures =
+    course("lecture", 50).reversed().map(lecture => brief.Session { ..lecture, required: true })
+  given = Brief { ..east_and_west(talks + lectures, [slot("06T09:00", 60)]), tracks: 2 }
+  expect left_out_at_first(given) == talks[70..].map(talk => talk.title)
 }
