@@ -453,7 +453,7 @@ pub fn Draft.standing(self, take placed: List<Bool>, scores: [Int]) -> Standing 
 }
 
 // A draft's state, to compare with later and perhaps to go back to.
-pub type Snapshot { chosen: List<Size?>, pub readonly standing: Standing }
+pub type Snapshot { pub readonly chosen: List<Size?>, pub readonly standing: Standing }
 
 pub fn Draft.snapshot(self) -> Snapshot {
   placed = @chosen.map(choice => choice is not none)

@@ -1,7 +1,10 @@
 // Improves a program that's too large to search in full. Each round takes a few sessions out, and
 // puts them back wherever they fit.
 import random
-import ./draft { Draft, Standing }
+import ./clocks { Span }
+import ./draft { Draft, Snapshot, Standing }
+import ./pushing
+import ./windows { Window }
 
 // How many of its recent programs the search remembers.
 const memory = 50
@@ -31,7 +34,7 @@ pub fn improve(edit draft: Draft, aim: Aim, tries: Size) {
     left_out = sessions.filter(session => draft.chosen[session] is none)
     for session in left_out { rounds_out[session] += 1 }
     target = rng.choice(if aim is :pack { left_out } else { sessions }) else break
-    tried = shake(edit draft, edit rng, aim, target)
+    tried = shake(edit draft, edit rng, aim, target, current)
     tries_left -= max(tried, draft.chosen.size / sessions_per_try)
 
     // To get out of dead ends, packing may drop several sessions for one that has waited longer,
@@ -74,14 +77,32 @@ fn total_wait(rounds_out: [Int], placed: [Bool]) -> Int {
   total
 }
 
-// Plays one round, and returns how many choices its sessions had to try.
-fn shake(edit draft: Draft, edit rng: random.Rng, aim: Aim, target: Size) -> Int {
-  lifted = if aim is :pack and rng.chance(0.5) {
+// Plays one round from the `current` draft, and returns how many tries it took.
+fn shake(
+  edit draft: Draft,
+  edit rng: random.Rng,
+  aim: Aim,
+  target: Size,
+  current: Snapshot,
+) -> Int {
+  var lifted = if aim is :pack and rng.chance(0.5) {
     join_gaps(edit draft, edit rng, target)
   } else {
     force(edit draft, edit rng, target)
   }
 
+  pushed = if draft.chosen[target] is none {
+    []
+  } else {
+    pushing.push_aside(edit draft, target, current.chosen)
+  }
+
+  lifted =
+    pushed.filter(at => draft.chosen[at] != current.chosen[at] and not lifted.has(at)) + lifted
+
+  // Required sessions choose first, and each session before its followers.
+  sessions = draft.conference.sessions
+  lifted.sort_by(at => (not sessions[at].required, sessions[at].leaders.size))
   for session in lifted {
     draft.lift(session)
     found = match aim {
@@ -92,15 +113,19 @@ fn shake(edit draft: Draft, edit rng: random.Rng, aim: Aim, target: Size) -> Int
     if found is some(choice) { draft.place(session, choice) }
   }
 
-  lifted.sum(session => draft.choices[session].size)
+  looks = (pushed + lifted).sum(at => sessions[at].leaders.size + sessions[at].followers.size)
+  lifted.sum(session => draft.choices[session].size) + looks / sessions_per_try
 }
 
 // Forces the target into a random time, and returns the sessions that are to choose again.
 fn force(edit draft: Draft, edit rng: random.Rng, target: Size) -> List<Size> {
   draft.lift(target)
-  forced = rng.below(draft.choices[target].size)
-  var lifted = List<Size>()
-  while rng.choice(draft.obstacles(target, draft.window(target), forced)) is some(obstacle) {
+  forced = pushing.random_choice(draft, edit rng, target)
+  var lifted = clashes(draft, target, draft.choices[target][forced].span)
+  for session in lifted { draft.lift(session) }
+
+  window = draft.window(target)
+  while rng.choice(draft.obstacles(target, window, forced)) is some(obstacle) {
     draft.lift(obstacle)
     lifted.push(obstacle)
   }
@@ -116,15 +141,31 @@ fn force(edit draft: Draft, edit rng: random.Rng, target: Size) -> List<Size> {
   lifted + [target]
 }
 
+// Returns the sessions that would all have to move, because of the running order or because the
+// target is a plenary.
+fn clashes(draft: Draft, target: Size, span: Span) -> List<Size> {
+  session = draft.conference.sessions[target]
+  var found = Set.of(windows.out_of_order(session, span, draft.spans))
+  if session.alone {
+    for other, time in draft.spans {
+      if time is some(taken) and taken.start < span.end and span.start < taken.end {
+        found.add(other)
+      }
+    }
+  }
+
+  found.into_list()
+}
+
 // Clears the sessions around a few gaps, and returns them and the target in a random order.
 fn join_gaps(edit draft: Draft, edit rng: random.Rng, target: Size) -> List<Size> {
   var gaps = List<Int>(), lifted: List<Size> = [target]
   for session in 0..draft.chosen.size {
-    // There's a gap after a session that could start later.
+    // There's a gap after a session that could start later, whatever the running order.
     choice = draft.chosen[session] else continue
     draft.lift(session)
     if draft.choices[session].get(choice + 1) is some(later)
-        and draft.fits(session, draft.window(session), later) {
+        and draft.fits(session, Window {}, later) {
       gaps.push(later.span.start)
     }
 

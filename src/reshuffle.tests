@@ -20,3 +20,13 @@ test "packing fits sessions that fill their slots exactly" {
   expect not fair_hours.plan(given, 0).unplaced.is_empty()
   expect fair_hours.plan(given, 2_000_000).unplaced.is_empty()
 }
+
+test "balancing pushes a whole course into the daytime" {
+  // The example's table has nine hours a day that cost nothing, so the week has 63.
+  var given = east_and_west(samples.course("lecture", 60).reversed(), [slot("06T09:00", 7 * 24)])
+  given.discomfort = Brief.from_json(meeting).discomfort
+  for edit lecture in given.sessions { lecture.audience["East"] = 0 }
+  expect fair_hours.plan(given, 0).program.burdens[0] > 0
+  plan = fair_hours.plan(given)
+  expect plan.unplaced.is_empty() and plan.program.burdens == [0, 0]
+}
