@@ -40,13 +40,10 @@ fn first_draft(conference: Conference) -> Draft {
     draft.restore(empty)
   }
 
-  if conference.sessions.any(session => session.alone or not session.leaders.is_empty()) {
-    order = outermost_first(draft)
-    for each_order in [order, required_first(conference, order)] {
-      fill_from_the_ends(edit draft, each_order)
-      keep_better(edit best, draft.snapshot())
-      draft.restore(empty)
-    }
+  for order in orders_from_the_ends(draft) {
+    fill_from_the_ends(edit draft, order)
+    keep_better(edit best, draft.snapshot())
+    draft.restore(empty)
   }
 
   draft.restore(best)
@@ -57,11 +54,22 @@ fn keep_better(edit best: Snapshot, take other: Snapshot) {
   if other.standing.is_better(best.standing) { best = other }
 }
 
-// Begins with the sessions that are nearest the start or the end of the running order. Of the
-// others, plenaries come first, while there are still times with nothing on.
-fn outermost_first(draft: Draft) -> List<Size> {
+// Each order begins with the sessions that are nearest the start or the end of the running order.
+// A plenary has to be placed while there are still times with nothing on, unless the meeting is
+// overbooked and talks would make more of them, so both ways are tried.
+fn orders_from_the_ends(draft: Draft) -> List<List<Size>> {
   sessions = draft.conference.sessions
-  draft.hardest_first().sorted_by(at => (-sessions[at].lean().abs(), not sessions[at].alone))
+  if not sessions.any(session => session.alone or not session.leaders.is_empty()) { return [] }
+
+  var orders = List<List<Size>>()
+  for are_plenaries_first in [true, false] {
+    order = draft.hardest_first()
+      .sorted_by(at => (-sessions[at].lean().abs(), sessions[at].alone != are_plenaries_first))
+    orders.push_unique(order)
+    orders.push_unique(required_first(draft.conference, order))
+  }
+
+  orders
 }
 
 // A session that takes its fairest time may leave no room for those before or after it. So each is
@@ -69,7 +77,7 @@ fn outermost_first(draft: Draft) -> List<Size> {
 fn fill_from_the_ends(edit draft: Draft, order: [Size]) {
   sessions = draft.conference.sessions
   for session in order {
-    found = if sessions[session].lean() > 0 {
+    found = if sessions[session].lean() >= 0 {
       draft.earliest_fit(session)
     } else {
       draft.latest_fit(session)

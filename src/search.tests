@@ -131,3 +131,11 @@ test "an overbooked meeting holds a required course, and fills the rest with the
   given = Brief { ..east_and_west(talks + lectures, [slot("06T09:00", 60)]), tracks: 2 }
   expect left_out_at_first(given) == talks[70..].map(talk => talk.title)
 }
+
+test "in an overbooked meeting, plenaries get only the hours that the talks don't need" {
+  keynotes =
+    List.filled_by(30, index => brief.Session { ..session("keynote {index}"), alone: true })
+  talks = List.filled_by(150, index => session("talk {index}"))
+  given = Brief { ..east_and_west(keynotes + talks, [slot("06T09:00", 60)]), tracks: 3 }
+  expect left_out_at_first(given) == keynotes[10..].map(keynote => keynote.title)
+}
