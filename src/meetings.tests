@@ -273,3 +273,19 @@ test "a speaker's hours come before a required session" with scenarios {
     expect outcome(input) == ["09:00 Talk", "Assembly: speaker_hours"]
   })
 }
+
+const example: [u8] = embed "../examples/running_order.json"
+
+test "the example has each of the fields at work" with scenarios {
+  with_tool(() => {
+    expect outcome(example.utf8_lossy()) == [
+      "12:00 Opening",
+      "13:00 Tides, part 1",
+      "13:00 Posters",
+      "14:00 Tides, part 2",
+      "15:00 Keynote",
+      "16:00 Closing",
+      "Night sky: running_order",
+    ]
+  })
+}

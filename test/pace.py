@@ -14,7 +14,7 @@ NIGHTS = [1] * 6 + [0] * 12 + [1] * 6
 OFFSETS = ["-08:00", "-05:00", "+00:00", "+03:00", "+05:30", "+10:00"]
 
 
-def brief(sessions, starts, tracks, overbooked=0):
+def brief(sessions, starts, tracks, overbooked=0, fields=lambda index: {}):
     """The first `overbooked` sessions share a speaker, and each of the others has its own."""
     return {
         "discomfort": {"weekday": NIGHTS, "weekend": NIGHTS},
@@ -30,6 +30,7 @@ def brief(sessions, starts, tracks, overbooked=0):
                 "minutes": 60,
                 "speakers": [str(0 if index < overbooked else index)],
                 "audience": {name: 1 + index * at % 7 for at, name in enumerate(OFFSETS)},
+                **fields(index),
             }
             for index in range(sessions)
         ],
@@ -47,6 +48,18 @@ def cpu_seconds(**shape):
     return resource.getrusage(resource.RUSAGE_CHILDREN).ru_utime - before
 
 
+def course(index):
+    return {"after": [str(index - 1)] if index else [], "required": index % 2 == 1}
+
+
+def thirds(index):
+    return {"position": ["first", None, "last"][index % 3]}
+
+
+def plenaries(index):
+    return {"alone": index % 10 == 0, "required": index % 20 == 0}
+
+
 week = cpu_seconds(sessions=1000, starts=STARTS_IN_A_WEEK, tracks=20)
 shapes = [
     dict(sessions=sessions, starts=starts, tracks=tracks)
@@ -54,6 +67,10 @@ shapes = [
 ] + [
     dict(sessions=1000, starts=STARTS_IN_A_WEEK, tracks=1),
     dict(sessions=1000, starts=STARTS_IN_A_WEEK, tracks=20, overbooked=500),
+] + [
+    dict(sessions=1000, starts=starts, tracks=tracks, fields=fields)
+    for starts, tracks in [(STARTS_IN_A_WEEK, 20), (16, 900)]
+    for fields in [course, thirds, plenaries]
 ]
 for shape in shapes:
     # A busy machine can slow any one run, so a shape only fails if it's slow each time.
