@@ -5,6 +5,7 @@ import ./clocks { Span }
 import ./conference { Conference, Session }
 import ./draft { Draft }
 import ./timetable
+import ./windows
 
 // Speakers who have no time in common, though they would without any one of them.
 pub type Group = List<Size>
@@ -157,6 +158,10 @@ pub fn explain(draft: Draft, index: Size) -> (Reason, List<Size>) {
 
   window = draft.window(index)
   vacant = free.filter(span => window.holds(span))
+  proof windows.bounds_suffice(window, session, draft.spans)
+  prove are_the_vacancies(vacant, draft.conference, draft.spans, session)
+  prove draft.conference.offers(session.minutes, free[0])
+    and timetable.has_free_track(draft.conference, draft.spans, session, free[0])
   if vacant.is_empty() {
     return (
       :running_order(Between { after: window.after?.session, before: window.before?.session }),

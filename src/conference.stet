@@ -291,6 +291,8 @@ pub fn Conference.candidates(self, minutes: Positive) -> List<Span> {
 }
 
 pub fn Conference.every_session(self) -> List<Size> {
+  claim every session: Size { result.has(session) == (session < @sessions.size) }
+
   List.filled_by(@sessions.size, session => Size(session))
 }
 

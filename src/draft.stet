@@ -195,7 +195,7 @@ pub fn Draft.has_free_track(self, session: Size, span: Span) -> Bool {
   }
 
   ticks = ticks_in(@ticks, span)
-  proof ticks_suffice(self, @conference.sessions[session], ticks, span)
+  proof ticks_suffice(self, session, ticks, span)
   @has_room(session, ticks)
 }
 
@@ -226,7 +226,7 @@ pub fn Draft.fits(self, session: Size, window: Window, choice: Choice) -> Bool {
     result == timetable.is_open(@conference, @spans, @conference.sessions[session], choice.span)
   }
 
-  proof ticks_suffice(self, @conference.sessions[session], choice.ticks, choice.span)
+  proof ticks_suffice(self, session, choice.ticks, choice.span)
   window.holds(choice.span)
     and @has_room(session, choice.ticks)
     and not @conference.sessions[session].speakers.any(speaker => @is_busy(speaker, choice.span))

@@ -1,7 +1,9 @@
 // A program that keeps the rules, and what it costs each region. `Program.of` is the only way to
 // make one, so no mistake in the search can put a broken program in a caller's hands.
+import ./brief { Brief }
 import ./clocks { Span }
 import ./conference { Conference }
+import ./timetable
 
 // A session at its time. Tracks count from 0, and `scores` has one number for each region.
 pub data Sitting { session: Size, span: Span, track: Size, scores: List<Int> }
@@ -161,7 +163,10 @@ spec fn are_in_running_order(conference: Conference, sittings: [Sitting]) -> Boo
 fn check_order(conference: Conference, spans: [Span?]) {
   claim succeeds == every index, session in conference.sessions {
     every leader in session.leaders {
-      if spans[index] is some(span) and spans[leader] is some(earlier) { earlier.end <= span.start }
+      if timetable.time_of(spans, index) is some(span)
+          and timetable.time_of(spans, leader) is some(earlier) {
+        earlier.end <= span.start
+      }
     }
   }
 
@@ -242,4 +247,38 @@ fn check_together(conference: Conference, first: Sitting, second: Sitting) {
       fail Breach.overlap_or_short_rest(first.session, second.session, id)
     }
   }
+}
+
+// What the rules mean for any two of a program's sittings, in the brief's own words. The chain may
+// run through sessions that are left out.
+pub proof fn nothing_is_out_of_place(
+  given: Brief,
+  meeting: Conference,
+  program: Program,
+  one: Size,
+  other: Size,
+  chain: [Size],
+) {
+  require meeting.matches(given), program.keeps_the_rules(meeting)
+  require one < program.sittings.size, other < program.sittings.size, one != other
+
+  spec first = program.sittings[one]
+  spec second = program.sittings[other]
+  spec positions = (given.sessions[first.session].position, given.sessions[second.session].position)
+
+  claim if meeting.has_chain(chain)
+      and chain[0] == first.session
+      and chain[chain.size - 1] == second.session {
+    first.span.end <= second.span.start
+  }
+
+  claim if positions.0 == :first and positions.1 != :first { first.span.end <= second.span.start }
+  claim if positions.0 != :last and positions.1 == :last { first.span.end <= second.span.start }
+  claim if given.sessions[first.session].alone {
+    every minute in first.span.start..first.span.end {
+      not (second.span.start <= minute < second.span.end)
+    }
+  }
+
+  if meeting.has_chain(chain) { conference.leads_along(meeting, given, chain) }
 }

@@ -1,5 +1,6 @@
 // Makes room for required sessions, however many optional ones that takes.
 import ./clocks { Span }
+import ./conference { Conference }
 import ./draft { Draft }
 import ./timetable
 import ./windows
@@ -17,17 +18,13 @@ pub fn admit(edit draft: Draft) -> Bool {
   if waiting.is_empty() { return false }
 
   (chosen, spans) = (draft.chosen, draft.spans)
+  drop_optional(edit draft)
+  has_added = add_any(edit draft, waiting, spans)
   for at, session in sessions {
-    if not session.required { draft.lift(at) }
-  }
+    invariant has_added or every index, choice in draft.chosen {
+      choice == if index < at or sessions[index].required { chosen[index] } else { none }
+    }
 
-  var has_added = false
-  for session in waiting {
-    draft.place(session, gentlest_fit(draft, session, spans) else continue)
-    has_added = true
-  }
-
-  for at, session in sessions {
     choice = chosen[at] else continue
     if session.required { continue }
     if not has_added or draft.fits(at, draft.window(at), draft.choices[at][choice]) {
@@ -38,17 +35,79 @@ pub fn admit(edit draft: Draft) -> Bool {
   has_added
 }
 
-// Returns the choice that fits, and is out of order with the fewest of the sessions in `spans`.
-fn gentlest_fit(draft: Draft, session: Size, spans: [Span?]) -> Size? {
-  (choices, window) = (draft.choices[session], draft.window(session))
-  List
-    .filled_by(choices.size, index => Size(index))
-    .filter(index => draft.fits(session, window, choices[index]))
-    .min_by(
-      index => windows.out_of_order(
+fn drop_optional(edit draft: Draft) {
+  claim draft.spans == timetable.required_only(draft.conference, old draft.spans)
+  claim every at, choice in draft.chosen {
+    choice == if draft.conference.sessions[at].required { (old draft.chosen)[at] } else { none }
+  }
+
+  for at in 0..draft.chosen.size {
+    invariant every index, choice in draft.chosen {
+      choice
+        == if index >= at or draft.conference.sessions[index].required {
+          (old draft.chosen)[index]
+        } else {
+          none
+        }
+    }
+
+    if not draft.conference.sessions[at].required { draft.lift(at) }
+  }
+}
+
+// Adds each of these sessions that fits, at the time that's out of order with the fewest of those
+// in `former`. Returns true if any was added.
+fn add_any(edit draft: Draft, waiting: [Size], former: [Span?]) -> Bool {
+  claim if not result {
+    draft.chosen == old draft.chosen
+      and draft.spans == old draft.spans
+      and every session in waiting { fits_nowhere(draft.conference, draft.spans, session) }
+  }
+
+  var has_added = false
+  for at, session in waiting {
+    invariant has_added
+      or draft.chosen == old draft.chosen
+        and draft.spans == old draft.spans
+        and every done in waiting[..at] { fits_nowhere(draft.conference, draft.spans, done) }
+
+    gentlest = open_choices(draft, session).min_by(choice => {
+      windows.out_of_order(
         draft.conference.sessions[session],
-        choices[index].span,
-        spans,
+        draft.choices[session][choice].span,
+        former,
       ).size
-    )
+    })
+
+    draft.place(session, gentlest else continue)
+    has_added = true
+  }
+
+  has_added
+}
+
+fn open_choices(draft: Draft, session: Size) -> List<Size> {
+  claim if result.is_empty() { fits_nowhere(draft.conference, draft.spans, session) }
+
+  window = draft.window(session)
+  var open = List<Size>()
+  for index, choice in draft.choices[session] {
+    invariant open.size > 0 or every tried in draft.choices[session][..index] {
+      not timetable.is_open(
+        draft.conference,
+        draft.spans,
+        draft.conference.sessions[session],
+        tried.span,
+      )
+    }
+
+    if draft.fits(session, window, choice) { open.push(index) }
+  }
+
+  open
+}
+
+spec fn fits_nowhere(conference: Conference, spans: [Span?], index: Int) -> Bool {
+  conference.sessions.get(index) is some(session)
+    and every span: Span { not timetable.is_open(conference, spans, session, span) }
 }

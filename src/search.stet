@@ -91,6 +91,8 @@ fn fill_from_the_ends(edit draft: Draft, order: [Size]) {
 }
 
 fn required_first(conference: Conference, take sessions: List<Size>) -> List<Size> {
+  claim every session in old sessions { result.has(session) }
+
   sessions.sorted_by(session => not conference.sessions[session].required)
 }
 
@@ -134,7 +136,14 @@ fn enforce_the_listing(edit draft: Draft) -> Bool {
   }
 
   var has_changed = false
-  for session in required_first(draft.conference, draft.conference.every_session()) {
+  order = required_first(draft.conference, draft.conference.every_session())
+  prove every session in draft.conference.every_session() { order.has(session) }
+  for at, session in order {
+    invariant has_changed
+      or draft.spans == old draft.spans and every done in order[..at] {
+        timetable.has_had_its_turn(draft.conference, draft.spans, done)
+      }
+
     if draft.displace_later(session) { has_changed = true }
   }
 

@@ -87,15 +87,21 @@ proof fn placed_sessions_are_possible(draft: Draft) {
 }
 
 // Whatever is on in a minute was already on at the last tick, so no minute is busier than a tick.
-proof fn ticks_suffice(draft: Draft, session: Session, ticks: Ticks, span: Span) {
-  spec spare = draft.conference.tracks - timetable.tracks_needed(draft.conference, session)
-
-  claim if ticks.are_those_in(span, draft.ticks) and draft.ticks.has(span.start) {
+proof fn ticks_suffice(draft: Draft, index: Int, ticks: Ticks, span: Span) {
+  claim if draft.conference.sessions.get(index) is some(session)
+      and ticks.are_those_in(span, draft.ticks)
+      and draft.ticks.has(span.start) {
     timetable.has_free_track(draft.conference, draft.spans, session, span)
-      == every at in ticks.from..ticks.to { draft.taken[at] <= spare }
+      == every at in ticks.from..ticks.to {
+        draft.taken[at] + timetable.tracks_needed(draft.conference, session)
+          <= draft.conference.tracks
+      }
   }
 
-  if ticks.are_those_in(span, draft.ticks) and draft.ticks.has(span.start) {
+  if draft.conference.sessions.get(index) is some(session)
+      and ticks.are_those_in(span, draft.ticks)
+      and draft.ticks.has(span.start) {
+    spare = draft.conference.tracks - timetable.tracks_needed(draft.conference, session)
     if every at in ticks.from..ticks.to { draft.taken[at] <= spare } {
       prove every minute in span.start..span.end {
         timetable.taken_at(draft.conference, draft.spans, minute) <= spare
