@@ -317,6 +317,7 @@ pub fn Draft.fairest_fit(self, session: Size) -> Size? {
       at < index and profile.describes(@conference.regions, @burdens_with(session, at))
     }
 
+    // The best so far is preferred to every open choice that has been tried.
     invariant every tried in 0..index {
       if @is_open(session, tried) { best is some((at, _)) and @prefers(session, at, tried) }
     }

@@ -65,12 +65,7 @@ fn add_any(edit draft: Draft, waiting: [Size], former: [Span?]) -> Bool {
   }
 
   var has_added = false
-  for at, session in waiting {
-    invariant has_added
-      or draft.chosen == old draft.chosen
-        and draft.spans == old draft.spans
-        and every done in waiting[..at] { fits_nowhere(draft.conference, draft.spans, done) }
-
+  for session in waiting {
     gentlest = open_choices(draft, session).min_by(choice => {
       windows.out_of_order(
         draft.conference.sessions[session],

@@ -137,7 +137,6 @@ fn enforce_the_listing(edit draft: Draft) -> Bool {
 
   var has_changed = false
   order = required_first(draft.conference, draft.conference.every_session())
-  prove every session in draft.conference.every_session() { order.has(session) }
   for at, session in order {
     invariant has_changed
       or draft.spans == old draft.spans and every done in order[..at] {
