@@ -41,7 +41,7 @@ by SIGPIPE instead.
 
 `fair_hours.plan(brief)`, in src/fair_hours.stet, takes a `Brief` that's built in code or read by
 `Brief.from_json`. [examples/burdens.stet](examples/burdens.stet) is a whole caller. To check and
-score a program that was made by hand, call `Program.of`.
+score a program that was made by hand, call `Program.of`, which checks its order and plenaries too.
 
 ## The brief
 
@@ -53,7 +53,7 @@ Start from [examples/meeting.json](examples/meeting.json). Fields in brackets ma
 | `regions` | By name: [`members`], and [`past_burden`] from earlier meetings |
 | `places` | By name: `region`, `offset` from UTC, [`changes`] of offset in order of time, `weekend` days, and [`discomfort`] of its own |
 | `speakers` | By name: `place`, `awake` hours, more [`forbidden`] hours, and `min_rest_minutes` between one day's last session and the next day's first. Hours are local, and may run past midnight |
-| `sessions` | The most important first: `title`, `minutes`, `speakers`, and `audience` as people by place |
+| `sessions` | The most important first: `title`, `minutes`, `speakers`, `audience` as people by place, and the [`after`], [`position`], [`alone`] and [`required`] below |
 | `slots` | `start` and `minutes`. A session fits inside one slot, and begins at its start or any multiple of [`every`] minutes later |
 | [`tracks`] | How many sessions may run at once, 1 by default |
 
@@ -64,14 +64,48 @@ A refusal that's about one speaker, place or region names it, on one line:
 A caller of the library finds the name in the `path` of the `json.Error` from `Brief.from_json`, or
 in the `Mistake` from `fair_hours.plan`.
 
+## The running order
+
+[examples/running_order.json](examples/running_order.json) uses all four of these fields.
+
+| A session's field | What it means |
+|-|-|
+| `"after": ["Part 1"]` | It starts no earlier than each of those sessions ends |
+| `"position": "first"` or `"last"` | It ends by the start of every session that isn't first, or starts no earlier than the end of every one that isn't last. Several may share a position |
+| `"alone": true` | No other session runs during it. It needs every track to be free, and leaves none free |
+| `"required": true` | It outranks all optional sessions. If it still can't be held, it's reported like any other |
+
+```text
+Start (UTC)       Minutes  Track  Session        Speakers' local times
+2027-06-07 12:00       60      1  Opening        Greta (mon 14:00)
+2027-06-07 13:00       60      1  Tides, part 1  Ana (mon 10:00)
+2027-06-07 13:00      120      2  Posters
+2027-06-07 14:00       60      1  Tides, part 2  Greta (mon 16:00)
+2027-06-07 15:00       60      1  Keynote        Ana (mon 12:00)
+2027-06-07 16:00       60      1  Closing        Greta (mon 18:00)
+...
+Not placed
+  Night sky: no free slot comes after Opening and before Closing
+```
+
+Order binds only sessions that are held, so part 2 may be held without part 1. But it passes through
+one that's left out: if C is after B, and B is after A, then C is after A. Speakers' hours and rest
+come before all of this.
+
+A brief is refused for an unknown or repeated title in `after`, any other `position`, or an order
+that goes in a circle. The message names a session at fault:
+
+    fair-hours: session "Opening": being after "Part 1" makes the running order go in a circle
+
 ## How times are chosen
 
 A session's **score** for a region adds up the discomfort of every minute, for every person who
 attends from there. A region's **burden** is the sum of those scores.
 
-One program is better than another if it holds more sessions, then if it holds ones that are listed
-earlier, and then if it's fairer. Fairer means that the worst-off region has less burden per member,
-counting its past burden. If that's level, the next worst off decides, and so on.
+One program is better than another if it holds more required sessions, then required ones that are
+listed earlier, then more sessions of any kind, then ones that are listed earlier, and then if it's
+fairer. Fairer means that the worst-off region has less burden per member, counting its past burden.
+If that's level, the next worst off decides, and so on.
 
 A conference of a few sessions and starts is searched in full, and the plan then says that no
 program is better (`is_best`). A larger one gets the best that was found, which may leave out a
@@ -80,14 +114,22 @@ session that a cleverer arrangement would fit.
 A week of 1,000 sessions, with a start every 15 minutes, takes about 2 seconds and 30 MB. Both grow
 with the number of sessions times the number of starts, and nothing limits that. The time also grows
 with the regions and with each speaker's sessions: 200 regions can take over a minute, which a lower
-`--effort` cuts.
+`--effort` cuts. A running order also takes memory for each two sessions that it orders, so one chain
+of `after` grows with the square of its length.
+
+The reason for leaving a session out is the first of these that applies.
 
 | Why a session is left out | Who is named (`blocked_by`) |
 |-|-|
 | `too_long`: no slot is long enough | Nobody |
 | `speaker_hours`: no program could hold it | Each group of speakers whose hours have no slot in common |
-| `no_free_track`: this program leaves no room | Nobody |
-| `speakers_busy`: this program has room, but not when they can come | Each group whose hours, rest and other sessions rule out every free slot |
+| `no_free_track`: this program leaves no room, whatever the order | Nobody |
+| `running_order`: this program has room, but none that keeps its order | Nobody |
+| `speakers_busy`: this program has room that keeps its order, but not when they can come | Each group whose hours, rest and other sessions rule out every such slot |
+
+For `running_order` alone, the JSON has two more fields. `after` is the held session that it must
+follow and that ends last, and `before` is the one that it must precede and that starts first. Each
+is null if there's none, and a tie goes to the one listed first.
 
 Groups don't overlap. Where several sets of people would explain a session, one set is given.
 
@@ -104,18 +146,22 @@ call returns one: it could refuse the brief, panic or never end, and only tests 
 
 Proved of every plan:
 - Its conference says what the brief does: the same speakers' hours and rest, clocks, weekends,
-  tables, regions, sessions, audiences, slots and tracks.
+  tables, regions, sessions, audiences, slots and tracks, and the same running order, plenaries and
+  required sessions.
 - Each session is either placed or explained, exactly once. The program is in order of time.
 - A session's score for a region equals the minute-by-minute sum over its audience there, by the
   local hour and day of the week, through any clock change.
 - Each region's burden equals the sum of its sessions' scores exactly.
 - With the other sessions left where they are, none that's out could be added, and none that's in
-  could move to a fairer time, or to an earlier one that's as fair. Nor could one that's out be held
-  by dropping one that's listed later. That doesn't make it the best program, which may take moving
-  several.
+  could move to a fairer time that keeps its order, or to an earlier one that's as fair. Nor could
+  one that's out be held by dropping one that's listed later, where required sessions count as listed
+  first. That doesn't make it the best program, which may take moving several.
+- No required session that's left out could be added if every optional session were dropped, with
+  the other required ones left where they are.
 - Each reason for leaving a session out is true of this program. A named group is of that session's
   speakers, rules out every time, and wouldn't without any one of its members. Groups don't overlap,
-  and the unnamed speakers have a time in common.
+  and the unnamed speakers have a time in common. `after` and `before` are the sessions described
+  above.
 - `cleared_without` has everyone whose stepping down alone would clear the reason, and nobody else,
   in the order of the session's speakers.
 
@@ -131,14 +177,19 @@ Proved of the parts:
 
 Checked on every call, by a check that's proved to let no breach through: no speaker is on in their
 forbidden hours, loses their rest or is in two sessions at once, and each session is inside a slot,
-alone on its track. The search isn't proved to keep these rules, so if it broke one, the call would
-panic.
+alone on its track. Nothing runs during a session that's `alone`, and no session breaks its position
+or any chain of `after`. The search isn't proved to keep these rules, so if it broke one, the call
+would panic.
 
 Only tested:
 - That `is_best` is true only of the best program, and that a small conference gets it, against a
   slow model that tries every program of four sessions.
-- How full and fair a large conference's program is, on examples and by a script on 1,000 sessions.
-- That few starts, few tracks or an overbooked speaker don't slow the search much, by a script.
+- How full and fair a large conference's program is, on examples and by scripts on 1,000 sessions.
+  These include long courses, and meetings that an opening, a closing, keynotes and pairs just fill.
+- That few starts, few tracks, an overbooked speaker or a running order don't slow the search much,
+  by a script.
+- That an order is refused only if it has a circle, and that the sessions named are on it, against
+  the model.
 - That `Program.of` accepts every program that keeps the rules, against the same model.
 - That a refusal names its speaker, place or region, on generated names and a list of mistakes.
 - Which briefs are refused, reading the JSON, printing the plan, and the command's options and exit

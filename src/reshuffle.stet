@@ -100,7 +100,7 @@ fn shake(
   lifted =
     pushed.filter(at => draft.chosen[at] != current.chosen[at] and not lifted.has(at)) + lifted
 
-  // Required sessions choose first, and each session before its followers.
+  // Required sessions choose first, and then leaders before their followers. Ties keep their order.
   sessions = draft.conference.sessions
   lifted.sort_by(at => (not sessions[at].required, sessions[at].leaders.size))
   for session in lifted {
