@@ -28,6 +28,9 @@ pub data Session {
 // A session leans further toward the start of the meeting than any of its followers does.
 pub fn Session.lean(self) -> Int { @followers.size - @leaders.size }
 
+// How many sessions it has to keep its order with.
+pub fn Session.ties(self) -> Int { @leaders.size + @followers.size }
+
 pub data Slot { span: Span, every: Positive }
 
 // Each list is in the brief's order.
@@ -146,7 +149,8 @@ fn checked_session(given: Brief, titles: Map<Text, Size>, session: brief.Session
   claim if succeeds { session_matches(result, session, given) }
 
   subject = "session \"{session.title}\""
-  if given.sessions.count(other => other.title == session.title) > 1 {
+  if titles.size < given.sessions.size
+      and given.sessions.count(other => other.title == session.title) > 1 {
     fail Mistake { subject, problem: "another session has the same title" }
   }
 

@@ -91,18 +91,20 @@ fn shake(
     force(edit draft, edit rng, target)
   }
 
-  pushed = if draft.chosen[target] is none {
-    []
-  } else {
-    pushing.push_aside(edit draft, target, current.chosen)
+  sessions = draft.conference.sessions
+  var looks = 0
+  if sessions[target].ties() > 0 and draft.chosen[target] is not none {
+    pushed = pushing.push_aside(edit draft, target, current.chosen)
+    moved = pushed.filter(at => draft.chosen[at] != current.chosen[at] and not lifted.has(at))
+    lifted = moved + lifted
+    looks = pushed.sum(at => sessions[at].ties())
   }
 
-  lifted =
-    pushed.filter(at => draft.chosen[at] != current.chosen[at] and not lifted.has(at)) + lifted
+  // Required sessions choose first, and then leaders before their followers. The sort is stable.
+  if lifted.any(at => sessions[at].required or not sessions[at].leaders.is_empty()) {
+    lifted.sort_by(at => (not sessions[at].required, sessions[at].leaders.size))
+  }
 
-  // Required sessions choose first, and then leaders before their followers. Ties keep their order.
-  sessions = draft.conference.sessions
-  lifted.sort_by(at => (not sessions[at].required, sessions[at].leaders.size))
   for session in lifted {
     draft.lift(session)
     found = match aim {
@@ -113,7 +115,7 @@ fn shake(
     if found is some(choice) { draft.place(session, choice) }
   }
 
-  looks = (pushed + lifted).sum(at => sessions[at].leaders.size + sessions[at].followers.size)
+  looks += lifted.sum(at => sessions[at].ties())
   lifted.sum(session => draft.choices[session].size) + looks / sessions_per_try
 }
 
@@ -145,12 +147,13 @@ fn force(edit draft: Draft, edit rng: random.Rng, target: Size) -> List<Size> {
 // target is a plenary.
 fn clashes(draft: Draft, target: Size, span: Span) -> List<Size> {
   session = draft.conference.sessions[target]
-  var found = Set.of(windows.out_of_order(session, span, draft.spans))
-  if session.alone {
-    for other, time in draft.spans {
-      if time is some(taken) and taken.start < span.end and span.start < taken.end {
-        found.add(other)
-      }
+  out_of_order = windows.out_of_order(session, span, draft.spans)
+  if not session.alone { return out_of_order }
+
+  var found = Set.of(out_of_order)
+  for other, time in draft.spans {
+    if time is some(taken) and taken.start < span.end and span.start < taken.end {
+      found.add(other)
     }
   }
 
