@@ -1,7 +1,14 @@
 # Notes
 
 ## Open questions about the spec
-None.
+- What should happen to a session that can't be held at its `at`? The ticket says that it starts
+  then, but a speaker may be asleep or short of rest, no slot may offer that start, or it may clash
+  with another announced session. Rules 1, 2, 3, 11 and 12 are kept, so it's left out and reported,
+  and the rest of the brief is still planned. That includes a time that's inside a slot but between
+  its steps, which the committee can offer by adding a slot.
+- Should `at` outrank `required`? The ticket says that it counts as required, so they rank alike. If
+  they can't all be held, an announced session can be left out for a required one that's listed
+  earlier, or for two that are listed later.
 
 ## Rules that must always hold
 1. No speaker is on during any minute of their night or their other forbidden hours.
@@ -10,8 +17,8 @@ None.
    slot that the committee offered.
 4. A session that crosses into a worse hour is scored minute by minute.
 5. Each region's burden equals the sum of its sessions' scores exactly.
-6. No session could move to a free time that keeps the running order and is fairer to the regions
-   that have suffered most.
+6. No session without `at` could move to a free time that keeps the running order and is fairer to
+   the regions that have suffered most.
 7. Every session is either in the program or reported with the reason, and nobody is blamed for a
    session unless they're part of what blocks it.
 8. No session is left out that could be held in place of one that's listed later. Required sessions
@@ -19,13 +26,15 @@ None.
 9. Everyone whose stepping down alone would clear a session's reason is listed for it, and nobody
    else is.
 10. A refusal that's about one speaker, place or region names it. One that's about the running order
-    names a session at fault, which for a circle is a session that's on it.
+    or an `at` names a session at fault, which for a circle is a session that's on it.
 11. No program breaks the running order. It binds only sessions that are held, but passes through
     one that's left out.
 12. Nothing else runs during any minute of a session that's `alone`.
 13. No required session is left out that could be added if every optional session were dropped,
     whatever the size or effort.
-14. Rules 1 and 2 come before the running order, `alone` and `required`.
+14. Rules 1 and 2 come before the running order, `alone`, `required` and `at`.
+15. A session with `at` never starts at any other time, whatever the size or effort. It counts as
+    required, and every rule about where a session could be held looks at that time alone.
 
 ## Other rules
 - Regions are compared by burden per member, since totals would give a small region all the nights.
@@ -44,6 +53,7 @@ None.
 - A session that isn't last, and is after one that is, makes a circle. A circle is refused even if
   a session on it could never be held.
 - A `position` of null is the same as none.
+- A program that's made by hand may leave out a session that has `at`, like any required one.
 - The `after` and `before` of a `running_order` reason count positions and chains of `after` too.
   A tie there goes by the brief's own list, whichever sessions are required.
 - The groups in `blocked_by` don't overlap. If Ben shares no hours with Ravi and none with Uma, only
