@@ -43,6 +43,7 @@ pub data Session {
   position: Position? = none,
   alone: Bool = false,     // No other session runs during it.
   required: Bool = false,  // It outranks every session that's optional.
+  at: Moment? = none,      // It starts at this time or not at all, and counts as required.
 }
 
 pub type Position = first | last
@@ -78,12 +79,12 @@ pub fn Brief.from_json(source: [u8]) -> Brief {
   json.decode_strict<Brief>(source) catch e { fail with_title(with_names(e, source), source) }
 }
 
-// Adds the session's title to an error in its `position`, since the path has only a number. A brief
-// with other faults may have no title to give.
+// Adds the session's title to an error in its `position` or `at`, since the path has only a number.
+// A brief with other faults may have no title to give.
 fn with_title(take error: json.Error, source: [u8]) -> json.Error {
   (number, field) = error.path.trim_prefix("sessions[").cut_text("].")
   index = number.to_int() else return error
-  if not (field is some(name) and name.starts_with("position")) { return error }
+  if not (field is some(name) and (name.starts_with("position") or name == "at")) { return error }
 
   document = json.parse(source) catch _ { return error }
   title = document.at("sessions").item(index).at("title").as_text() else return error

@@ -18,6 +18,7 @@ pub data Session {
   position: Position?,
   alone: Bool,
   required: Bool,
+  announced: Minute?,  // The brief's `at`, which is the only start that it may have.
 
   // Every session that this one has to follow, and every one that has to follow it, whether by
   // position or by any chain of `after`.
@@ -179,6 +180,7 @@ fn checked_session(given: Brief, titles: Map<Text, Size>, session: brief.Session
     position: session.position,
     alone: session.alone,
     required: session.required,
+    announced: if session.at is some(moment) { whole_minute(moment, subject) } else { none },
   }
 }
 

@@ -99,6 +99,7 @@ spec fn session_matches(session: Session, written: brief.Session, given: Brief) 
     and session.position == written.position
     and session.alone == written.alone
     and session.required == written.required
+    and is_announced_as(session.announced, written.at)
     and session.after.size == written.after.size
     and every at, index in session.after {
       index < given.sessions.size and given.sessions[index].title == written.after[at]
@@ -108,6 +109,11 @@ spec fn session_matches(session: Session, written: brief.Session, given: Brief) 
       id < given.speakers.size and given.speakers.key_at(id) == written.speakers[at]
     }
     and audience_matches(session.audience, written.audience.entry_list(), given)
+}
+
+spec fn is_announced_as(announced: Minute?, written: Moment?) -> Bool {
+  moment = written else return announced is none
+  announced is some(minute) and is_at(minute, moment)
 }
 
 // Only a place that sends nobody is left out.

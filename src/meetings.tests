@@ -1,4 +1,5 @@
-// Runs the command on meetings with a running order, plenaries and required sessions.
+// Runs the command on meetings with a running order, plenaries, required sessions and announced
+// times.
 import json { Json }
 import server/scenarios { CommandResult, run_command }
 import ./main as command
@@ -288,4 +289,20 @@ test "the example has each of the fields at work" with scenarios {
       "Night sky: running_order",
     ]
   })
+}
+
+test "an `at` that isn't a date and time is refused, with the session's title" with scenarios {
+  written = each(`"Monday"`, "10", `""`, `"2027-06-07"`, `"2027-06-07T10:00:00"`, "true", "[]")
+  expect_refusal(
+    [talk("Talk"), talk("Keynote", "\"at\": {written}")],
+    `"sessions[1].at": must be a date and time, such as 2026-01-02T03:04:05Z (session "Keynote")`,
+  )
+}
+
+test "an `at` that isn't a whole minute is refused, with the session's title" with scenarios {
+  time = each("10:00:30", "10:00:00.001")
+  expect_refusal(
+    [talk("Talk"), talk("Keynote", "\"at\": \"2027-06-07T{time}Z\"")],
+    `session "Keynote": a time has to be a whole minute`,
+  )
 }
