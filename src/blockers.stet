@@ -14,8 +14,10 @@ pub type Group = List<Size>
 // and `before` is the one that it must precede and that starts first.
 pub data Between { after: Size?, before: Size? }
 
+// For a session that has been announced, the only time that counts is that one.
 pub type Reason =
   | too_long                    // No slot is long enough.
+  | not_offered                 // No slot offers it the time that was announced.
   | speaker_hours(List<Group>)  // These speakers' hours rule out every time, whatever else is on.
   | no_free_track               // No time has a free track, or for a plenary, all of them free.
   | running_order(Between)      // No time that has a free track keeps its order.
@@ -24,22 +26,24 @@ pub type Reason =
 pub fn Reason.groups(self) -> List<Group> {
   match self {
     :speaker_hours(groups) | :speakers_busy(groups) => groups
-    :too_long | :no_free_track | :running_order(_) => []
+    :too_long | :not_offered | :no_free_track | :running_order(_) => []
   }
 }
 
 // The reason is the truth about this session, in the program that `spans` gives.
 pub spec fn Reason.is_true(self, conference: Conference, spans: [Span?], session: Session) -> Bool {
-  is_offered = any span: Span { conference.offers(session.minutes, span) }
+  is_short_enough = any span: Span { conference.offers(session.minutes, span) }
+  is_offered = any span: Span { timetable.is_offered(conference, session, span) }
   is_possible = any span: Span { timetable.is_possible(conference, session, span) }
   has_track = any span: Span {
-    conference.offers(session.minutes, span)
+    timetable.is_offered(conference, session, span)
       and timetable.has_free_track(conference, spans, session, span)
   }
 
   has_room = can_meet(conference, spans, session, [])
   match self {
-    :too_long => not is_offered
+    :too_long => not is_short_enough
+    :not_offered => is_short_enough and not is_offered
     :speaker_hours(groups) => is_offered and are_to_blame(groups, conference, [], session)
     :no_free_track => is_possible and not has_track
     :running_order(between) => is_possible
@@ -62,7 +66,7 @@ pub spec fn Reason.cleared_without(
   match self {
     :speaker_hours(_) => could_meet_without(conference, [], session)
     :speakers_busy(_) => could_meet_without(conference, spans, session)
-    :too_long | :no_free_track | :running_order(_) => []
+    :too_long | :not_offered | :no_free_track | :running_order(_) => []
   }
 }
 
@@ -125,7 +129,7 @@ spec fn can_meet(conference: Conference, spans: [Span?], session: Session, peopl
 }
 
 spec fn is_vacant(conference: Conference, spans: [Span?], session: Session, span: Span) -> Bool {
-  conference.offers(session.minutes, span)
+  timetable.is_offered(conference, session, span)
     and timetable.has_free_track(conference, spans, session, span)
     and timetable.keeps_its_order(spans, session, span)
 }
@@ -142,8 +146,11 @@ pub fn explain(draft: Draft, index: Size) -> (Reason, List<Size>) {
     == result.0.cleared_without(draft.conference, draft.spans, draft.conference.sessions[index])
 
   session = draft.conference.sessions[index]
-  candidates = draft.conference.candidates(session.minutes)
-  if candidates.is_empty() { return (:too_long, []) }
+  candidates = draft.conference.times_for(session)
+  if candidates.is_empty() {
+    if draft.conference.candidates(session.minutes).is_empty() { return (:too_long, []) }
+    return (:not_offered, [])
+  }
 
   unwilling = absent_by_hours(draft.conference, session, candidates)
   by_hours = blocking_groups(session.speakers, unwilling)
@@ -160,7 +167,7 @@ pub fn explain(draft: Draft, index: Size) -> (Reason, List<Size>) {
   vacant = free.filter(span => window.holds(span))
   proof windows.bounds_suffice(window, session, draft.spans)
   prove are_the_vacancies(vacant, draft.conference, draft.spans, session)
-  prove draft.conference.offers(session.minutes, free[0])
+  prove timetable.is_offered(draft.conference, session, free[0])
     and timetable.has_free_track(draft.conference, draft.spans, session, free[0])
   if vacant.is_empty() {
     return (

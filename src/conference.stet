@@ -32,6 +32,11 @@ pub fn Session.lean(self) -> Int { @followers.size - @leaders.size }
 // How many sessions it has to keep its order with.
 pub fn Session.ties(self) -> Int { @leaders.size + @followers.size }
 
+// The span starts at the session's announced time, if it has one.
+pub fn Session.is_on_time(self, span: Span) -> Bool {
+  @announced is none or @announced == span.start
+}
+
 pub data Slot { span: Span, every: Positive }
 
 // Each list is in the brief's order.
@@ -179,7 +184,7 @@ fn checked_session(given: Brief, titles: Map<Text, Size>, session: brief.Session
     after,
     position: session.position,
     alone: session.alone,
-    required: session.required,
+    required: session.required or session.at is not none,
     announced: if session.at is some(moment) { whole_minute(moment, subject) } else { none },
   }
 }
@@ -294,6 +299,21 @@ pub fn Conference.candidates(self, minutes: Positive) -> List<Span> {
   spans.sort_by_int(span => span.start)
   spans.dedup()
   spans
+}
+
+// Returns each span that a slot offers this session and that's on time, earliest first.
+pub fn Conference.times_for(self, session: Session) -> List<Span> {
+  claim every span in result { @offers(session.minutes, span) and session.is_on_time(span) }
+  claim every span: Span {
+    if @offers(session.minutes, span) and session.is_on_time(span) { result.has(span) }
+  }
+
+  claim every later in 0..result.size {
+    every earlier in 0..later { result[earlier].start < result[later].start }
+  }
+
+  spans = @candidates(session.minutes)
+  if session.announced is none { spans } else { spans.filter(span => session.is_on_time(span)) }
 }
 
 pub fn Conference.every_session(self) -> List<Size> {

@@ -8,7 +8,7 @@ import ./fairness { Profile }
 import ./timetable
 import ./windows { Window }
 
-// A time that a slot offers a session, and that all of its speakers' hours allow.
+// A time that a slot offers a session, and that its `at` and all of its speakers' hours allow.
 pub data Choice { span: Span, scores: List<Int>, ticks: Ticks }
 
 // A tick is a minute at which some session could start. Sessions overlap most at the start of one
@@ -78,7 +78,7 @@ fn choices_for(conference: Conference, ticks: [Int], session: Session) -> List<C
   proved require are_ascending(ticks)
   claim are_choices_for(conference, ticks, session, result)
 
-  allowed = conference.candidates(session.minutes)
+  allowed = conference.times_for(session)
     .filter(span => session.speakers.all(id => conference.speakers[id].can_present(span)))
   allowed.map(span => Choice {
     span,

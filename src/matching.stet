@@ -98,7 +98,7 @@ spec fn session_matches(session: Session, written: brief.Session, given: Brief) 
     and session.minutes == written.minutes
     and session.position == written.position
     and session.alone == written.alone
-    and session.required == written.required
+    and session.required == (written.required or written.at is not none)
     and is_announced_as(session.announced, written.at)
     and session.after.size == written.after.size
     and every at, index in session.after {

@@ -306,3 +306,137 @@ test "an `at` that isn't a whole minute is refused, with the session's title" wi
     `session "Keynote": a time has to be a whole minute`,
   )
 }
+
+// The field for a start on the meeting's day, in UTC.
+fn at(time: Str) -> Text { "\"at\": \"2027-06-07T{time}:00Z\"" }
+
+fn burdens(input: Str) -> Text {
+  json.parse(run_command("--json -", input: input).stdout).at("burdens").json()
+}
+
+fn keynote_with(fields: Str) -> Text {
+  var discomfort = [0; 24]
+  discomfort[10] = 5
+  meeting([talk("Keynote", fields, ["Uma"], people: 1)], hours: 3, discomfort: discomfort)
+}
+
+test "a session starts at its announced time, though another is fairer and earlier" with scenarios {
+  input = keynote_with(each(at("10:00"), `"at": "2027-06-07T12:00:00+02:00"`))
+  with_tool(() => {
+    expect outcome(input) == ["10:00 Keynote"]
+    expect burdens(input) == `{"World":300}`
+  })
+}
+
+test "an `at` of null is the same as none" with scenarios {
+  input = keynote_with(`"at": null`)
+  with_tool(() => {
+    expect outcome(input) == ["09:00 Keynote"]
+    expect burdens(input) == `{"World":0}`
+  })
+}
+
+test "an announced session is shown like any other" with scenarios {
+  options = each("-", "--json -")
+  with_tool(() => {
+    expect run_command(options, input: keynote_with(at("09:00")))
+      == run_command(options, input: keynote_with(""))
+  })
+}
+
+test "a required session is arranged around an announced one" with scenarios {
+  input = meeting([talk("Talk", required), talk("Keynote", at("09:00"))], hours: 2)
+  with_tool(() => { expect outcome(input) == ["09:00 Keynote", "10:00 Talk"] })
+}
+
+test "an announced session counts as required, whatever it says" with scenarios {
+  announced = talk("Assembly", at("09:00") + `, "required": false`, minutes: 120)
+  with_tool(() => {
+    expect outcome(meeting(talks(2) + [announced], hours: 2))
+      == ["09:00 Assembly", "T1: no_free_track", "T2: no_free_track"]
+  })
+}
+
+test "an announced session ranks with the required ones by the listed order" with scenarios {
+  (keynote, other) = (talk("Keynote", at("09:00")), talk("Talk", each(required, at("09:00"))))
+  with_tool(() => {
+    expect outcome(meeting([keynote, other], hours: 1)) == ["09:00 Keynote", "Talk: no_free_track"]
+    expect outcome(meeting([other, keynote], hours: 1)) == ["09:00 Talk", "Keynote: no_free_track"]
+  })
+}
+
+test "an announced time doesn't fix the track" with scenarios {
+  sessions = [talk("A", at("10:00")), talk("B", at("09:00"), minutes: 120)]
+  with_tool(() => {
+    program = json.parse(run_command("--json -", input: meeting(sessions, 2, tracks: 2)).stdout)
+    expect program.at("program").item(1).at("title").text() == "A"
+    expect program.at("program").item(1).at("track").int() == 2
+  })
+}
+
+// The hour from 09:00 hurts in the East, and the hour from 10:00 in the West.
+fn two_regions(keynote_at: Str) -> Text {
+  """
+    \{
+      "discomfort": {table_that_hurts_at(9)},
+      "regions": \{ "East": \{}, "West": \{} },
+      "places": \{
+        "E": \{ "region": "East", "offset": "+00:00", "weekend": [] },
+        "W": \{
+          "region": "West", "offset": "+00:00", "weekend": [],
+          "discomfort": {table_that_hurts_at(10)}
+        }
+      },
+      "speakers": \{},
+      "sessions": [
+        \{ "title": "Talk", "minutes": 60, "speakers": [], "audience": \{ "E": 1, "W": 1 } },
+        \{
+          "title": "Keynote", "minutes": 60, "speakers": [], "audience": \{ "E": 1, "W": 1 },
+          {at(keynote_at)}
+        }
+      ],
+      "slots": [\{ "start": "2027-06-07T09:00:00Z", "minutes": 120, "every": 60 }],
+      "tracks": 2
+    }
+    """
+}
+
+fn table_that_hurts_at(hour: Int) -> Text {
+  day = json.encode(List.filled_by(24, other => if other == hour { 5 } else { 0 }))
+  "\{ \"weekday\": {day}, \"weekend\": {day} }"
+}
+
+test "an announced session's scores count when the others' times are chosen" with scenarios {
+  with_tool(() => {
+    expect outcome(two_regions("09:00")) == ["09:00 Keynote", "10:00 Talk"]
+    expect outcome(two_regions("10:00")) == ["09:00 Talk", "10:00 Keynote"]
+    for time in ["09:00", "10:00"] {
+      expect burdens(two_regions(time)) == `{"East":300,"West":300}`
+    }
+  })
+}
+
+test "a session that's after an announced one waits for it" with scenarios {
+  input = meeting([talk("Part 1", at("11:00")), part_2], hours: 4, tracks: 2)
+  with_tool(() => { expect outcome(input) == ["11:00 Part 1", "12:00 Part 2"] })
+}
+
+test "a session is left out if no slot offers its announced time" with scenarios {
+  fields = each(
+    at("08:00"),
+    at("09:30"),
+    at("11:00"),
+    at("12:00"),
+    `"at": "0000-01-01T00:00:00Z"`,
+    `"at": "9999-12-31T23:59:00Z"`,
+  )
+  input = meeting([talk("Keynote", fields, ["Uma", "Ravi"], minutes: 120), talk("Talk")], hours: 3)
+  with_tool(() => {
+    expect outcome(input) == ["09:00 Talk", "Keynote: not_offered"]
+    expect_told(
+      input,
+      `{"title":"Keynote","reason":"not_offered","blocked_by":[],"cleared_without":[]}`,
+      "  Keynote: no slot offers its announced time",
+    )
+  })
+}

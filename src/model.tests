@@ -9,6 +9,7 @@ import ./fair_hours { Plan }
 import ./places { Discomfort, Weekday }
 import ./program { Program }
 import ./speakers { Hours }
+import ./blockers
 
 // Each session's start, or none if it's left out.
 type Starts = List<Moment?>
@@ -148,10 +149,17 @@ fn offered(given: Brief, session: Session) -> List<Moment> {
   starts
 }
 
+// A session with `at` starts at exactly that time.
+fn on_time(given: Brief, session: Session) -> List<Moment> {
+  offered(given, session).filter(start => start == (session.at else start))
+}
+
+fn counts_as_required(session: Session) -> Bool { session.at is not none or session.required }
+
 // Returns the times that a session could take, with the others left where they are.
 fn openings(given: Brief, starts: Starts, index: Int) -> List<Moment> {
   session = given.sessions[index]
-  in_order(given, starts, index, offered(given, session)).filter(start => {
+  in_order(given, starts, index, on_time(given, session)).filter(start => {
     session.speakers.all(
       name => is_willing(given, name, session, start) and is_free(given, starts, name, index, start)
     ) and has_track(given, starts, index, start)
@@ -172,7 +180,8 @@ fn rank(given: Brief, starts: Starts) -> (Int, List<Bool>, Int, List<Bool>, List
   }
 
   is_left_out = starts.map(start => start is none)
-  is_missed = List.filled_by(starts.size, at => given.sessions[at].required and is_left_out[at])
+  is_missed =
+    List.filled_by(starts.size, at => counts_as_required(given.sessions[at]) and is_left_out[at])
   (
     is_missed.count(is_out => is_out),
     is_missed,
@@ -219,6 +228,7 @@ fn expect_sound(given: Brief, plan: Plan) {
     start = starts[sitting.session] else panic("it's placed")
     open = openings(given, starts, sitting.session)
     expect open.has(start)
+    if given.sessions[sitting.session].at is some(announced) { expect start == announced }
     expect open.all(
       other => (rank(given, starts), start)
         <= (rank(given, moved(starts, sitting.session, other)), other)
@@ -236,11 +246,11 @@ fn expect_sound(given: Brief, plan: Plan) {
       == given.sessions[left_out.session].speakers.filter(
         name => is_cleared_without(given, starts, left_out, name)
       )
-    is_required = given.sessions[left_out.session].required
+    is_required = counts_as_required(given.sessions[left_out.session])
     var required_only = copy starts
     for other, session in given.sessions {
-      if not session.required { required_only[other] = none }
-      is_later = (not session.required, other) > (not is_required, left_out.session)
+      if not counts_as_required(session) { required_only[other] = none }
+      is_later = (not counts_as_required(session), other) > (not is_required, left_out.session)
       if starts[other] is none or not is_later { continue }
       expect openings(given, moved(starts, other, none), left_out.session).is_empty()
     }
@@ -254,13 +264,14 @@ fn expect_sound(given: Brief, plan: Plan) {
 fn expect_true_reason(given: Brief, starts: Starts, left_out: fair_hours.Unplaced) {
   index = left_out.session
   session = given.sessions[index]
-  times = offered(given, session)
+  times = on_time(given, session)
   free_times = times.filter(start => has_track(given, starts, index, start))
   ordered_times = in_order(given, starts, index, free_times)
   has_hours =
     times.any(start => session.speakers.all(name => is_willing(given, name, session, start)))
   match left_out.reason {
-    :too_long => expect times.is_empty()
+    :too_long => expect offered(given, session).is_empty()
+    :not_offered => expect times.is_empty() and not offered(given, session).is_empty()
     :no_free_track => expect has_hours and free_times.is_empty()
     :running_order(between) => {
       expect has_hours and not free_times.is_empty() and ordered_times.is_empty()
@@ -298,7 +309,7 @@ fn is_cleared_without(
   match left_out.reason {
     :speaker_hours(_) => not openings(given, starts.map(_ => none), left_out.session).is_empty()
     :speakers_busy(_) => not openings(given, starts, left_out.session).is_empty()
-    :too_long | :no_free_track | :running_order(_) => false
+    :too_long | :not_offered | :no_free_track | :running_order(_) => false
   }
 }
 
@@ -419,6 +430,23 @@ fn each_brief(seed: Int, session_count: Size, slot_count: Size) -> Brief {
   if each(false, true) { with_running_order(given, seed) } else { given }
 }
 
+// Returns the same brief with an `at` for about half of the sessions. Some aren't on offer.
+fn with_announcements(take given: Brief, seed: Int) -> Brief {
+  var rng = random.new(seed ^ 1)
+  for index in 0..given.sessions.size {
+    if rng.chance(0.5) { continue }
+    start = rng.choice(offered(given, given.sessions[index])) else given.slots[0].start
+    given.sessions[index].at = if rng.chance(0.2) { start + 5m * rng.between(-9, 9) } else { start }
+  }
+
+  given
+}
+
+// Tries the test on each of those briefs as it is, and with announced times.
+fn each_announcement(take given: Brief, seed: Int) -> Brief {
+  if each(false, true) { with_announcements(given, seed) } else { given }
+}
+
 fn random_discomfort(edit rng: random.Rng) -> Discomfort {
   var discomfort = Discomfort { weekday: [0; 24], weekend: [0; 24] }
   for hour in 0..24 {
@@ -435,7 +463,7 @@ fn random_hours(edit rng: random.Rng, shortest: Int, longest: Int) -> Hours {
 }
 
 test "a small conference gets the best program there is" (seed: Int) {
-  given = each_brief(seed, 4, 1 + seed.floor_mod(4))
+  given = each_announcement(each_brief(seed, 4, 1 + seed.floor_mod(4)), seed)
   plan = fair_hours.plan(given)
   expect_sound(given, plan)
   expect plan.is_best
@@ -447,7 +475,7 @@ test "a crowded conference keeps every rule, however little effort is spent" (
   seed: Int,
   effort: u8,
 ) {
-  given = each_brief(seed, 14, 8)
+  given = each_announcement(each_brief(seed, 14, 8), seed)
   expect_sound(given, fair_hours.plan(given, 20 * Int(effort)))
 }
 
@@ -493,6 +521,21 @@ test "the generated briefs reach every reason for leaving a session out" {
     .flat_map(given => fair_hours.plan(given).unplaced.map(left_out => left_out.reason))
   expect ordered.any(reason => reason is :running_order(_))
   expect ordered.any(reason => reason is :speakers_busy(_))
+}
+
+test "the generated briefs reach every reason for leaving out an announced session" {
+  var reasons = List<blockers.Reason>()
+  for seed in 0..40 {
+    given = with_announcements(with_running_order(random_brief(seed, 8, 1 + seed % 4), seed), seed)
+    for left_out in fair_hours.plan(given, 0).unplaced {
+      if given.sessions[left_out.session].at is not none { reasons.push(left_out.reason) }
+    }
+  }
+
+  expect reasons.has(:too_long) and reasons.has(:not_offered) and reasons.has(:no_free_track)
+  expect reasons.any(reason => reason is :speaker_hours(_))
+  expect reasons.any(reason => reason is :running_order(_))
+  expect reasons.any(reason => reason is :speakers_busy(_))
 }
 
 test "an order is refused exactly when it has a circle, and otherwise is the model's" (seed: Int) {

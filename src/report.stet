@@ -78,6 +78,7 @@ fn title_of(conference: Conference, session: Size?) -> Text? {
 
 table code(reason: Reason) -> Str {
   :too_long         => "too_long"
+  :not_offered      => "not_offered"
   :speaker_hours(_) => "speaker_hours"
   :no_free_track    => "no_free_track"
   :running_order(_) => "running_order"
@@ -165,6 +166,7 @@ fn explanation(conference: Conference, reason: Reason) -> Text {
   people = reason.groups().map(group => together(names(conference, group))).join(", or for ")
   match reason {
     :too_long => "no slot is long enough"
+    :not_offered => "no slot offers its announced time"
     :speaker_hours(_) => "no slot is within the allowed hours for {people}"
     :no_free_track => "every track is taken whenever it could run"
     :running_order(between) => "no free slot comes {bounds(conference, between)}"
@@ -181,7 +183,10 @@ fn bounds(conference: Conference, between: Between) -> Text {
 
 // Says who could step down, if it's down to the speakers and there's more than one of them.
 fn advice(conference: Conference, left_out: Unplaced) -> Text? {
-  if left_out.reason is :too_long | :no_free_track | :running_order(_) { return none }
+  if left_out.reason is :too_long | :not_offered | :no_free_track | :running_order(_) {
+    return none
+  }
+
   if conference.sessions[left_out.session].speakers.size < 2 { return none }
   if left_out.cleared_without.is_empty() { return "More than one speaker would have to step down." }
   "This clears if {names(conference, left_out.cleared_without).join(" or ")} steps down."

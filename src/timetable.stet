@@ -85,9 +85,15 @@ pub spec fn starts_first(spans: [Span?], sessions: [Size], found: Size?) -> Bool
   }
 }
 
+// A slot offers the session this span, and it has been announced for no other time.
+pub spec fn is_offered(conference: Conference, session: Session, span: Span) -> Bool {
+  conference.offers(session.minutes, span)
+    and (if session.announced is some(start) { span.start == start })
+}
+
 // The session could be held then, if nothing else were on.
 pub spec fn is_possible(conference: Conference, session: Session, span: Span) -> Bool {
-  conference.offers(session.minutes, span)
+  is_offered(conference, session, span)
     and every id in session.speakers { is_willing(conference, id, span) }
 }
 
