@@ -2,7 +2,11 @@
 // times.
 import json { Json }
 import server/scenarios { CommandResult, run_command }
+import ./brief { Brief }
+import ./conference { Conference }
 import ./main as command
+import ./program { Breach, Program }
+import ./samples { span_at }
 
 // `fields` is JSON for any more of the session's fields.
 fn talk(title: Str, fields: Str = "", by: [Text] = [], minutes: Int = 60, people: Int = 0) -> Text {
@@ -328,6 +332,15 @@ test "a session starts at its announced time, though another is fairer and earli
   })
 }
 
+test "a program made by hand may have an announced session at no other time" {
+  conference = Conference.of(Brief.from_json(keynote_with(at("10:00"))))
+  expect Program.of(conference, [span_at("2027-06-07T10:00", 60)]).burdens == [300]
+  expect Program.of(conference, [none]).burdens == [0]
+
+  moved = span_at(each("2027-06-07T09:00", "2027-06-07T11:00"), 60)
+  expect Program.of(conference, [moved]) fails Breach.not_as_announced(0)
+}
+
 test "an `at` of null is the same as none" with scenarios {
   input = keynote_with(`"at": null`)
   with_tool(() => {
@@ -368,9 +381,9 @@ test "an announced session ranks with the required ones by the listed order" wit
 test "an announced time doesn't fix the track" with scenarios {
   sessions = [talk("A", at("10:00")), talk("B", at("09:00"), minutes: 120)]
   with_tool(() => {
-    program = json.parse(run_command("--json -", input: meeting(sessions, 2, tracks: 2)).stdout)
-    expect program.at("program").item(1).at("title").text() == "A"
-    expect program.at("program").item(1).at("track").int() == 2
+    plan = json.parse(run_command("--json -", input: meeting(sessions, 2, tracks: 2)).stdout)
+    expect plan.at("program").item(1).at("title").text() == "A"
+    expect plan.at("program").item(1).at("track").int() == 2
   })
 }
 

@@ -483,7 +483,7 @@ test "a crowded conference keeps every rule, however little effort is spent" (
 test "a session can be added to a program by hand exactly when the model has room for it" (
   seed: Int,
 ) {
-  given = each_brief(seed, 14, 8)
+  given = each_announcement(each_brief(seed, 14, 8), seed)
   conference = Conference.of(given)
   var rng = random.new(seed), starts: Starts = given.sessions.map(_ => none)
   for index, session in given.sessions {

@@ -31,6 +31,7 @@ spec fn total(sittings: [Sitting], region: Int) -> Int {
 // A rule that a proposed program breaks. Sessions and speakers are positions in the conference.
 pub type Breach =
   | not_offered(session: Size)
+  | not_as_announced(session: Size)
   | no_free_track(session: Size)
   | not_alone(plenary: Size, other: Size)
   | out_of_order(leader: Size, follower: Size)
@@ -180,11 +181,13 @@ fn check_order(conference: Conference, spans: [Span?]) {
   }
 }
 
-// The session has its full length in a slot and a track, and its speakers allow every minute.
+// The session has its full length in a slot and a track, starts at any time that was announced, and
+// its speakers allow every minute.
 spec fn is_allowed(conference: Conference, sitting: Sitting) -> Bool {
   conference.sessions.get(sitting.session) is some(session)
     and sitting.span.minutes() == session.minutes
     and conference.slots.any(slot => slot.offers(sitting.span))
+    and (if session.announced is some(start) { sitting.span.start == start })
     and sitting.track < conference.tracks
     and every id in session.speakers {
       conference.speakers.get(id) is some(speaker) and speaker.allows_session(sitting.span)
@@ -200,6 +203,7 @@ fn check_sitting(conference: Conference, sitting: Sitting) {
     fail Breach.not_offered(sitting.session)
   }
 
+  if not session.is_on_time(sitting.span) { fail Breach.not_as_announced(sitting.session) }
   if sitting.track >= conference.tracks { fail Breach.no_free_track(sitting.session) }
   for id in session.speakers {
     if not conference.speakers[id].can_present(sitting.span) {
