@@ -453,3 +453,59 @@ test "a session is left out if no slot offers its announced time" with scenarios
     )
   })
 }
+
+test "a speaker's hours come before an announced time, and the session isn't moved" with scenarios {
+  input = meeting([talk("Keynote", at("09:00"), ["Uma", "Ravi"]), talk("Talk")], hours: 4)
+  with_tool(() => {
+    expect outcome(input) == ["09:00 Talk", "Keynote: speaker_hours"]
+    expect_told(
+      input,
+      `{"title":"Keynote","reason":"speaker_hours","blocked_by":[["Ravi"]],"cleared_without":["Ravi"]}`,
+      "  Keynote: its announced time is outside the allowed hours for Ravi\n    This clears if Ravi steps down.",
+    )
+  })
+}
+
+test "nothing is announced into a plenary, though there's a track and a later hour" with scenarios {
+  sessions = [talk("Keynote", at("09:00") + `, "alone": true`), talk("Talk", at("09:00"))]
+  with_tool(() => {
+    expect_told(
+      meeting(sessions, hours: 3, tracks: 2),
+      `{"title":"Talk","reason":"no_free_track","blocked_by":[],"cleared_without":[]}`,
+      "  Talk: other sessions leave no room at its announced time",
+    )
+  })
+}
+
+test "the running order comes before an announced time" with scenarios {
+  sessions = [talk("Part 1", at("10:00")), talk("Part 2", at("09:00") + `, "after": ["Part 1"]`)]
+  with_tool(() => {
+    expect_told(
+      meeting(sessions, hours: 3),
+      out_of_order("Part 2", `"after":"Part 1","before":null`),
+      "  Part 2: its announced time doesn't come after Part 1",
+    )
+  })
+}
+
+test "a speaker isn't in two sessions that were announced for one time" with scenarios {
+  sessions = [talk("Keynote", at("09:00"), ["Uma"]), talk("Panel", at("09:00"), ["Ben", "Uma"])]
+  with_tool(() => {
+    expect_told(
+      meeting(sessions, hours: 3, tracks: 2),
+      `{"title":"Panel","reason":"speakers_busy","blocked_by":[["Uma"]],"cleared_without":["Uma"]}`,
+      "  Panel: rest and other sessions rule out its announced time for Uma\n    This clears if Uma steps down.",
+    )
+  })
+}
+
+test "a speaker's rest comes before an announced time" with scenarios {
+  sessions = [
+    talk("Evening", at("19:00"), ["Uma"]),
+    talk("Morning", `"at": "2027-06-08T06:00:00Z"`, ["Uma"]),
+  ]
+  input = meeting(sessions, hours: 30).replace(`"min_rest_minutes": 0`, `"min_rest_minutes": 660`)
+  with_tool(() => {
+    expect outcome(input) == ["19:00 Evening", "Morning: speakers_busy"]
+  })
+}

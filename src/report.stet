@@ -99,8 +99,9 @@ pub fn as_text(plan: Plan) -> Text {
   var text = "{program_table(plan)}\n{burden_table(plan)}"
   if not plan.unplaced.is_empty() { text += "\nNot placed\n" }
   for left_out in plan.unplaced {
-    title = plan.conference.sessions[left_out.session].title
-    line = "  {title}: {explanation(plan.conference, left_out.reason)}"
+    session = plan.conference.sessions[left_out.session]
+    why = explanation(plan.conference, left_out.reason, session.announced is not none)
+    line = "  {session.title}: {why}"
     text += printf.replace_control_chars(line) + "\n"
     if advice(plan.conference, left_out) is some(sentence) {
       text += "    {printf.replace_control_chars(sentence)}\n"
@@ -162,14 +163,22 @@ fn row(label: Str, take cells: List<Text>) -> List<Text> {
   cells
 }
 
-fn explanation(conference: Conference, reason: Reason) -> Text {
+// Other slots may well suit a session that has been announced, so only its own time is spoken of.
+fn explanation(conference: Conference, reason: Reason, is_announced: Bool = false) -> Text {
   people = reason.groups().map(group => together(names(conference, group))).join(", or for ")
   match reason {
     :too_long => "no slot is long enough"
     :not_offered => "no slot offers its announced time"
+    :speaker_hours(_) if is_announced =>
+      "its announced time is outside the allowed hours for {people}"
     :speaker_hours(_) => "no slot is within the allowed hours for {people}"
+    :no_free_track if is_announced => "other sessions leave no room at its announced time"
     :no_free_track => "every track is taken whenever it could run"
+    :running_order(between) if is_announced =>
+      "its announced time doesn't come {bounds(conference, between)}"
     :running_order(between) => "no free slot comes {bounds(conference, between)}"
+    :speakers_busy(_) if is_announced =>
+      "rest and other sessions rule out its announced time for {people}"
     :speakers_busy(_) => "hours, rest and other sessions leave no free slot for {people}"
   }
 }
