@@ -525,8 +525,9 @@ test "the generated briefs reach every reason for leaving a session out" {
 
 test "the generated briefs reach every reason for leaving out an announced session" {
   var reasons = List<blockers.Reason>()
-  for seed in 0..40 {
-    given = with_announcements(with_running_order(random_brief(seed, 8, 1 + seed % 4), seed), seed)
+  for seed in 0..80 {
+    plain = if seed < 40 { random_brief(seed, 8, 1 + seed % 4) } else { random_brief(seed, 14, 8) }
+    given = with_announcements(with_running_order(plain, seed), seed)
     for left_out in fair_hours.plan(given, 0).unplaced {
       if given.sessions[left_out.session].at is not none { reasons.push(left_out.reason) }
     }

@@ -35,7 +35,7 @@ fn first_draft(conference: Conference) -> Draft {
   empty = draft.snapshot()
   var best = copy empty
   for order in [draft.hardest_first(), conference.every_session()] {
-    refit_all(edit draft, required_first(conference, order))
+    refit_all(edit draft, announced_first(conference, required_first(conference, order)))
     keep_better(edit best, draft.snapshot())
     draft.restore(empty)
   }
@@ -65,8 +65,8 @@ fn orders_from_the_ends(draft: Draft) -> List<List<Size>> {
   for are_plenaries_first in [true, false] {
     order = draft.hardest_first()
       .sorted_by(at => (-sessions[at].lean().abs(), sessions[at].alone != are_plenaries_first))
-    orders.push_unique(order)
-    orders.push_unique(required_first(draft.conference, order))
+    orders.push_unique(announced_first(draft.conference, order))
+    orders.push_unique(announced_first(draft.conference, required_first(draft.conference, order)))
   }
 
   orders
@@ -94,6 +94,11 @@ fn required_first(conference: Conference, take sessions: List<Size>) -> List<Siz
   claim every session in old sessions { result.has(session) }
 
   sessions.sorted_by(session => not conference.sessions[session].required)
+}
+
+// An announced session has nowhere else to go, so the others are arranged around it.
+fn announced_first(conference: Conference, take sessions: List<Size>) -> List<Size> {
+  sessions.sorted_by(session => conference.sessions[session].announced is none)
 }
 
 // Makes small changes until there's none left that would improve the draft.

@@ -139,3 +139,16 @@ test "in an overbooked meeting, plenaries get only the hours that the talks don'
   given = Brief { ..east_and_west(keynotes + talks, [slot("06T09:00", 60)]), tracks: 3 }
   expect left_out_at_first(given) == keynotes[10..].map(keynote => keynote.title)
 }
+
+test "a required course is arranged around an announced session, with no effort spent" {
+  // Left to itself, the course would begin in the keynote's hour, or too late to finish.
+  morning = slot("06T04:00", 4)
+  var sessions = course("lecture", 3) + [brief.Session { ..session("keynote"), at: morning.start }]
+  for edit each in sessions {
+    each.required = true
+    each.audience["East"] = 0
+  }
+
+  conference = Conference.of(east_and_west(sessions, [morning]))
+  expect arrange(conference, 0).draft.chosen == [1, 2, 3, 0]
+}

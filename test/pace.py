@@ -4,6 +4,7 @@ import json
 import os
 import resource
 import subprocess
+from datetime import datetime, timedelta
 from itertools import product
 
 # Times are compared with each other, so that the machine's speed doesn't matter.
@@ -60,6 +61,12 @@ def plenaries(index):
     return {"alone": index % 10 == 0, "required": index % 20 == 0}
 
 
+def announced(index):
+    """Nine in ten have a time, which may clash, be in their speaker's night or be in no slot."""
+    start = datetime(2027, 3, 24, 8) + timedelta(minutes=15 * (index % STARTS_IN_A_WEEK))
+    return {"at": start.isoformat() + "Z" if index % 10 else None}
+
+
 week = cpu_seconds(sessions=1000, starts=STARTS_IN_A_WEEK, tracks=20)
 shapes = [
     dict(sessions=sessions, starts=starts, tracks=tracks)
@@ -70,7 +77,7 @@ shapes = [
 ] + [
     dict(sessions=1000, starts=starts, tracks=tracks, fields=fields)
     for starts, tracks in [(STARTS_IN_A_WEEK, 20), (16, 900)]
-    for fields in [course, thirds, plenaries]
+    for fields in [course, thirds, plenaries, announced]
 ]
 for shape in shapes:
     # A busy machine can slow any one run, so a shape only fails if it's slow each time.
