@@ -48,6 +48,14 @@ pub spec fn Plan.says_whose_stepping_down_helps(self) -> Bool {
   }
 }
 
+// No session with `at` starts at any other time.
+pub spec fn Plan.keeps_announced_times(self, given: Brief) -> Bool {
+  every sitting in @program.sittings {
+    given.sessions.get(sitting.session) is some(session)
+      and (if session.at is some(at) { sitting.span.start * 60_000_000 == at.micros() })
+  }
+}
+
 // About how many times the search tries a session in a slot, once it has a first program. It isn't
 // a time limit, so that the same brief gives the same plan on every machine.
 pub const default_effort = 20_000_000
@@ -58,6 +66,7 @@ pub fn plan(given: Brief, effort: Size = default_effort) -> Plan {
     result.conference.matches(given) and result.accounts_for_every_session()
   }
 
+  claim if succeeds { result.keeps_announced_times(given) }
   claim if succeeds { result.gives_true_reasons() }
   claim if succeeds { result.says_whose_stepping_down_helps() }
   claim if succeeds {

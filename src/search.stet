@@ -17,6 +17,13 @@ pub fn arrange(conference: Conference, effort: Size) -> Arrangement {
   claim timetable.respects_the_listing(conference, result.draft.spans)
   claim timetable.puts_required_first(conference, result.draft.spans)
 
+  // So an announced time is kept by the search itself, and not just by the check that follows it.
+  claim every index, session in conference.sessions {
+    if session.announced is some(start) and result.draft.spans[index] is some(span) {
+      span.start == start
+    }
+  }
+
   var draft = first_draft(conference)
   is_best = exhaustive.improve(edit draft, effort / 5)
   if not is_best {
