@@ -53,6 +53,7 @@
 - A session that isn't last, and is after one that is, makes a circle. A circle is refused even if
   a session on it could never be held.
 - A `position` of null is the same as none.
+- An `at`, like a slot's `start`, is read to the microsecond, and any finer digits are ignored.
 - A program that's made by hand may leave out a session that has `at`, like any required one.
 - The `after` and `before` of a `running_order` reason count positions and chains of `after` too.
   A tie there goes by the brief's own list, whichever sessions are required.

@@ -41,7 +41,8 @@ by SIGPIPE instead.
 
 `fair_hours.plan(brief)`, in src/fair_hours.stet, takes a `Brief` that's built in code or read by
 `Brief.from_json`. [examples/burdens.stet](examples/burdens.stet) is a whole caller. To check and
-score a program that was made by hand, call `Program.of`, which checks its order and plenaries too.
+score a program that was made by hand, call `Program.of`, which checks its order, plenaries and
+announced times too.
 
 ## The brief
 
@@ -53,7 +54,7 @@ Start from [examples/meeting.json](examples/meeting.json). Fields in brackets ma
 | `regions` | By name: [`members`], and [`past_burden`] from earlier meetings |
 | `places` | By name: `region`, `offset` from UTC, [`changes`] of offset in order of time, `weekend` days, and [`discomfort`] of its own |
 | `speakers` | By name: `place`, `awake` hours, more [`forbidden`] hours, and `min_rest_minutes` between one day's last session and the next day's first. Hours are local, and may run past midnight |
-| `sessions` | The most important first: `title`, `minutes`, `speakers`, `audience` as people by place, and the [`after`], [`position`], [`alone`] and [`required`] below |
+| `sessions` | The most important first: `title`, `minutes`, `speakers`, `audience` as people by place, and the [`after`], [`position`], [`alone`], [`required`] and [`at`] below |
 | `slots` | `start` and `minutes`. A session fits inside one slot, and begins at its start or any multiple of [`every`] minutes later |
 | [`tracks`] | How many sessions may run at once, 1 by default |
 
@@ -66,7 +67,7 @@ in the `Mistake` from `fair_hours.plan`.
 
 ## The running order
 
-[examples/running_order.json](examples/running_order.json) uses all four of these fields.
+[examples/running_order.json](examples/running_order.json) uses the first four of these fields.
 
 | A session's field | What it means |
 |-|-|
@@ -74,6 +75,7 @@ in the `Mistake` from `fair_hours.plan`.
 | `"position": "first"` or `"last"` | It ends by the start of every session that isn't first, or starts no earlier than the end of every one that isn't last. Several may share a position |
 | `"alone": true` | No other session runs during it. It needs every track to be free, and leaves none free |
 | `"required": true` | It outranks all optional sessions. If it still can't be held, it's reported like any other |
+| `"at": "2027-06-07T14:00:00Z"` | It starts at exactly that time, on any track, and counts as required. See [Announced times](#announced-times) |
 
 ```text
 Start (UTC)       Minutes  Track  Session        Speakers' local times
@@ -97,6 +99,29 @@ that goes in a circle. The message names a session at fault:
 
     fair-hours: session "Opening": being after "Part 1" makes the running order go in a circle
 
+## Announced times
+
+Any change to a brief can shuffle the whole program. To keep a session where members expect it, give
+it an `at`, which is written like a slot's `start`. The `start` that `--json` prints will do. Null is
+the same as leaving it out.
+
+The session starts then even if another time would be fairer or earlier, and the others are arranged
+around it. It's scored like any other, and its scores count when their times are chosen. It counts as
+required whatever its `required` says, so it ranks with the other required sessions as they're listed.
+
+It's never moved. If its time isn't a start that a slot offers it, or would break a speaker's hours
+or rest, the tracks or the running order, it's left out, and the reason is about that time alone:
+
+```text
+Not placed
+  Keynote: its announced time is outside the allowed hours for Ravi
+  Posters: no slot offers its announced time
+```
+
+An `at` that isn't a date and time, or isn't a whole minute, is refused:
+
+    fair-hours: session "Keynote": a time has to be a whole minute
+
 ## How times are chosen
 
 A session's **score** for a region adds up the discomfort of every minute, for every person who
@@ -117,11 +142,13 @@ with the regions and with each speaker's sessions: 200 regions can take over a m
 `--effort` cuts. A running order also takes memory for each two sessions that it orders, so one chain
 of `after` grows with the square of its length.
 
-The reason for leaving a session out is the first of these that applies.
+The reason for leaving a session out is the first of these that applies. For a session with `at`, all
+but `too_long` look at that time alone.
 
 | Why a session is left out | Who is named (`blocked_by`) |
 |-|-|
 | `too_long`: no slot is long enough | Nobody |
+| `not_offered`: no slot offers its `at` as a start, with room to finish | Nobody |
 | `speaker_hours`: no program could hold it | Each group of speakers whose hours have no slot in common |
 | `no_free_track`: this program leaves no room, whatever the order | Nobody |
 | `running_order`: this program has room, but none that keeps its order | Nobody |
@@ -146,8 +173,10 @@ call returns one: it could refuse the brief, panic or never end, and only tests 
 
 Proved of every plan:
 - Its conference says what the brief does: the same speakers' hours and rest, clocks, weekends,
-  tables, regions, sessions, audiences, slots and tracks, and the same running order, plenaries and
-  required sessions.
+  tables, regions, sessions, audiences, slots and tracks, and the same running order, plenaries,
+  announced times and required sessions, which include every one with `at`.
+- No session with `at` starts at any other time. Below, that's the only time at which it could be
+  added, and it can't move.
 - Each session is either placed or explained, exactly once. The program is in order of time.
 - A session's score for a region equals the minute-by-minute sum over its audience there, by the
   local hour and day of the week, through any clock change.
@@ -166,7 +195,8 @@ Proved of every plan:
   in the order of the session's speakers.
 
 Proved of the parts:
-- A program from `Program.of` holds just the sessions and times that it was given.
+- A program from `Program.of` holds just the sessions and times that it was given, and has no
+  session at a time other than the one announced.
 - Given two programs' sessions and loads, they're compared as "How times are chosen" says. How the
   search gathers and uses those is only tested.
 - Fairness can't go round in a circle, and a fairer share leaves no region worse off than the worst
@@ -186,8 +216,11 @@ Only tested:
   slow model that tries every program of four sessions.
 - How full and fair a large conference's program is, on examples and by scripts on 1,000 sessions.
   These include long courses, and meetings that an opening, a closing, keynotes and pairs just fill.
-- That few starts, few tracks, an overbooked speaker or a running order don't slow the search much,
-  by a script.
+- That the other sessions make way for an announced one, on examples and by a script that announces
+  programs of up to 1,000 sessions and plans them again. In a large meeting that required sessions
+  nearly fill, one can be left out though a cleverer arrangement would hold them all.
+- That few starts, few tracks, an overbooked speaker, a running order or announced times don't slow
+  the search much, by a script.
 - That an order is refused only if it has a circle, and that the sessions named are on it, against
   the model.
 - That `Program.of` accepts every program that keeps the rules, against the same model.
