@@ -172,21 +172,19 @@ The proofs run from a `Brief` to the `Plan` that `fair_hours.plan` returns. They
 call returns one: it could refuse the brief, panic or never end, and only tests show that it doesn't.
 
 Proved of every plan:
-- Its conference says what the brief does: the same speakers' hours and rest, clocks, weekends,
-  tables, regions, sessions, audiences, slots and tracks, and the same running order, plenaries,
-  announced times and required sessions, which include every one with `at`.
-- No session with `at` starts at any other time. Below, that's the only time at which it could be
-  added, and it can't move.
+- It's made from the brief as given, with nothing added, dropped or changed. A session with `at`
+  counts as required.
+- A session with `at` starts at that time or is left out. The rules below look at no other time
+  for it.
 - Each session is either placed or explained, exactly once. The program is in order of time.
 - A session's score for a region equals the minute-by-minute sum over its audience there, by the
   local hour and day of the week, through any clock change.
 - Each region's burden equals the sum of its sessions' scores exactly.
-- With the other sessions left where they are, none that's out could be added, and none that's in
-  could move to a fairer time that keeps its order, or to an earlier one that's as fair. Nor could
-  one that's out be held by dropping one that's listed later, where required sessions count as listed
-  first. That doesn't make it the best program, which may take moving several.
-- No required session that's left out could be added if every optional session were dropped, with
-  the other required ones left where they are.
+- With the other sessions left where they are, and hours, rest, tracks and order kept:
+  - No session that's held could move to a fairer time, or to an earlier one that's as fair.
+  - No session that's left out could be added, even by dropping one that's listed later. Required
+    sessions count as listed first.
+  - No required session that's left out could be added by dropping every optional one.
 - Each reason for leaving a session out is true of this program. A named group is of that session's
   speakers, rules out every time, and wouldn't without any one of its members. Groups don't overlap,
   and the unnamed speakers have a time in common. `after` and `before` are the sessions described
@@ -194,22 +192,28 @@ Proved of every plan:
 - `cleared_without` has everyone whose stepping down alone would clear the reason, and nobody else,
   in the order of the session's speakers.
 
+It isn't proved that other sessions move to make room. In a meeting that's too large to search in
+full, a required or announced session can be left out though moving just one other required session,
+in place of some optional ones, would hold it. [REVIEWS.md](REVIEWS.md) has a case of 52 sessions.
+
 Proved of the parts:
 - A program from `Program.of` holds just the sessions and times that it was given, and has no
   session at a time other than the one announced.
-- Given two programs' sessions and loads, they're compared as "How times are chosen" says. How the
+- Given two programs' sessions and burdens, they're compared as "How times are chosen" says. How the
   search gathers and uses those is only tested.
 - Fairness can't go round in a circle, and a fairer share leaves no region worse off than the worst
   off was.
-- The tests of a speaker's hours and rest accept a time exactly when every minute of it keeps the
-  rule, and it's all in one waking day. Whatever a speaker's clock does, a night between two
-  sessions means their full rest. While their clock isn't changed, nothing but a night ends their day.
+- A time counts as within a speaker's hours exactly when they allow every minute of it, and it's all
+  in one waking day.
+- Two sessions count as too close for a speaker exactly when they overlap, or are in different waking
+  days without the full rest between them. A night always ends a waking day, whatever the clock does.
+  While the clock isn't changed, nothing else ends one.
 
 Checked on every call, by a check that's proved to let no breach through: no speaker is on in their
-forbidden hours, loses their rest or is in two sessions at once, and each session is inside a slot,
-alone on its track. Nothing runs during a session that's `alone`, and no session breaks its position
-or any chain of `after`. The search isn't proved to keep these rules, so if it broke one, the call
-would panic.
+forbidden hours, loses their rest or is in two sessions at once, each session is inside a slot, and
+no track holds two at once. Nothing runs during a session that's `alone`, and no session breaks its
+position or any chain of `after`. The search isn't proved to keep these rules, so if it broke one, the
+call would panic.
 
 Only tested:
 - That `is_best` is true only of the best program, and that a small conference gets it, against a
@@ -217,8 +221,7 @@ Only tested:
 - How full and fair a large conference's program is, on examples and by scripts on 1,000 sessions.
   These include long courses, and meetings that an opening, a closing, keynotes and pairs just fill.
 - That the other sessions make way for an announced one, on examples and by a script that announces
-  programs of up to 1,000 sessions and plans them again. In a large meeting that required sessions
-  nearly fill, one can be left out though a cleverer arrangement would hold them all.
+  programs of up to 1,000 sessions and plans them again. They don't always, as said above.
 - That few starts, few tracks, an overbooked speaker, a running order or announced times don't slow
   the search much, by a script.
 - That an order is refused only if it has a circle, and that the sessions named are on it, against
