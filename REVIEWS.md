@@ -69,3 +69,66 @@ The plan does report it, with exit code 1.
 - Odd times, repeated keys, huge numbers, control characters, a byte order mark, empty lists, the
   program's own output, a full disk and 6,000 damaged briefs. Each gave a plan or a one-line message.
 - `Program.of`, from a caller, with an announced session kept, moved, left out and overlapped.
+
+## 2027-01-07, a second look (8b95df9)
+
+The code is the same, so everything above still stands.
+
+### Bug: another project can't use the library
+
+Beside a checkout that's named fair_hours, make a project and add the library to it, as
+`stet doc LIBRARY.Shipping` says:
+
+    stet new caller tool && cd caller
+    stet add ../fair_hours society/fair_hours
+
+**The right answer** is that it's added, and the caller can then call `fair_hours.plan`. SPEC.md asks
+for "a library, with a small command that drives it", and README.md says that it's one.
+
+**What happens** is that it's refused, and so is each other way that I found to depend on it:
+
+| Way | Answer |
+|-|-|
+| The command above | "Nothing was written. The source has no `fair_hours.stet`." |
+| `stet add ../fair_hours/src society/fair_hours` | "None of the source's modules is marked `pub module`, so nothing in it could be imported." |
+| `import ../../fair_hours/src/fair_hours` | The error `outside-package` |
+| `stet release src/fair_hours.stet --lib python` | "`src/fair_hours.stet` has no exports." |
+
+examples/burdens.stet runs, but it's inside this project. Copying the source files by hand into the
+caller's own src/ works too, though README.md doesn't mention it. No plan is wrong because of this.
+
+### For the owner to decide
+
+README.md or NOTES.md names each of these.
+
+1. **With a running order, the default effort can leave sessions at night for nothing.** I built four
+   meetings from programs with no burden at all: about 630 sessions that fill five days on six tracks,
+   each for one of three regions, and half with an `after`. The search stopped within half a second,
+   with 35 to 58 sessions starting between midnight and 06:00 for their own audience. At ten times the
+   effort it took 2 seconds, none did, and the worst burden was a twentieth as large or less. The plan
+   says that a fairer one may exist, but not that `--effort` helps. Should the default be higher?
+2. **200 regions take minutes, whatever the effort.** That's a region for each country. A week of 1,000
+   sessions, each with an audience from 200 places, took 4 seconds with the places in 6 regions, 198
+   with each as its own, and still 105 at `--effort 0`. With 50 places as 50 regions it took 29.
+   README.md says "over a minute, which a lower `--effort` cuts".
+3. **A session that isn't held can change who gets the bad hour.** East and West give no `members`, and
+   each sends 10 people to one talk of an hour. 09:00 has a discomfort of 10 in East, and 10:00 has 2
+   in West, so it's at 10:00 and West's burden is 1,200. List a session for 100 from East that's too
+   long for any slot, and the talk moves to 09:00, where East's burden is 6,000. Both plans say "No
+   program is better". Should a session that can never be held count toward a region's size?
+4. **A required part 2 is held without its part 1.** In two hours on one track, with Talk, Part 1 and a
+   required Part 2 that's after it, Part 1 is dropped and Part 2 opens the meeting, ahead of Talk.
+   Should a session that a required one is after count as required?
+
+### What else I tried, and found nothing wrong with
+
+- 750 meetings of up to 900 sessions that were known to fit, with courses, openings, closings,
+  plenaries and speakers in eight time zones. None panicked. Just 7 left anything out, 1 to 3 sessions
+  each, and their tracks were nearly full.
+- A week of 1,000 sessions with a start every minute, or with 672 separate slots. Neither took over
+  12 seconds.
+- The command's options, a link, a pipe, a folder, and closed input and output.
+- Titles in Chinese, Persian, Hebrew and Hindi, with emoji and line separators. Odd offsets, hours,
+  weekends and tables, nulls, unknown fields in nested entries, and a key repeated through an escape.
+- From a caller with the source copied in: a brief written as JSON and read again, and times set in
+  code at and beyond both ends of the years 0 to 9999.
