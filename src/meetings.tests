@@ -370,11 +370,52 @@ test "an announced session counts as required, whatever it says" with scenarios 
   })
 }
 
-test "an announced session ranks with the required ones by the listed order" with scenarios {
-  (keynote, other) = (talk("Keynote", at("09:00")), talk("Talk", each(required, at("09:00"))))
+test "of two that are announced for one time, the one that's listed first is held" with scenarios {
+  (keynote, other) = (talk("Keynote", at("09:00")), talk("Talk", at("09:00")))
   with_tool(() => {
     expect outcome(meeting([keynote, other], hours: 1)) == ["09:00 Keynote", "Talk: no_free_track"]
     expect outcome(meeting([other, keynote], hours: 1)) == ["09:00 Talk", "Keynote: no_free_track"]
+  })
+}
+
+test "an announced session outranks a required one, wherever it's listed" with scenarios {
+  (keynote, other) = (talk("Keynote", at("09:00")), talk("Talk", required))
+  input = meeting(each([keynote, other], [other, keynote]), hours: 1)
+  with_tool(() => {
+    expect outcome(input) == ["09:00 Keynote", "Talk: no_free_track"]
+  })
+}
+
+const long_keynote = talk("Keynote", at("09:00"), minutes: 120)
+
+test "an announced session outranks two required ones" with scenarios {
+  input = meeting([talk("A", required), talk("B", required), long_keynote], hours: 2)
+  with_tool(() => {
+    expect outcome(input) == ["09:00 Keynote", "A: no_free_track", "B: no_free_track"]
+  })
+}
+
+test "two announced sessions outrank one, even if it's listed first" with scenarios {
+  (a, b) = (talk("A", at("09:00")), talk("B", at("10:00")))
+  input = meeting(each([a, b, long_keynote], [long_keynote, a, b]), hours: 2)
+  with_tool(() => {
+    expect outcome(input) == ["09:00 A", "10:00 B", "Keynote: no_free_track"]
+  })
+}
+
+test "a required session is left out if it can't end before its announced follower" with scenarios {
+  sessions = [
+    talk("Part 1", required, minutes: 120),
+    talk("Part 2", at("10:00") + `, "after": ["Part 1"]`),
+  ]
+  input = meeting(sessions, hours: 3, tracks: 2)
+  with_tool(() => {
+    expect outcome(input) == ["10:00 Part 2", "Part 1: running_order"]
+    expect_told(
+      input,
+      out_of_order("Part 1", `"after":null,"before":"Part 2"`),
+      "  Part 1: no free slot comes before Part 2",
+    )
   })
 }
 

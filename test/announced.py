@@ -17,26 +17,33 @@ def talks(count, **fields):
     return [session(f"Talk {n}", **fields) for n in range(count)]
 
 
-def starts_of(sessions, hours, tracks, every=60, options=()):
-    """Returns each session's start, once it's been checked that all are held, and as announced."""
+def held_starts(sessions, hours, tracks, every=60, opening="09:00", options=()):
+    """Returns each held session's start, once it's been checked that all with `at` start then."""
     brief = {
         "discomfort": {"weekday": WEEKDAY, "weekend": WEEKDAY},
         "regions": {"World": {}},
         "places": {"Here": {"region": "World", "offset": "+00:00", "weekend": []}},
         "speakers": {},
         "sessions": sessions,
-        "slots": [{"start": "2027-06-07T09:00:00Z", "minutes": hours * 60, "every": every}],
+        "slots": [{"start": f"2027-06-07T{opening}:00Z", "minutes": hours * 60, "every": every}],
         "tracks": tracks,
     }
     command = [os.environ["PROGRAM"], "--json", *options, "-"]
     before = resource.getrusage(resource.RUSAGE_CHILDREN).ru_utime
     run = subprocess.run(command, input=json.dumps(brief), text=True, capture_output=True, timeout=120)
     assert resource.getrusage(resource.RUSAGE_CHILDREN).ru_utime - before <= MAX_SECONDS
-    assert run.returncode == 0, run.stderr or json.loads(run.stdout)["unplaced"]
+    assert not run.stderr, run.stderr
     starts = {entry["title"]: entry["start"] for entry in json.loads(run.stdout)["program"]}
-    assert len(starts) == len(sessions)
+    assert run.returncode == (0 if len(starts) == len(sessions) else 1)
     for each in sessions:
-        assert "at" not in each or starts[each["title"]] == each["at"], each
+        assert "at" not in each or starts.get(each["title"]) == each["at"], each
+    return starts
+
+
+def starts_of(sessions, **meeting):
+    """The same, for a meeting in which all have to be held."""
+    starts = held_starts(sessions, **meeting)
+    assert len(starts) == len(sessions), [each for each in sessions if each["title"] not in starts]
     return starts
 
 
@@ -61,3 +68,21 @@ week = dict(hours=168, tracks=20, every=15)
 sessions = talks(1000, required=True)
 sessions[1::2] = announce(sessions[1::2], starts_of(sessions, **week))
 starts_of(sessions[1:], **week)
+
+# Workshops fill a day exactly, on both sides of a keynote, and leave no room for optional talks.
+day = dict(hours=24, tracks=1, every=15, opening="00:00")
+workshops = [session(f"Workshop {n}", minutes=120, required=True) for n in range(11)]
+keynote = session("Keynote", minutes=120, at="2027-06-07T12:00:00.000Z")
+sessions = workshops + [keynote] + talks(40, minutes=30)
+starts = held_starts(sessions, **day)
+assert set(starts) == {each["title"] for each in workshops + [keynote]}, starts
+assert sum(start < keynote["at"] for start in starts.values()) == 6
+held_starts(sessions, **day, options=["--effort", "0"])
+
+# Every other session of an overbooked meeting's program is announced, and none of those is lost.
+meeting = dict(hours=48, tracks=2, every=30, opening="00:00")
+sessions = [session(f"Talk {n}", minutes=30 * (1 + n % 4), required=True) for n in range(300)]
+kept = dict(list(held_starts(sessions, **meeting).items())[::2])
+sessions = [{**each, "at": kept[each["title"]]} if each["title"] in kept else each for each in sessions]
+held_starts(sessions, **meeting)
+held_starts(sessions, **meeting, options=["--effort", "0"])
