@@ -26,6 +26,9 @@ pub data Session {
   followers: List<Size> = [],
 }
 
+// Each tier outranks those after it.
+pub type Tier = announced | required | optional
+
 // A session leans further toward the start of the meeting than any of its followers does.
 pub fn Session.lean(self) -> Int { @followers.size - @leaders.size }
 

@@ -78,7 +78,11 @@ pub fn plan(given: Brief, effort: Size = default_effort) -> Plan {
   }
 
   claim if succeeds {
-    timetable.puts_required_first(result.conference, result.program.spans(result.conference))
+    timetable.puts_first(result.conference, result.program.spans(result.conference), :announced)
+  }
+
+  claim if succeeds {
+    timetable.puts_first(result.conference, result.program.spans(result.conference), :required)
   }
 
   claim if succeeds {

@@ -154,7 +154,10 @@ fn on_time(given: Brief, session: Session) -> List<Moment> {
   offered(given, session).filter(start => start == (session.at else start))
 }
 
-fn counts_as_required(session: Session) -> Bool { session.at is not none or session.required }
+// Announced sessions count as listed first, then required ones, and then the rest.
+fn importance(session: Session) -> Int {
+  if session.at is not none { 0 } else if session.required { 1 } else { 2 }
+}
 
 // Returns the times that a session could take, with the others left where they are.
 fn openings(given: Brief, starts: Starts, index: Int) -> List<Moment> {
@@ -168,7 +171,7 @@ fn openings(given: Brief, starts: Starts, index: Int) -> List<Moment> {
 
 // A lower rank is better. Each region's members divide 12, so its load is a whole number of
 // twelfths.
-fn rank(given: Brief, starts: Starts) -> (Int, List<Bool>, Int, List<Bool>, List<Int>) {
+fn rank(given: Brief, starts: Starts) -> (List<(Int, List<Bool>)>, List<Int>) {
   regions = given.regions.values()
   var loads: List<Int> = regions.map(region => region.past_burden)
   for index, session in given.sessions {
@@ -179,14 +182,16 @@ fn rank(given: Brief, starts: Starts) -> (Int, List<Bool>, Int, List<Bool>, List
     loads[at] *= 12 / (region.members else panic("members are generated"))
   }
 
-  is_left_out = starts.map(start => start is none)
-  is_missed =
-    List.filled_by(starts.size, at => counts_as_required(given.sessions[at]) and is_left_out[at])
+  // Announced sessions decide first, then required ones, and then all of them.
+  missed = [0, 1, 2].map(lowest => {
+    List.filled_by(
+      starts.size,
+      at => importance(given.sessions[at]) <= lowest and starts[at] is none,
+    )
+  })
+
   (
-    is_missed.count(is_out => is_out),
-    is_missed,
-    is_left_out.count(is_out => is_out),
-    is_left_out,
+    missed.map(are_out => (Int(are_out.count(is_out => is_out)), are_out)),
     loads.sorted().reversed(),
   )
 }
@@ -246,18 +251,16 @@ fn expect_sound(given: Brief, plan: Plan) {
       == given.sessions[left_out.session].speakers.filter(
         name => is_cleared_without(given, starts, left_out, name)
       )
-    is_required = counts_as_required(given.sessions[left_out.session])
-    var required_only = copy starts
+    own = importance(given.sessions[left_out.session])
+    var without_lesser = copy starts
     for other, session in given.sessions {
-      if not counts_as_required(session) { required_only[other] = none }
-      is_later = (not counts_as_required(session), other) > (not is_required, left_out.session)
+      if importance(session) > own { without_lesser[other] = none }
+      is_later = (importance(session), other) > (own, left_out.session)
       if starts[other] is none or not is_later { continue }
       expect openings(given, moved(starts, other, none), left_out.session).is_empty()
     }
 
-    if is_required {
-      expect openings(given, required_only, left_out.session).is_empty()
-    }
+    expect openings(given, without_lesser, left_out.session).is_empty()
   }
 }
 

@@ -9,7 +9,7 @@ import ./windows
 // its way. Returns true if any was added.
 pub fn admit(edit draft: Draft) -> Bool {
   claim if not result {
-    draft.spans == old draft.spans and timetable.puts_required_first(draft.conference, draft.spans)
+    draft.spans == old draft.spans and timetable.puts_first(draft.conference, draft.spans, :required)
   }
 
   sessions = draft.conference.sessions
@@ -36,7 +36,7 @@ pub fn admit(edit draft: Draft) -> Bool {
 }
 
 fn drop_optional(edit draft: Draft) {
-  claim draft.spans == timetable.required_only(draft.conference, old draft.spans)
+  claim draft.spans == timetable.down_to(draft.conference, old draft.spans, :required)
   claim every at, choice in draft.chosen {
     choice == if draft.conference.sessions[at].required { (old draft.chosen)[at] } else { none }
   }

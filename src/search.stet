@@ -15,7 +15,8 @@ pub fn arrange(conference: Conference, effort: Size) -> Arrangement {
   claim identical(result.draft.conference, conference)
   claim timetable.are_settled(conference, result.draft.spans)
   claim timetable.respects_the_listing(conference, result.draft.spans)
-  claim timetable.puts_required_first(conference, result.draft.spans)
+  claim timetable.puts_first(conference, result.draft.spans, :announced)
+  claim timetable.puts_first(conference, result.draft.spans, :required)
 
   // So an announced time is kept by the search itself, and not just by the check that follows it.
   claim every index, session in conference.sessions {
@@ -112,7 +113,8 @@ fn announced_first(conference: Conference, take sessions: List<Size>) -> List<Si
 fn settle(edit draft: Draft) {
   claim timetable.are_settled(draft.conference, draft.spans)
   claim timetable.respects_the_listing(draft.conference, draft.spans)
-  claim timetable.puts_required_first(draft.conference, draft.spans)
+  claim timetable.puts_first(draft.conference, draft.spans, :announced)
+  claim timetable.puts_first(draft.conference, draft.spans, :required)
 
   loop {
     refit_all(edit draft, draft.hardest_first())

@@ -1,7 +1,7 @@
 // What a program leaves open and what it costs, in the spec's own terms: minute by minute, and with
 // no running totals. Only claims use this. `spans` has each session's time, or none if it's out.
 import ./clocks { Span }
-import ./conference { Conference, Session }
+import ./conference { Conference, Session, Tier }
 import ./fairness
 
 // How many tracks are taken in this minute.
@@ -161,16 +161,23 @@ pub spec fn are_settled(conference: Conference, spans: [Span?]) -> Bool {
   every index in 0..conference.sessions.size { is_settled(conference, spans, index) }
 }
 
-pub spec fn is_required(conference: Conference, index: Int) -> Bool {
-  conference.sessions.get(index) is some(session) and session.required
+// The session is in this tier or a higher one.
+pub spec fn ranks_as(conference: Conference, index: Int, tier: Tier) -> Bool {
+  conference.sessions.get(index) is some(session) and match tier {
+    :announced => session.announced is not none
+    :required => session.announced is not none or session.required
+    :optional => true
+  }
 }
 
-// Required sessions count as listed before all others.
+// Announced sessions count as listed first, then required ones, and then the rest.
 pub spec fn is_listed_later(conference: Conference, index: Int, other: Int) -> Bool {
-  if is_required(conference, index) == is_required(conference, other) {
-    index > other
+  if ranks_as(conference, index, :announced) != ranks_as(conference, other, :announced) {
+    ranks_as(conference, other, :announced)
+  } else if ranks_as(conference, index, :required) != ranks_as(conference, other, :required) {
+    ranks_as(conference, other, :required)
   } else {
-    is_required(conference, other)
+    index > other
   }
 }
 
@@ -191,18 +198,19 @@ pub spec fn respects_the_listing(conference: Conference, spans: [Span?]) -> Bool
   every index in 0..conference.sessions.size { has_had_its_turn(conference, spans, index) }
 }
 
-// The same program, with every optional session dropped.
-pub spec fn required_only(conference: Conference, spans: [Span?]) -> [Span?] {
+// The same program, with every session that's below this tier dropped.
+pub spec fn down_to(conference: Conference, spans: [Span?], tier: Tier) -> [Span?] {
   range_list(0, spans.size)
-    .map(index => if is_required(conference, index) { spans[index] } else { none })
+    .map(index => if ranks_as(conference, index, tier) { spans[index] } else { none })
 }
 
-// No required session is left out that could be added if every optional one were dropped.
-pub spec fn puts_required_first(conference: Conference, spans: [Span?]) -> Bool {
+// No session of this tier or a higher one is left out that could be added if all the others were
+// dropped.
+pub spec fn puts_first(conference: Conference, spans: [Span?], tier: Tier) -> Bool {
   every index, session in conference.sessions {
-    if session.required and time_of(spans, index) is none {
+    if ranks_as(conference, index, tier) and time_of(spans, index) is none {
       every span: Span {
-        not is_open(conference, required_only(conference, spans), session, span)
+        not is_open(conference, down_to(conference, spans, tier), session, span)
       }
     }
   }

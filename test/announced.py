@@ -2,8 +2,10 @@
 """Announces large meetings' programs, changes their briefs, and checks that nothing moves."""
 import json
 import os
+import random
 import resource
 import subprocess
+from datetime import datetime, timedelta
 
 MAX_SECONDS = 10
 WEEKDAY = [8, 9, 10, 10, 10, 8, 5, 2, 1, 0, 0, 0, 0, 0, 0, 0, 0, 0, 1, 1, 2, 3, 4, 6]
@@ -86,3 +88,32 @@ kept = dict(list(held_starts(sessions, **meeting).items())[::2])
 sessions = [{**each, "at": kept[each["title"]]} if each["title"] in kept else each for each in sessions]
 held_starts(sessions, **meeting)
 held_starts(sessions, **meeting, options=["--effort", "0"])
+
+
+def after_midnight(minutes):
+    return (datetime(2027, 6, 7) + timedelta(minutes=minutes)).isoformat() + ".000Z"
+
+
+def full_program(rng, hours, tracks):
+    """Returns sessions that fill every track exactly. Some are announced, and the rest required."""
+    sessions = []
+    for _ in range(tracks):
+        start = 0
+        while start < hours * 60:
+            minutes = min(rng.choice([60, 90, 120]), hours * 60 - start)
+            rank = dict(at=after_midnight(start)) if rng.random() < 0.2 else dict(required=True)
+            sessions.append(session(f"Session {len(sessions)}", minutes=minutes, **rank))
+            start += minutes
+    rng.shuffle(sessions)
+    return sessions
+
+
+# Whatever fills a meeting, the required sessions move to make room, and optional ones don't hinder.
+for seed in range(12):
+    rng = random.Random(seed)
+    size = dict(hours=rng.choice([24, 48]), tracks=rng.choice([1, 2]))
+    meeting = dict(size, every=rng.choice([15, 30]), opening="00:00")
+    wanted = full_program(rng, **size)
+    sessions = talks(60, minutes=30) + wanted
+    assert set(held_starts(sessions, **meeting)) == {each["title"] for each in wanted}, seed
+    held_starts(sessions, **meeting, options=["--effort", "0"])
