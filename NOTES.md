@@ -1,14 +1,7 @@
 # Notes
 
 ## Open questions about the spec
-- What should happen to a session that can't be held at its `at`? The ticket says that it starts
-  then, but a speaker may be asleep or short of rest, no slot may offer that start, or it may clash
-  with another announced session. Rules 1, 2, 3, 11 and 12 are kept, so it's left out and reported,
-  and the rest of the brief is still planned. That includes a time that's inside a slot but between
-  its steps, which the committee can offer by adding a slot.
-- Should `at` outrank `required`? The ticket says that it counts as required, so they rank alike. If
-  they can't all be held, an announced session can be left out for a required one that's listed
-  earlier, or for two that are listed later.
+None.
 
 ## Rules that must always hold
 1. No speaker is on during any minute of their night or their other forbidden hours.
@@ -21,8 +14,8 @@
    the regions that have suffered most.
 7. Every session is either in the program or reported with the reason, and nobody is blamed for a
    session unless they're part of what blocks it.
-8. No session is left out that could be held in place of one that's listed later. Required sessions
-   count as listed before all others.
+8. No session is left out that could be held in place of one that's listed later. Announced
+   sessions count as listed first, then required ones, and then the rest.
 9. Everyone whose stepping down alone would clear a session's reason is listed for it, and nobody
    else is.
 10. A refusal that's about one speaker, place or region names it. One that's about the running order
@@ -35,6 +28,8 @@
 14. Rules 1 and 2 come before the running order, `alone`, `required` and `at`.
 15. A session with `at` never starts at any other time, whatever the size or effort. It counts as
     required, and every rule about where a session could be held looks at that time alone.
+16. No announced session is left out that could be added if every session without `at` were dropped,
+    whatever the size or effort.
 
 ## Other rules
 - Regions are compared by burden per member, since totals would give a small region all the nights.
@@ -46,7 +41,8 @@
   first of a later one. A waking day begins when they get up, and not at midnight. Any minute of
   their night ends the day, even if the clock then goes back to before their bedtime.
 - Holding more sessions comes before the listed order. So an hour's keynote that's listed first
-  gives way to two half-hour talks that are listed last, unless it's required and they aren't.
+  gives way to two half-hour talks that are listed last, unless it's announced or required and they
+  aren't.
 - Being first, last or `alone` doesn't make a session required, and nor does having a required
   session after it.
 - Sessions that share a position may run in any order, or at once, unless `after` says otherwise.

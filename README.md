@@ -75,7 +75,7 @@ in the `Mistake` from `fair_hours.plan`.
 | `"position": "first"` or `"last"` | It ends by the start of every session that isn't first, or starts no earlier than the end of every one that isn't last. Several may share a position |
 | `"alone": true` | No other session runs during it. It needs every track to be free, and leaves none free |
 | `"required": true` | It outranks all optional sessions. If it still can't be held, it's reported like any other |
-| `"at": "2027-06-07T14:00:00Z"` | It starts at exactly that time, on any track, and counts as required. See [Announced times](#announced-times) |
+| `"at": "2027-06-07T14:00:00Z"` | It starts at exactly that time, on any track, and outranks all sessions without `at`. See [Announced times](#announced-times) |
 
 ```text
 Start (UTC)       Minutes  Track  Session        Speakers' local times
@@ -106,11 +106,13 @@ it an `at`, which is written like a slot's `start`. The `start` that `--json` pr
 the same as leaving it out.
 
 The session starts then even if another time would be fairer or earlier, and the others are arranged
-around it. It's scored like any other, and its scores count when their times are chosen. It counts as
-required whatever its `required` says, so it ranks with the other required sessions as they're listed.
+around it. It's scored like any other, and its scores count when their times are chosen. Whatever its
+`required` says, it outranks every session without `at`. A required session moves to make room where
+it can, and is otherwise left out and reported with the usual reasons.
 
 It's never moved. If its time isn't a start that a slot offers it, or would break a speaker's hours
-or rest, the tracks or the running order, it's left out, and the reason is about that time alone:
+or rest, or clashes with another announced session that's held, it's left out, and the reason is
+about that time alone. A time between a slot's steps isn't offered, unless another slot is added:
 
 ```text
 Not placed
@@ -127,10 +129,10 @@ An `at` that isn't a date and time, or isn't a whole minute, is refused:
 A session's **score** for a region adds up the discomfort of every minute, for every person who
 attends from there. A region's **burden** is the sum of those scores.
 
-One program is better than another if it holds more required sessions, then required ones that are
-listed earlier, then more sessions of any kind, then ones that are listed earlier, and then if it's
-fairer. Fairer means that the worst-off region has less burden per member, counting its past burden.
-If that's level, the next worst off decides, and so on.
+One program is better than another if it holds more announced sessions, then announced ones that are
+listed earlier, then the same for required sessions, then the same for sessions of any kind, and then
+if it's fairer. Fairer means that the worst-off region has less burden per member, counting its past
+burden. If that's level, the next worst off decides, and so on.
 
 A conference of a few sessions and starts is searched in full, and the plan then says that no
 program is better (`is_best`). A larger one gets the best that was found, which may leave out a
@@ -182,8 +184,9 @@ Proved of every plan:
 - Each region's burden equals the sum of its sessions' scores exactly.
 - With the other sessions left where they are, and hours, rest, tracks and order kept:
   - No session that's held could move to a fairer time, or to an earlier one that's as fair.
-  - No session that's left out could be added, even by dropping one that's listed later. Required
-    sessions count as listed first.
+  - No session that's left out could be added, even by dropping one that's listed later. Announced
+    sessions count as listed first, then required ones, and then the rest.
+  - No announced session that's left out could be added by dropping every one without `at`.
   - No required session that's left out could be added by dropping every optional one.
 - Each reason for leaving a session out is true of this program. A named group is of that session's
   speakers, rules out every time, and wouldn't without any one of its members. Groups don't overlap,
@@ -193,8 +196,8 @@ Proved of every plan:
   in the order of the session's speakers.
 
 It isn't proved that other sessions move to make room. In a meeting that's too large to search in
-full, a required or announced session can be left out though moving just one other required session,
-in place of some optional ones, would hold it. [REVIEWS.md](REVIEWS.md) has a case of 52 sessions.
+full, a required session can be left out though another arrangement would hold it. If announced
+sessions clash with each other there, it isn't proved that the best choice of them is held.
 
 Proved of the parts:
 - A program from `Program.of` holds just the sessions and times that it was given, and has no
@@ -220,8 +223,8 @@ Only tested:
   slow model that tries every program of four sessions.
 - How full and fair a large conference's program is, on examples and by scripts on 1,000 sessions.
   These include long courses, and meetings that an opening, a closing, keynotes and pairs just fill.
-- That the other sessions make way for an announced one, on examples and by a script that announces
-  programs of up to 1,000 sessions and plans them again. They don't always, as said above.
+- That required sessions move to make room for announced ones, on examples and by a script that
+  announces programs of up to 1,000 sessions, and draws meetings that they fill exactly.
 - That few starts, few tracks, an overbooked speaker, a running order or announced times don't slow
   the search much, by a script.
 - That an order is refused only if it has a circle, and that the sessions named are on it, against

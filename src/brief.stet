@@ -13,7 +13,7 @@ pub data Brief {
   regions: Map<Text, Region>,
   places: Map<Text, Place>,
   speakers: Map<Text, Speaker>,
-  sessions: List<Session>,  // If they don't all fit, required and then earlier ones are preferred.
+  sessions: List<Session>,  // The most important first, after those with `at` or `required`.
   slots: List<Slot>,
   tracks: Positive = 1,  // How many sessions may run at once.
 }
@@ -43,7 +43,7 @@ pub data Session {
   position: Position? = none,
   alone: Bool = false,     // No other session runs during it.
   required: Bool = false,  // It outranks every session that's optional.
-  at: Moment? = none,      // It starts at this time or not at all, and counts as required.
+  at: Moment? = none,      // It starts at this time or not at all, and outranks all that have none.
 }
 
 pub type Position = first | last

@@ -29,6 +29,13 @@ pub data Session {
 // Each tier outranks those after it.
 pub type Tier = announced | required | optional
 
+pub fn Session.tier(self) -> Tier {
+  if @announced is not none { :announced } else if @required { :required } else { :optional }
+}
+
+// It's in this tier or a higher one.
+pub fn Session.ranks_as(self, tier: Tier) -> Bool { Int(@tier()) <= Int(tier) }
+
 // A session leans further toward the start of the meeting than any of its followers does.
 pub fn Session.lean(self) -> Int { @followers.size - @leaders.size }
 
@@ -325,10 +332,18 @@ pub fn Conference.every_session(self) -> List<Size> {
   List.filled_by(@sessions.size, session => Size(session))
 }
 
-// Numbers the sessions from the most important: those that are required, and then the others, each
-// in the listed order.
+// Returns the sessions that are in this tier or a higher one, in the listed order.
+pub fn Conference.down_to(self, tier: Tier) -> List<Size> {
+  @every_session().filter(session => @sessions[session].ranks_as(tier))
+}
+
+// Numbers the sessions from the most important: by tier, and then in the listed order.
 pub fn Conference.rank(self, session: Size) -> Int {
-  if @sessions[session].required { session } else { @sessions.size + session }
+  match @sessions[session].tier() {
+    :announced => session
+    :required => @sessions.size + session
+    :optional => 2 * @sessions.size + session
+  }
 }
 
 // A plenary needs every track to be free, and leaves none free.

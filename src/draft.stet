@@ -21,8 +21,9 @@ pub type Draft {
   pub readonly chosen: List<Size?>,          // Which of its choices each session has.
   pub readonly spans: List<Span?>,           // The time of that choice.
   pub readonly burdens: List<Int>,
-  pub readonly required: List<Size>,  // The sessions that are required.
-  sessions_of: List<List<Size>>,      // The sessions that each speaker is in.
+  pub readonly announced: List<Size>,  // The sessions that have an `at`.
+  pub readonly required: List<Size>,   // Those, and the others that are required.
+  sessions_of: List<List<Size>>,       // The sessions that each speaker is in.
   ticks: List<Int>,
   taken: List<Int>,  // How many tracks are taken at each tick.
 }
@@ -49,7 +50,8 @@ pub fn Draft.new(conference: Conference) -> Draft {
     chosen: List<Size?>.filled(conference.sessions.size, none),
     spans: List<Span?>.filled(conference.sessions.size, none),
     burdens: List.filled(conference.regions.size, 0),
-    required: conference.every_session().filter(session => conference.sessions[session].required),
+    announced: conference.down_to(:announced),
+    required: conference.down_to(:required),
     sessions_of: sessions_by_speaker(conference),
     taken: List.filled(ticks.size, 0),
     ticks,
@@ -404,15 +406,24 @@ fn Draft.fits_without(edit self, other: Size, session: Size, index: Size) -> Boo
   does_fit
 }
 
-// How good a draft is. `placed` says whether each session is held, and `required` says the same of
-// just the required ones.
-pub data Standing { required: List<Bool>, placed: List<Bool>, profile: Profile }
+// How good a draft is. `placed` says whether each session is held. `announced` and `required` say
+// the same of just those sessions.
+pub data Standing {
+  announced: List<Bool>,
+  required: List<Bool>,
+  placed: List<Bool>,
+  profile: Profile,
+}
 
-// The required sessions decide, then all of them, and then a fairer burden. Fairness comes last, or
-// it would favor dropping the sessions with the largest audiences.
+// The announced sessions decide, then the required ones, then all of them, and then a fairer
+// burden. Fairness comes last, or it would favor dropping the sessions with the largest audiences.
 pub fn Standing.is_better(self, other: Standing) -> Bool {
-  claim if @required != other.required { result == holds_more(@required, other.required) }
-  claim if @required == other.required {
+  claim if @announced != other.announced { result == holds_more(@announced, other.announced) }
+  claim if @announced == other.announced and @required != other.required {
+    result == holds_more(@required, other.required)
+  }
+
+  claim if @announced == other.announced and @required == other.required {
     result
       == if @placed == other.placed {
         @profile.outranks(other.profile)
@@ -421,6 +432,7 @@ pub fn Standing.is_better(self, other: Standing) -> Bool {
       }
   }
 
+  if @announced != other.announced { return holds_more(@announced, other.announced) }
   if @required != other.required { return holds_more(@required, other.required) }
   if @placed != other.placed { return holds_more(@placed, other.placed) }
   @profile.is_fairer(other.profile)
@@ -447,6 +459,7 @@ pub fn Standing.count(self) -> Int { held(@placed) }
 // Returns the standing of a program that holds these sessions, with these scores added.
 pub fn Draft.standing(self, take placed: List<Bool>, scores: [Int]) -> Standing {
   Standing {
+    announced: @announced.map(session => placed[session]),
     required: @required.map(session => placed[session]),
     placed,
     profile: @profile_with(scores),

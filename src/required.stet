@@ -1,32 +1,31 @@
-// Makes room for required sessions, however many optional ones that takes.
+// Makes room for announced or required sessions, however many lesser ones that takes.
 import ./clocks { Span }
-import ./conference { Conference }
+import ./conference { Conference, Tier }
 import ./draft { Draft }
 import ./timetable
 import ./windows
 
-// Adds each required session that only optional ones keep out, and drops those that are then in
-// its way. Returns true if any was added.
-pub fn admit(edit draft: Draft) -> Bool {
+// Adds each session of this tier or a higher one that only lower ones keep out, and drops those
+// that are then in its way. Returns true if any was added.
+pub fn admit(edit draft: Draft, tier: Tier) -> Bool {
   claim if not result {
-    draft.spans == old draft.spans and timetable.puts_first(draft.conference, draft.spans, :required)
+    draft.spans == old draft.spans and timetable.puts_first(draft.conference, draft.spans, tier)
   }
 
   sessions = draft.conference.sessions
-  waiting = draft.conference.every_session()
-    .filter(at => sessions[at].required and draft.chosen[at] is none)
+  waiting = draft.conference.down_to(tier).filter(at => draft.chosen[at] is none)
   if waiting.is_empty() { return false }
 
   (chosen, spans) = (draft.chosen, draft.spans)
-  drop_optional(edit draft)
+  drop_below(edit draft, tier)
   has_added = add_any(edit draft, waiting, spans)
   for at, session in sessions {
     invariant has_added or every index, choice in draft.chosen {
-      choice == if index < at or sessions[index].required { chosen[index] } else { none }
+      choice == if index < at or sessions[index].ranks_as(tier) { chosen[index] } else { none }
     }
 
     choice = chosen[at] else continue
-    if session.required { continue }
+    if session.ranks_as(tier) { continue }
     if not has_added or draft.fits(at, draft.window(at), draft.choices[at][choice]) {
       draft.place(at, choice)
     }
@@ -35,23 +34,24 @@ pub fn admit(edit draft: Draft) -> Bool {
   has_added
 }
 
-fn drop_optional(edit draft: Draft) {
-  claim draft.spans == timetable.down_to(draft.conference, old draft.spans, :required)
+pub fn drop_below(edit draft: Draft, tier: Tier) {
+  claim draft.spans == timetable.down_to(draft.conference, old draft.spans, tier)
   claim every at, choice in draft.chosen {
-    choice == if draft.conference.sessions[at].required { (old draft.chosen)[at] } else { none }
+    choice
+      == if draft.conference.sessions[at].ranks_as(tier) { (old draft.chosen)[at] } else { none }
   }
 
   for at in 0..draft.chosen.size {
     invariant every index, choice in draft.chosen {
       choice
-        == if index >= at or draft.conference.sessions[index].required {
+        == if index >= at or draft.conference.sessions[index].ranks_as(tier) {
           (old draft.chosen)[index]
         } else {
           none
         }
     }
 
-    if not draft.conference.sessions[at].required { draft.lift(at) }
+    if not draft.conference.sessions[at].ranks_as(tier) { draft.lift(at) }
   }
 }
 

@@ -10,7 +10,7 @@ fn hours_after_admitting(last: brief.Session, required_talk: Size? = none) -> Li
   conference = Conference.of(given)
   var draft = Draft.new(conference)
   for talk in 0..4 { draft.place(talk, talk) }
-  expect admit(edit draft) == (draft.chosen[4] is not none)
+  expect admit(edit draft, :required) == (draft.chosen[4] is not none)
   draft.chosen
 }
 
@@ -23,6 +23,17 @@ test "only the optional sessions that are in the way are dropped" {
 
 test "nothing is dropped if a required session is in the way" {
   expect hours_after_admitting(assembly, required_talk: 1) == [0, 1, 2, 3, none]
+}
+
+test "required sessions are dropped for an announced one, and only in its own turn" {
+  morning = slot("06T08:00", 3)
+  talks = ["a", "b", "c"].map(title => brief.Session { ..session(title), required: true })
+  keynote = brief.Session { ..session("keynote", hours: 2), at: morning.start }
+  conference = Conference.of(east_and_west(talks + [keynote], [morning]))
+  var draft = Draft.new(conference)
+  for talk in 0..3 { draft.place(talk, talk) }
+  expect not admit(edit draft, :required)
+  expect admit(edit draft, :announced) and draft.chosen == [none, none, 2, 0]
 }
 
 test "a closing is put where the fewest sessions would come after it" {

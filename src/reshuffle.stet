@@ -23,9 +23,8 @@ const sessions_per_try = 10
 // are still out. Balancing puts them where they're fairest.
 pub type Aim = pack | balance
 
-// Leaves the draft as the best that was found.
-pub fn improve(edit draft: Draft, aim: Aim, tries: Size) {
-  sessions = draft.hardest_first()
+// Leaves the draft as the best that was found. No session is added unless it's one of `sessions`.
+pub fn improve(edit draft: Draft, aim: Aim, sessions: [Size], tries: Size) {
   var rng = random.new(0), tries_left: Int = tries, round = 0
   var best = draft.snapshot(), current = draft.snapshot()
   var recent = List.filled(memory, best.standing)
@@ -55,8 +54,9 @@ pub fn improve(edit draft: Draft, aim: Aim, tries: Size) {
   draft.restore(best)
 }
 
-// Judges a round of packing by the required sessions, or by all of them if those are unchanged.
+// Judges a round of packing by the highest tier that it changed.
 fn is_worth_keeping(draft: Draft, rounds_out: [Int], next: Standing, current: Standing) -> Bool {
+  if next.announced != current.announced { return next.is_better(current) }
   if next.required == current.required {
     return next.count() > current.count()
       or total_wait(rounds_out, next.placed) <= total_wait(rounds_out, current.placed)
@@ -100,9 +100,9 @@ fn shake(
     looks = pushed.sum(at => sessions[at].ties())
   }
 
-  // Required sessions choose first, and then leaders before their followers. The sort is stable.
+  // Higher tiers choose first, and then leaders before their followers. The sort is stable.
   if lifted.any(at => sessions[at].required or not sessions[at].leaders.is_empty()) {
-    lifted.sort_by(at => (not sessions[at].required, sessions[at].leaders.size))
+    lifted.sort_by(at => (Int(sessions[at].tier()), sessions[at].leaders.size))
   }
 
   for session in lifted {

@@ -9,7 +9,7 @@ test "balancing finds what the exhaustive search does for the example" {
   best = search.arrange(conference, fair_hours.default_effort)
   var draft = search.arrange(conference, 0).draft
   expect best.is_best and draft.burdens != best.draft.burdens
-  improve(edit draft, :balance, 200_000)
+  improve(edit draft, :balance, draft.hardest_first(), 200_000)
   expect draft.burdens == best.draft.burdens
 }
 

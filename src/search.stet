@@ -10,7 +10,7 @@ import ./timetable
 pub data Arrangement { draft: Draft, is_best: Bool }
 
 // Whatever the effort, no session that's left out fits, even in place of one that's listed later,
-// and none that's placed has a fairer time free. Optional sessions keep out no required one.
+// and none that's placed has a fairer time free. No session is kept out by those of lower tiers.
 pub fn arrange(conference: Conference, effort: Size) -> Arrangement {
   claim identical(result.draft.conference, conference)
   claim timetable.are_settled(conference, result.draft.spans)
@@ -28,8 +28,10 @@ pub fn arrange(conference: Conference, effort: Size) -> Arrangement {
   var draft = first_draft(conference)
   is_best = exhaustive.improve(edit draft, effort / 5)
   if not is_best {
-    reshuffle.improve(edit draft, :pack, effort / 5)
-    reshuffle.improve(edit draft, :balance, effort * 3 / 5)
+    sessions = draft.hardest_first()
+    pack_required(edit draft, effort / 5)
+    reshuffle.improve(edit draft, :pack, sessions, effort / 5)
+    reshuffle.improve(edit draft, :balance, sessions, effort * 3 / 5)
   }
 
   settle(edit draft)
@@ -40,22 +42,54 @@ pub fn arrange(conference: Conference, effort: Size) -> Arrangement {
 // drops the most flexible, wherever they're listed, so the listed order is tried too.
 fn first_draft(conference: Conference) -> Draft {
   var draft = Draft.new(conference)
-  empty = draft.snapshot()
-  var best = copy empty
+  place_announced(edit draft)
+  announced = draft.snapshot()
+  var best = copy announced
   for order in [draft.hardest_first(), conference.every_session()] {
-    refit_all(edit draft, announced_first(conference, required_first(conference, order)))
+    refit_all(edit draft, by_tier(conference, order))
     keep_better(edit best, draft.snapshot())
-    draft.restore(empty)
+    draft.restore(announced)
   }
 
   for order in orders_from_the_ends(draft) {
     fill_from_the_ends(edit draft, order)
     keep_better(edit best, draft.snapshot())
-    draft.restore(empty)
+    draft.restore(announced)
   }
 
   draft.restore(best)
   draft
+}
+
+// An announced session has nowhere else to go, so the others are arranged around it. If some clash,
+// starting with those that end first tends to hold the most, and the listed order is tried too.
+fn place_announced(edit draft: Draft) {
+  listed = draft.announced.filter(at => not draft.choices[at].is_empty())
+  empty = draft.snapshot()
+  var best = copy empty
+  for order in [listed, listed.sorted_by(at => draft.choices[at][0].span.end)] {
+    refit_all(edit draft, order)
+    while enforce_the_listing(edit draft, listed) {}
+    keep_better(edit best, draft.snapshot())
+    draft.restore(empty)
+  }
+
+  draft.restore(best)
+}
+
+// Optional sessions fill the gaps that would have to be joined to hold another required one. So if
+// one is left out, the required ones are packed by themselves.
+fn pack_required(edit draft: Draft, tries: Size) {
+  sessions = draft.hardest_first()
+  wanted = sessions.filter(at => draft.conference.sessions[at].required)
+  if wanted.size == sessions.size or wanted.all(at => draft.chosen[at] is not none) { return }
+
+  var best = draft.snapshot()
+  required.drop_below(edit draft, :required)
+  reshuffle.improve(edit draft, :pack, wanted, tries)
+  refit_all(edit draft, by_tier(draft.conference, draft.conference.every_session()))
+  keep_better(edit best, draft.snapshot())
+  draft.restore(best)
 }
 
 fn keep_better(edit best: Snapshot, take other: Snapshot) {
@@ -73,8 +107,8 @@ fn orders_from_the_ends(draft: Draft) -> List<List<Size>> {
   for are_plenaries_first in [true, false] {
     order = draft.hardest_first()
       .sorted_by(at => (-sessions[at].lean().abs(), sessions[at].alone != are_plenaries_first))
-    orders.push_unique(announced_first(draft.conference, order))
-    orders.push_unique(announced_first(draft.conference, required_first(draft.conference, order)))
+    orders.push_unique(order)
+    orders.push_unique(by_tier(draft.conference, order))
   }
 
   orders
@@ -85,6 +119,7 @@ fn orders_from_the_ends(draft: Draft) -> List<List<Size>> {
 fn fill_from_the_ends(edit draft: Draft, order: [Size]) {
   sessions = draft.conference.sessions
   for session in order {
+    if draft.chosen[session] is not none { continue }
     found = if sessions[session].lean() >= 0 {
       draft.earliest_fit(session)
     } else {
@@ -94,19 +129,14 @@ fn fill_from_the_ends(edit draft: Draft, order: [Size]) {
     if found is some(choice) { draft.place(session, choice) }
   }
 
-  _ = required.admit(edit draft)
+  _ = required.admit(edit draft, :required)
   refit_all(edit draft, order.reversed())
 }
 
-fn required_first(conference: Conference, take sessions: List<Size>) -> List<Size> {
+fn by_tier(conference: Conference, take sessions: List<Size>) -> List<Size> {
   claim every session in old sessions { result.has(session) }
 
-  sessions.sorted_by(session => not conference.sessions[session].required)
-}
-
-// An announced session has nowhere else to go, so the others are arranged around it.
-fn announced_first(conference: Conference, take sessions: List<Size>) -> List<Size> {
-  sessions.sorted_by(session => conference.sessions[session].announced is none)
+  sessions.sorted_by(session => Int(conference.sessions[session].tier()))
 }
 
 // Makes small changes until there's none left that would improve the draft.
@@ -116,11 +146,15 @@ fn settle(edit draft: Draft) {
   claim timetable.puts_first(draft.conference, draft.spans, :announced)
   claim timetable.puts_first(draft.conference, draft.spans, :required)
 
+  listed = by_tier(draft.conference, draft.conference.every_session())
   loop {
     refit_all(edit draft, draft.hardest_first())
 
     // This ends, since each change adds a session, or trades some for one that outranks them.
-    if not enforce_the_listing(edit draft) and not required.admit(edit draft) { return }
+    has_changed = enforce_the_listing(edit draft, listed)
+      or required.admit(edit draft, :announced)
+      or required.admit(edit draft, :required)
+    if not has_changed { return }
   }
 }
 
@@ -143,14 +177,15 @@ fn refit_all(edit draft: Draft, order: [Size]) {
   }
 }
 
-// Lets each session that's left out displace a later one, and returns true if any did.
-fn enforce_the_listing(edit draft: Draft) -> Bool {
+// Lets each of these sessions that's left out displace a later one, and returns true if any did.
+fn enforce_the_listing(edit draft: Draft, order: [Size]) -> Bool {
   claim if not result {
-    draft.spans == old draft.spans and timetable.respects_the_listing(draft.conference, draft.spans)
+    draft.spans == old draft.spans and every session in order {
+      timetable.has_had_its_turn(draft.conference, draft.spans, session)
+    }
   }
 
   var has_changed = false
-  order = required_first(draft.conference, draft.conference.every_session())
   for at, session in order {
     invariant has_changed
       or draft.spans == old draft.spans and every done in order[..at] {

@@ -152,3 +152,29 @@ test "a required course is arranged around an announced session, with no effort 
   conference = Conference.of(east_and_west(sessions, [morning]))
   expect arrange(conference, 0).draft.chosen == [1, 2, 3, 0]
 }
+
+test "a large meeting holds the most announced sessions, and then those that are listed first" {
+  // Every two hours, two keynotes are announced against a pair of talks, or against each other.
+  days = slot("06T00:00", 60)
+  var sessions = List<brief.Session>(), expected = List<Text>()
+  for n in 0..30 {
+    at = days.start + 2h * n
+    sessions += ["keynote", "rival"].map(name => brief.Session {
+      ..session("{name} {n}", hours: 2),
+      at,
+    })
+
+    if n % 2 == 0 {
+      sessions += [0, 1].map(late => brief.Session {
+        ..session("talk {n}.{late}"),
+        at: at + 1h * late,
+      })
+
+      expected.push("keynote {n}")
+    }
+
+    expected.push("rival {n}")
+  }
+
+  expect left_out_at_first(east_and_west(sessions, [days])) == expected
+}
