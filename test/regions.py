@@ -2,9 +2,11 @@
 """Runs the built program on meetings that have a region for each country."""
 import json
 import os
+import random
 import resource
 import subprocess
 
+MAX_RATIO = 5
 WEEKDAY = [8, 9, 10, 10, 10, 8, 5, 2, 1, 0, 0, 0, 0, 0, 0, 0, 0, 0, 1, 1, 2, 3, 4, 6]
 
 
@@ -51,3 +53,25 @@ for places, sessions, max_seconds, max_load in [(60, 200, 10, 33_000), (200, 100
     assert seconds <= max_seconds, (places, seconds)
     for p in range(places):
         assert burdens[str(p)] <= max_load * max(varied(s, p) for s in range(sessions)), p
+
+# However the audiences are spread, 200 regions take only a few times as long as six do. Times are
+# compared with each other, so that the machine's speed doesn't matter.
+rng = random.Random(1)
+drawn = [[rng.randrange(20) for _ in range(200)] for _ in range(300)]
+spreads = {
+    "drawn": lambda s, p: drawn[s][p],
+    "equal": lambda s, p: 10,
+    "from a few places": lambda s, p: 10 * (drawn[s][p] == 0),
+    "from one place": lambda s, p: 10 * (s % 200 == p),
+}
+effort = ["--effort", "2000000"]
+_, usual = plan(brief(200, 6, 300), *effort)
+for name, people in spreads.items():
+    # Thirty sessions are few enough for the full search to be tried.
+    for sessions, past_burden in [(300, 0), (300, 10**9), (30, 0)]:
+        given = brief(200, 200, sessions, people)
+        given["regions"]["3"]["past_burden"] = past_burden
+
+        # A busy machine can slow any one run, so a shape only fails if it's slow each time.
+        times = (plan(given, *effort)[1] for _ in range(3))
+        assert any(seconds <= MAX_RATIO * usual for seconds in times), (name, sessions, past_burden)
