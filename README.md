@@ -138,11 +138,20 @@ A conference of a few sessions and starts is searched in full, and the plan then
 program is better (`is_best`). A larger one gets the best that was found, which may leave out a
 session that a cleverer arrangement would fit.
 
-A week of 1,000 sessions, with a start every 15 minutes, takes about 2 seconds and 30 MB. Both grow
-with the number of sessions times the number of starts, and nothing limits that. The time also grows
-with the regions and with each speaker's sessions: 200 regions can take over a minute, which a lower
-`--effort` cuts. A running order also takes memory for each two sessions that it orders, so one chain
-of `after` grows with the square of its length.
+These were measured at the default effort, on one core. Each is a week with a start every 15 minutes,
+and every session has people from every place.
+
+| Sessions | Places | Regions | Seconds | Memory |
+|-:|-:|-:|-:|-:|
+| 200 | 60 | 6 | 0.5 | 20 MB |
+| 200 | 60 | 60 | 1.5 | 80 MB |
+| 1,000 | 200 | 6 | 3 | 90 MB |
+| 1,000 | 200 | 200 | 6 | 1,400 MB |
+
+Time and memory grow with the sessions times the starts times the regions, and nothing limits that.
+The time also grows with each session's places and each speaker's sessions. A running order takes
+memory for each two sessions that it orders, so one chain of `after` grows with the square of its
+length.
 
 The reason for leaving a session out is the first of these that applies. For a session with `at`, all
 but `too_long` look at that time alone.
@@ -225,8 +234,8 @@ Only tested:
   These include long courses, and meetings that an opening, a closing, keynotes and pairs just fill.
 - That required sessions move to make room for announced ones, on examples and by a script that
   announces programs of up to 1,000 sessions, and draws meetings that they fill exactly.
-- That few starts, few tracks, an overbooked speaker, a running order or announced times don't slow
-  the search much, by a script.
+- That few starts, few tracks, an overbooked speaker, a running order, announced times or 200 regions
+  don't slow the search much, by scripts.
 - That an order is refused only if it has a circle, and that the sessions named are on it, against
   the model.
 - That `Program.of` accepts every program that keeps the rules, against the same model.

@@ -81,7 +81,7 @@ pub spec fn OffsetTable.is_one_hour(self, piece: Piece) -> Bool {
 }
 
 // Returns the span as far as the next local hour or clock change.
-fn OffsetTable.first_piece(self, span: Span) -> Piece {
+pub fn OffsetTable.first_piece(self, span: Span) -> Piece {
   claim result.span.start == span.start and result.span.end <= span.end
   claim @is_one_hour(result)
 

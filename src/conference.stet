@@ -355,6 +355,7 @@ pub fn Conference.tracks_for(self, session: Session) -> Positive {
 pub fn Conference.scores(self, session: Session, span: Span) -> List<Int> {
   claim result.size == @regions.size
   claim every region, score in result { score == @owed(session.audience, span, region) }
+  claim every score in result { score >= 0 }
 
   var scores = List.filled(@regions.size, 0)
   for attendance in session.audience {

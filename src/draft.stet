@@ -3,8 +3,8 @@ part proofs/draft
 
 import ./brief { Positive }
 import ./clocks { Span }
-import ./conference { Conference, Session }
-import ./fairness { Profile }
+import ./conference { Conference, Region, Session }
+import ./fairness { Favorite }
 import ./timetable
 import ./windows { Window }
 
@@ -289,11 +289,6 @@ pub fn Draft.obstacles(self, session: Size, window: Window, index: Size) -> List
   found
 }
 
-// Returns how the burden would be shared if these scores were added.
-pub fn Draft.profile_with(self, scores: [Int]) -> Profile {
-  Profile.of(@conference.regions, @burdens, scores)
-}
-
 // Returns the earliest choice that fits a session that isn't placed.
 pub fn Draft.earliest_fit(self, session: Size) -> Size? {
   window = @window(session)
@@ -313,10 +308,13 @@ pub fn Draft.fairest_fit(self, session: Size) -> Size? {
   }
 
   window = @window(session)
-  var best: (Size, Profile)? = none
+  regions = @conference.regions
+  var best: (Size, Favorite)? = none
   for index, choice in @choices[session] {
-    invariant if best is some((at, profile)) {
-      at < index and profile.describes(@conference.regions, @burdens_with(session, at))
+    invariant if best is some((at, favorite)) {
+      at < index
+        and favorite.totals == @burdens_with(session, at)
+        and favorite.adds_to(regions, @burdens)
     }
 
     // The best so far is preferred to every open choice that has been tried.
@@ -325,13 +323,13 @@ pub fn Draft.fairest_fit(self, session: Size) -> Size? {
     }
 
     if not @fits(session, window, choice) { continue }
-    profile = @profile_with(choice.scores)
-    proof if best is some((at, to_beat)) {
-      compare_choices(self, session, at, to_beat, index, profile)
+    if edit best is some((at, favorite)) {
+      is_beaten = favorite.loses_to(regions, @burdens, choice.scores)
+      proof compare_choices(self, session, at, index, is_beaten)
+      if not is_beaten { continue }
     }
 
-    if best is some((_, to_beat)) and not profile.is_fairer(to_beat) { continue }
-    best = (index, profile)
+    best = (index, Favorite.of(regions, @burdens, choice.scores))
   }
 
   found = best.map(((index, _)) => index)
@@ -412,12 +410,12 @@ pub data Standing {
   announced: List<Bool>,
   required: List<Bool>,
   placed: List<Bool>,
-  profile: Profile,
+  burdens: List<Int>,
 }
 
 // The announced sessions decide, then the required ones, then all of them, and then a fairer
 // burden. Fairness comes last, or it would favor dropping the sessions with the largest audiences.
-pub fn Standing.is_better(self, other: Standing) -> Bool {
+pub fn Standing.is_better(self, other: Standing, regions: [Region]) -> Bool {
   claim if @announced != other.announced { result == holds_more(@announced, other.announced) }
   claim if @announced == other.announced and @required != other.required {
     result == holds_more(@required, other.required)
@@ -426,7 +424,7 @@ pub fn Standing.is_better(self, other: Standing) -> Bool {
   claim if @announced == other.announced and @required == other.required {
     result
       == if @placed == other.placed {
-        @profile.outranks(other.profile)
+        fairness.shares_better(regions, @burdens, other.burdens)
       } else {
         holds_more(@placed, other.placed)
       }
@@ -435,7 +433,7 @@ pub fn Standing.is_better(self, other: Standing) -> Bool {
   if @announced != other.announced { return holds_more(@announced, other.announced) }
   if @required != other.required { return holds_more(@required, other.required) }
   if @placed != other.placed { return holds_more(@placed, other.placed) }
-  @profile.is_fairer(other.profile)
+  fairness.is_fairer(regions, @burdens, other.burdens)
 }
 
 // More sessions are better, and then ones that are listed earlier.
@@ -462,7 +460,7 @@ pub fn Draft.standing(self, take placed: List<Bool>, scores: [Int]) -> Standing 
     announced: @announced.map(session => placed[session]),
     required: @required.map(session => placed[session]),
     placed,
-    profile: @profile_with(scores),
+    burdens: fairness.with_scores(@burdens, scores),
   }
 }
 

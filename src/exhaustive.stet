@@ -47,7 +47,7 @@ fn floors(draft: Draft, order: [Size]) -> List<List<Int>> {
 // Tries every way to go on with the sessions from `depth`. Returns false if the tries ran out.
 fn Search.explore(edit self, edit draft: Draft, depth: Size) -> Bool {
   at_best = draft.standing(@hoped_for, @floors[depth])
-  if not at_best.is_better(@best.standing) { return true }
+  if not at_best.is_better(@best.standing, draft.conference.regions) { return true }
   if depth == @order.size {
     @best = draft.snapshot()
     return true

@@ -2,34 +2,29 @@ fn region(members: Positive, past_burden: Size = 0) -> Region {
   Region { name: "", members, past_burden }
 }
 
-fn prefers(regions: [Region], first: [Int], second: [Int]) -> Bool {
-  nothing = List.filled(regions.size, 0)
-  Profile.of(regions, first, nothing).is_fairer(Profile.of(regions, nothing, second))
-}
-
 test "sharing is preferred to a smaller total that one region bears" {
-  expect prefers([region(1), region(1)], [6, 6], [0, 10])
-  expect not prefers([region(1), region(1)], [0, 10], [6, 6])
+  expect is_fairer([region(1), region(1)], [6, 6], [0, 10])
+  expect not is_fairer([region(1), region(1)], [0, 10], [6, 6])
 }
 
 test "a region that has suffered before is spared" {
-  expect prefers([region(1, 100), region(1)], [0, 50], [10, 0])
+  expect is_fairer([region(1, 100), region(1)], [0, 50], [10, 0])
 }
 
 test "a small region's night counts as much as a large one's" {
-  expect prefers([region(10), region(1000)], [0, 2000], [100, 0])
+  expect is_fairer([region(10), region(1000)], [0, 2000], [100, 0])
 }
 
 test "if the worst off can't be helped, the next worst off are" {
-  expect prefers([region(1, 100), region(1), region(1)], [0, 4, 4], [0, 0, 5])
+  expect is_fairer([region(1, 100), region(1), region(1)], [0, 4, 4], [0, 0, 5])
 }
 
 test "level loads are a tie, whoever bears them" {
   regions = [region(1), region(3)]
-  expect not prefers(regions, [1, 0], [0, 3]) and not prefers(regions, [0, 3], [1, 0])
+  expect not is_fairer(regions, [1, 0], [0, 3]) and not is_fairer(regions, [0, 3], [1, 0])
 }
 
 test "a difference too small for a float still decides" {
   huge = Int.max_value()
-  expect prefers([region(huge)], [huge - 1], [huge])
+  expect is_fairer([region(huge)], [huge - 1], [huge])
 }

@@ -72,13 +72,15 @@ pub spec fn Place.minute_by_minute(self, start: Minute, end: Minute) -> Int {
 pub fn Place.score(self, span: Span) -> Points {
   claim result == @minute_by_minute(span.start, span.end)
 
-  pieces = @clock.cut(span)
-  var total = 0
-  for index, piece in pieces {
-    invariant total == @minute_by_minute(span.start, clocks.reach(pieces, index, span.start))
+  // This runs for every place at every time of every session, so it makes no list of the pieces.
+  var total = 0, start = span.start
+  while start < span.end {
+    invariant span.start <= start <= span.end and total == @minute_by_minute(span.start, start)
 
+    piece = @clock.first_piece(Span { start, end: span.end })
     proof piece_has_one_rate(self, span.start, piece, piece.span.end)
     total += piece.span.minutes() * @rate(piece.local)
+    start = piece.span.end
   }
 
   total

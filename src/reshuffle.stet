@@ -25,6 +25,7 @@ pub type Aim = pack | balance
 
 // Leaves the draft as the best that was found. No session is added unless it's one of `sessions`.
 pub fn improve(edit draft: Draft, aim: Aim, sessions: [Size], tries: Size) {
+  regions = draft.conference.regions
   var rng = random.new(0), tries_left: Int = tries, round = 0
   var best = draft.snapshot(), current = draft.snapshot()
   var recent = List.filled(memory, best.standing)
@@ -41,11 +42,11 @@ pub fn improve(edit draft: Draft, aim: Aim, sessions: [Size], tries: Size) {
     next = draft.snapshot()
     is_kept = match aim {
       :pack => is_worth_keeping(draft, rounds_out, next.standing, current.standing)
-      :balance =>
-        not current.standing.is_better(next.standing) or not recent[round].is_better(next.standing)
+      :balance => not current.standing.is_better(next.standing, regions)
+        or not recent[round].is_better(next.standing, regions)
     }
 
-    if next.standing.is_better(best.standing) { best = next }
+    if next.standing.is_better(best.standing, regions) { best = next }
     if is_kept { current = next } else { draft.restore(current) }
     recent[round] = current.standing
     round = (round + 1) % memory
@@ -56,7 +57,8 @@ pub fn improve(edit draft: Draft, aim: Aim, sessions: [Size], tries: Size) {
 
 // Judges a round of packing by the highest tier that it changed.
 fn is_worth_keeping(draft: Draft, rounds_out: [Int], next: Standing, current: Standing) -> Bool {
-  if next.announced != current.announced { return next.is_better(current) }
+  regions = draft.conference.regions
+  if next.announced != current.announced { return next.is_better(current, regions) }
   if next.required == current.required {
     return next.count() > current.count()
       or total_wait(rounds_out, next.placed) <= total_wait(rounds_out, current.placed)
@@ -64,7 +66,8 @@ fn is_worth_keeping(draft: Draft, rounds_out: [Int], next: Standing, current: St
 
   // The extra round keeps one that has never waited from being dropped for nothing.
   waits = draft.required.map(at => rounds_out[at] + 1)
-  next.is_better(current) or total_wait(waits, next.required) <= total_wait(waits, current.required)
+  next.is_better(current, regions)
+    or total_wait(waits, next.required) <= total_wait(waits, current.required)
 }
 
 // Adds up how many rounds the sessions that are out have spent out.

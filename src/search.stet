@@ -47,13 +47,13 @@ fn first_draft(conference: Conference) -> Draft {
   var best = copy announced
   for order in [draft.hardest_first(), conference.every_session()] {
     refit_all(edit draft, by_tier(conference, order))
-    keep_better(edit best, draft.snapshot())
+    keep_better(edit best, draft)
     draft.restore(announced)
   }
 
   for order in orders_from_the_ends(draft) {
     fill_from_the_ends(edit draft, order)
-    keep_better(edit best, draft.snapshot())
+    keep_better(edit best, draft)
     draft.restore(announced)
   }
 
@@ -70,7 +70,7 @@ fn place_announced(edit draft: Draft) {
   for order in [listed, listed.sorted_by(at => draft.choices[at][0].span.end)] {
     refit_all(edit draft, order)
     while enforce_the_listing(edit draft, listed) {}
-    keep_better(edit best, draft.snapshot())
+    keep_better(edit best, draft)
     draft.restore(empty)
   }
 
@@ -88,12 +88,13 @@ fn pack_required(edit draft: Draft, tries: Size) {
   required.drop_below(edit draft, :required)
   reshuffle.improve(edit draft, :pack, wanted, tries)
   refit_all(edit draft, by_tier(draft.conference, draft.conference.every_session()))
-  keep_better(edit best, draft.snapshot())
+  keep_better(edit best, draft)
   draft.restore(best)
 }
 
-fn keep_better(edit best: Snapshot, take other: Snapshot) {
-  if other.standing.is_better(best.standing) { best = other }
+fn keep_better(edit best: Snapshot, draft: Draft) {
+  other = draft.snapshot()
+  if other.standing.is_better(best.standing, draft.conference.regions) { best = other }
 }
 
 // Each order begins with the sessions that are nearest the start or the end of the running order.

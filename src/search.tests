@@ -1,4 +1,5 @@
 import ./brief { Brief }
+import ./fairness
 import ./program { Program }
 import ./samples { course, east_and_west, session, slot }
 
@@ -88,7 +89,7 @@ test "effort makes a conference that's too large to search in full fairer" {
   first = arrange(conference, 0).draft.snapshot().standing
   improved = arrange(conference, 200_000).draft.snapshot().standing
   expect first.count() == 45 and improved.count() == 45
-  expect improved.profile.is_fairer(first.profile)
+  expect fairness.is_fairer(conference.regions, improved.burdens, first.burdens)
 }
 
 test "plenaries take turns, however many tracks there are" {

@@ -57,7 +57,7 @@ spec fn is_choice_for(
     and choice.ticks.are_those_in(choice.span, ticks)
     and choice.scores.size == conference.regions.size
     and every region, score in choice.scores {
-      score == conference.owed(session.audience, choice.span, region)
+      score >= 0 and score == conference.owed(session.audience, choice.span, region)
     }
 }
 
@@ -226,29 +226,23 @@ spec fn Draft.prefers(self, session: Int, index: Int, other: Int) -> Bool {
 
 // The later choice takes over from the best so far only if it's fairer, and then it beats all that
 // the best had seen off.
-proof fn compare_choices(
-  draft: Draft,
-  session: Int,
-  best: Int,
-  to_beat: Profile,
-  later: Int,
-  profile: Profile,
-) {
+proof fn compare_choices(draft: Draft, session: Int, best: Int, later: Int, is_beaten: Bool) {
   require draft.has_choice(session, best), draft.has_choice(session, later), best < later
-  require to_beat.describes(draft.conference.regions, draft.burdens_with(session, best))
-  require profile.describes(draft.conference.regions, draft.burdens_with(session, later))
-  claim profile.outranks(to_beat) or draft.prefers(session, best, later)
+  require fairness.is_verdict(
+    is_beaten,
+    draft.conference.regions,
+    draft.burdens_with(session, later),
+    draft.burdens_with(session, best),
+  )
+  claim is_beaten or draft.prefers(session, best, later)
   claim every tried in 0..later {
-    if profile.outranks(to_beat) and draft.prefers(session, best, tried) {
-      draft.prefers(session, later, tried)
-    }
+    if is_beaten and draft.prefers(session, best, tried) { draft.prefers(session, later, tried) }
   }
 
   regions = draft.conference.regions
   (held, offered) = (draft.burdens_with(session, best), draft.burdens_with(session, later))
-  fairness.ranks_agree_with_counts(regions, profile, offered, to_beat, held)
   prove every tried in 0..later {
-    if profile.outranks(to_beat) and draft.is_fairer(session, best, tried) {
+    if is_beaten and draft.is_fairer(session, best, tried) {
       draft.is_fairer(session, later, tried)
     }
   } by {

@@ -1,4 +1,4 @@
-// Lemmas that tie a list of loads, heaviest first, to counts of the regions that are above a bar.
+// Lemmas that tie the ways of comparing loads to counts of the regions that are above a bar.
 part of fairness
 
 proof fn counted_alike(regions: [Region], burdens: [Int], loads: [Load], bar: Load) {
@@ -48,4 +48,86 @@ proof fn no_more_above(first: Profile, second: Profile, rank: Int, bar: Load) {
   require first.is_level_until(rank, second)
   require rank == first.loads.size or not first.loads[rank].is_heavier(bar)
   claim first.above(bar) <= second.above(bar)
+}
+
+spec fn is_above(region: Region, burden: Int, bar: Load) -> Bool {
+  (region.past_burden + burden) * bar.members > bar.burden * region.members
+}
+
+spec fn is_hit(regions: [Region], burdens: [Int], others: [Int], hit: Hit) -> Bool {
+  burdens.size == regions.size
+    and others.size == regions.size
+    and regions.get(hit.region) is some(region)
+    and burdens[hit.region] > others[hit.region]
+    and hit.load.burden == region.past_burden + burdens[hit.region]
+    and hit.load.members == region.members
+}
+
+// No region before `end` bears more than it does in `others`, unless there's a bar and it's within
+// it.
+spec fn none_is_hit_above(
+  regions: [Region],
+  burdens: [Int],
+  others: [Int],
+  bar: Load?,
+  end: Int,
+) -> Bool {
+  burdens.size == regions.size
+    and others.size == regions.size
+    and end <= regions.size
+    and every at in 0..end {
+      if burdens[at] > others[at] {
+        bar is some(limit) and not is_above(regions[at], burdens[at], limit)
+      }
+    }
+}
+
+// A share is the less fair if it hurts a region that's then worse off than any that it spares.
+proof fn worst_hit_decides(
+  regions: [Region],
+  worse: [Int],
+  better: [Int],
+  hit: Hit,
+  spared: Load?,
+) {
+  require is_hit(regions, worse, better, hit)
+  require none_is_hit_above(regions, better, worse, spared, regions.size)
+  require hit.outweighs(spared), better[hit.region] >= Int.min_value()
+  claim shares_better(regions, better, worse) and not shares_better(regions, worse, better)
+
+  at = hit.region
+  own = Load { burden: regions[at].past_burden + better[at], members: regions[at].members }
+  bar = if spared is some(limit) and limit.is_heavier(own) { limit } else { own }
+  prove every higher: Load {
+    if not bar.is_heavier(higher) {
+      worse_off(regions, better, higher) <= worse_off(regions, worse, higher)
+    }
+  } by {
+    none_is_spared_above(regions, worse, better, bar, higher)
+  }
+
+  none_is_spared_above(regions, worse, better, bar, bar)
+  prove is_above(regions[at], worse[at], bar) and not is_above(regions[at], better[at], bar)
+  prove is_better_above(bar, regions, better, worse)
+  fairer_is_strict(regions, better, worse)
+}
+
+proof fn none_is_spared_above(
+  regions: [Region],
+  worse: [Int],
+  better: [Int],
+  bar: Load,
+  higher: Load,
+) {
+  require none_is_hit_above(regions, better, worse, bar, regions.size), not bar.is_heavier(higher)
+  claim worse_off(regions, better, higher) <= worse_off(regions, worse, higher)
+  claim every at, region in regions {
+    if is_above(region, worse[at], higher) and not is_above(region, better[at], higher) {
+      worse_off(regions, better, higher) < worse_off(regions, worse, higher)
+    }
+  }
+
+  prove every at, region in regions {
+    if is_above(region, better[at], higher) { is_above(region, worse[at], higher) }
+  }
 }
