@@ -2,6 +2,7 @@
 """Checks that the default effort leaves nobody a night in full meetings that need no burden."""
 import json
 import os
+import random
 import resource
 import subprocess
 
@@ -60,3 +61,20 @@ def three_pairs():
 
 
 check(sessions_for(5, 6, three_pairs), days=5, tracks=6)
+
+
+def drawn_group(rng):
+    group = []
+    while (left := 8 * 60 - sum(minutes for minutes, _ in group)) > 0:
+        group.append((min(rng.choice([30, 60, 90, 120]), left), bool(group) and rng.random() < 0.5))
+    return group
+
+
+# The same goes whatever the meeting's shape, the sessions' lengths and order, and how they're listed.
+for seed in range(10):
+    rng = random.Random(seed)
+    days, tracks = rng.choice([(3, 10), (4, 8), (5, 6), (6, 5), (7, 4)])
+    sessions = sessions_for(days, tracks, lambda: drawn_group(rng))
+    if seed % 2:
+        rng.shuffle(sessions)
+    check(sessions, days, tracks)
