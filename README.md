@@ -32,7 +32,7 @@ Not placed
 No program is better.
 ```
 
-`--json` prints the plan as JSON, `--effort N` sets how many placements to try (20000000 by default),
+`--json` prints the plan as JSON, `--effort N` sets how hard to search (20000000 by default),
 and `-` reads the brief from standard input. The exit code is 0 if every session is placed, 1 if any
 is left out, 2 if the brief is refused and 3 if the output can't be written. A closed pipe ends it
 by SIGPIPE instead.
@@ -136,7 +136,9 @@ burden. If that's level, the next worst off decides, and so on.
 
 A conference of a few sessions and starts is searched in full, and the plan then says that no
 program is better (`is_best`). A larger one gets the best that was found, which may leave out a
-session that a cleverer arrangement would fit.
+session that a cleverer arrangement would fit. Its text then ends:
+
+    This is the best program that was found. A higher --effort may find a fuller or fairer one.
 
 These were measured at the default effort, on one core. Each is a week with a start every 15 minutes,
 and every session has people from every place.
@@ -232,6 +234,9 @@ Only tested:
   slow model that tries every program of four sessions.
 - How full and fair a large conference's program is, on examples and by scripts on 1,000 sessions.
   These include long courses, and meetings that an opening, a closing, keynotes and pairs just fill.
+- That the default effort starts no session in its audience's night, by a script that draws full
+  meetings of about 600 sessions that need no burden at all. Larger ones, or ones with a start every
+  15 minutes, can need more effort.
 - That required sessions move to make room for announced ones, on examples and by a script that
   announces programs of up to 1,000 sessions, and draws meetings that they fill exactly.
 - That few starts, few tracks, an overbooked speaker, a running order, announced times or 200 regions

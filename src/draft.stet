@@ -289,6 +289,14 @@ pub fn Draft.obstacles(self, session: Size, window: Window, index: Size) -> List
   found
 }
 
+// About how many ticks, regions and other sessions it takes to try one of a session's choices. Most
+// choices lose on one region's score, so only some of the regions count.
+pub fn Draft.looks_per_try(self, session: Size) -> Int {
+  ticks = @choices[session][0].ticks
+  others = @conference.sessions[session].speakers.sum(id => @sessions_of[id].size)
+  ticks.to - ticks.from + @burdens.size / 4 + others
+}
+
 // Returns the earliest choice that fits a session that isn't placed.
 pub fn Draft.earliest_fit(self, session: Size) -> Size? {
   window = @window(session)

@@ -56,8 +56,8 @@ pub spec fn Plan.keeps_announced_times(self, given: Brief) -> Bool {
   }
 }
 
-// About how many times the search tries a session in a slot, once it has a first program. It isn't
-// a time limit, so that the same brief gives the same plan on every machine.
+// Once it has a first program, the search tries a session in a slot up to about three times this
+// often. It isn't a time limit, so that the same brief gives the same plan on every machine.
 pub const default_effort = 20_000_000
 
 // Fails with a `conference.Mistake` if the brief doesn't make sense.

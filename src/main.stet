@@ -12,7 +12,7 @@ import ./report
 data Options {
   file: cli.FileOrDash,  // the committee's brief, in JSON, or - for standard input
   json: Bool,  // print the plan as JSON
-  effort: Size = fair_hours.default_effort,  // how many placements to try
+  effort: Size = fair_hours.default_effort,  // how hard to search for a better program
 }
 
 Options is cli.Cli { file as "BRIEF" }

@@ -158,7 +158,7 @@ test "a search with too little effort to finish doesn't call its program the bes
     finished = run_command("crowded.json").stdout
     expect run_command("--effort 0 crowded.json").stdout == finished.replace(
       "No program is better.",
-      "This is the best program that was found. A fuller or fairer one may exist.",
+      "This is the best program that was found. A higher --effort may find a fuller or fairer one.",
     )
     expect run_command("--json --effort 0 crowded.json").stdout
       == run_command("--json crowded.json").stdout.replace(`"is_best": true`, `"is_best": false`)

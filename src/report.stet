@@ -113,7 +113,7 @@ pub fn as_text(plan: Plan) -> Text {
 
 table verdict(is_best: Bool) -> Str {
   true  => "No program is better."
-  false => "This is the best program that was found. A fuller or fairer one may exist."
+  false => "This is the best program that was found. A higher --effort may find a fuller or fairer one."
 }
 
 fn program_table(plan: Plan) -> Text {

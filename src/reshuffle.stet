@@ -4,6 +4,7 @@ import random
 import ./clocks { Span }
 import ./draft { Draft, Snapshot, Standing }
 import ./pushing
+import ./strains { Strains }
 import ./windows { Window }
 
 // How many of its recent programs the search remembers.
@@ -19,30 +20,50 @@ const max_gaps = 3
 // about as long as one try.
 const sessions_per_try = 10
 
+// A round of relieving takes about this many looks of its own, and this many at each session.
+const relief_round_looks = 1000
+const relief_passes = 6
+
+// A strained session looks at this many random times for a cheap one.
+const times_drawn = 8
+
 // Packing puts sessions back as early as they fit, which leaves the longest gaps for those that
-// are still out. Balancing puts them where they're fairest.
-pub type Aim = pack | balance
+// are still out. The other two put them where they're fairest. Balancing moves any session, and
+// relieving moves the most strained, which balancing seldom comes to in a large meeting.
+pub type Aim = pack | balance | relieve
+
+// A round begins by moving its target. If that was drawn for its strain, so was a `partner`.
+data Start { target: Size, partner: Size? = none }
 
 // Leaves the draft as the best that was found. No session is added unless it's one of `sessions`.
-pub fn improve(edit draft: Draft, aim: Aim, sessions: [Size], tries: Size) {
+pub fn improve(edit draft: Draft, aim: Aim, sessions: [Size], tries: Int) {
   regions = draft.conference.regions
-  var rng = random.new(0), tries_left: Int = tries, round = 0
+  var rng = random.new(0), tries_left = tries, round = 0
   var best = draft.snapshot(), current = draft.snapshot()
   var recent = List.filled(memory, best.standing)
   var rounds_out = List.filled(draft.chosen.size, 0)
+  var strained = Strains.new(draft)
   while tries_left > 0 {
     left_out = sessions.filter(session => draft.chosen[session] is none)
     for session in left_out { rounds_out[session] += 1 }
-    target = rng.choice(if aim is :pack { left_out } else { sessions }) else break
-    tried = shake(edit draft, edit rng, aim, target, current)
+    start = match aim {
+      :pack => Start { target: rng.choice(left_out) else break }
+      :balance => Start { target: rng.choice(sessions) else break }
+      :relieve => {
+        (target, partner) = strained.draw_two(draft, edit rng) else break
+        Start { target, partner }
+      }
+    }
+
+    tried = shake(edit draft, edit rng, aim, start, current)
     tries_left -= max(tried, draft.chosen.size / sessions_per_try)
 
     // To get out of dead ends, packing may drop several sessions for one that has waited longer,
-    // and balancing may keep a round that's no worse than the program of some rounds ago.
+    // and the others may keep a round that's no worse than the program of some rounds ago.
     next = draft.snapshot()
     is_kept = match aim {
       :pack => is_worth_keeping(draft, rounds_out, next.standing, current.standing)
-      :balance => not current.standing.is_better(next.standing, regions)
+      :balance | :relieve => not current.standing.is_better(next.standing, regions)
         or not recent[round].is_better(next.standing, regions)
     }
 
@@ -85,13 +106,14 @@ fn shake(
   edit draft: Draft,
   edit rng: random.Rng,
   aim: Aim,
-  target: Size,
+  start: Start,
   current: Snapshot,
 ) -> Int {
+  target = start.target
   var lifted = if aim is :pack and rng.chance(0.5) {
     join_gaps(edit draft, edit rng, target)
   } else {
-    force(edit draft, edit rng, target)
+    force(edit draft, edit rng, start)
   }
 
   sessions = draft.conference.sessions
@@ -112,20 +134,34 @@ fn shake(
     draft.lift(session)
     found = match aim {
       :pack => draft.earliest_fit(session)
-      :balance => draft.fairest_fit(session)
+      :balance | :relieve => draft.fairest_fit(session)
     }
 
     if found is some(choice) { draft.place(session, choice) }
   }
 
   looks += lifted.sum(at => sessions[at].ties())
+  if aim is :relieve { looks += relief_looks(draft, lifted) }
   lifted.sum(session => draft.choices[session].size) + looks / sessions_per_try
 }
 
-// Forces the target into a random time, and returns the sessions that are to choose again.
-fn force(edit draft: Draft, edit rng: random.Rng, target: Size) -> List<Size> {
+// Relieving has the most tries, and may keep coming back to the sessions that are slowest to try.
+// So its rounds pay for all that they look at, which keeps its time about the same for any brief.
+fn relief_looks(draft: Draft, lifted: [Size]) -> Int {
+  relief_round_looks
+    + relief_passes * draft.chosen.size
+    + lifted.sum(at => draft.choices[at].size * draft.looks_per_try(at))
+}
+
+// Forces the target into another time, and returns the sessions that are to choose again.
+fn force(edit draft: Draft, edit rng: random.Rng, start: Start) -> List<Size> {
+  Start { target, partner } = start
   draft.lift(target)
-  forced = pushing.random_choice(draft, edit rng, target)
+  forced = match partner {
+    some(other) => promising_choice(draft, edit rng, target, other)
+    none => pushing.random_choice(draft, edit rng, target)
+  }
+
   var lifted = clashes(draft, target, draft.choices[target][forced].span)
   for session in lifted { draft.lift(session) }
 
@@ -136,7 +172,7 @@ fn force(edit draft: Draft, edit rng: random.Rng, target: Size) -> List<Size> {
   }
 
   // A few others may move too, to make up for what this one costs their regions.
-  if draft.spans[rng.below(draft.chosen.size)] is some(elsewhere) {
+  if partner is none and draft.spans[rng.below(draft.chosen.size)] is some(elsewhere) {
     lifted += lift_around(edit draft, elsewhere.start, rng.below(max_neighbors))
   }
 
@@ -144,6 +180,28 @@ fn force(edit draft: Draft, edit rng: random.Rng, target: Size) -> List<Size> {
   draft.place(target, forced)
   rng.shuffle(edit lifted)
   lifted + [target]
+}
+
+// Returns a cheap choice for a strained session, which starts when another session does, so as to
+// disturb the fewest. The partner's time comes first, since a swap may then relieve them both.
+fn promising_choice(draft: Draft, edit rng: random.Rng, target: Size, partner: Size) -> Size {
+  choices = draft.choices[target]
+  drawn = List.filled_by(times_drawn, _ => pushing.random_choice(draft, edit rng, target))
+  cheapest = drawn.min_by(at => strains.cost(draft, choices[at])) else panic("a time was drawn")
+  if in_place_of(draft, target, partner) is some(swap)
+      and strains.cost(draft, choices[swap]) <= strains.cost(draft, choices[cheapest]) {
+    return swap
+  }
+
+  neighbor = nearest(draft, choices[cheapest].span.start) else return cheapest
+  in_place_of(draft, target, neighbor) else cheapest
+}
+
+// Returns a session's first choice that starts no earlier than another session does.
+fn in_place_of(draft: Draft, session: Size, other: Size) -> Size? {
+  taken = try draft.spans[other]
+  found = draft.choices[session].partition_point(choice => choice.span.start < taken.start)
+  if found < draft.choices[session].size { found } else { none }
 }
 
 // Returns the sessions that would all have to move, because of the running order or because the

@@ -32,6 +32,7 @@ pub fn arrange(conference: Conference, effort: Size) -> Arrangement {
     pack_required(edit draft, effort / 5)
     reshuffle.improve(edit draft, :pack, sessions, effort / 5)
     reshuffle.improve(edit draft, :balance, sessions, effort * 3 / 5)
+    reshuffle.improve(edit draft, :relieve, sessions, effort * 2)
   }
 
   settle(edit draft)

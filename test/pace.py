@@ -61,6 +61,10 @@ def plenaries(index):
     return {"alone": index % 10 == 0, "required": index % 20 == 0}
 
 
+def few_attended(index):
+    return {} if index < 100 else {"audience": {}}
+
+
 def announced(index):
     """Nine in ten have a time, which may clash, be in their speaker's night or be in no slot."""
     start = datetime(2027, 3, 24, 8) + timedelta(minutes=15 * (index % STARTS_IN_A_WEEK))
@@ -74,6 +78,7 @@ shapes = [
 ] + [
     dict(sessions=1000, starts=STARTS_IN_A_WEEK, tracks=1),
     dict(sessions=1000, starts=STARTS_IN_A_WEEK, tracks=20, overbooked=500),
+    dict(sessions=1000, starts=STARTS_IN_A_WEEK, tracks=20, overbooked=100, fields=few_attended),
 ] + [
     dict(sessions=1000, starts=starts, tracks=tracks, fields=fields)
     for starts, tracks in [(STARTS_IN_A_WEEK, 20), (16, 900)]

@@ -11,7 +11,7 @@ grep -qF 'Open data panel: no slot is within the allowed hours for Ben and Ravi 
 
 # With a start every quarter of an hour, it takes more than the default effort to search in full.
 sed 's/"every": 30/"every": 15/' "$(dirname "$0")/../examples/meeting.json" > finer.json
-"$PROGRAM" finer.json | grep -qF 'A fuller or fairer one may exist.'
+"$PROGRAM" finer.json | grep -qF 'A higher --effort may find a fuller or fairer one.'
 "$PROGRAM" --effort 200000000 finer.json | grep -qF 'No program is better.'
 
 # A plan that can't be written has its own exit code.
