@@ -39,10 +39,55 @@ by SIGPIPE instead.
 
 ## The library
 
-`fair_hours.plan(brief)`, in src/fair_hours.stet, takes a `Brief` that's built in code or read by
-`Brief.from_json`. [examples/burdens.stet](examples/burdens.stet) is a whole caller. To check and
-score a program that was made by hand, call `Program.of`, which checks its order, plenaries and
-announced times too.
+It needs no trust and no access. Beside a checkout that's named fair_hours, make a project and add it:
+
+```sh
+stet new caller tool empty
+cd caller
+stet add ../fair_hours society/fair_hours
+```
+
+Put this in src/main.stet:
+
+```stet
+import io
+import society/fair_hours { Brief }
+
+fn main() -> u8 {
+  source = io.read_stdin()
+  plan = fair_hours.plan(Brief.from_json(source)) catch refusal {
+    Console.print("Refused: {refusal}")
+    return 2
+  }
+
+  for index, region in plan.conference.regions {
+    Console.print("{region.name}: {plan.program.burdens[index].with_commas()}")
+  }
+
+  for left_out in plan.unplaced {
+    title = plan.conference.sessions[left_out.session].title
+    for group in left_out.reason.groups() {
+      names = group.map(id => plan.conference.speakers[id].name)
+      Console.print("{title} is blocked by {names.join(" and ")}")
+    }
+  }
+
+  0
+}
+```
+
+Then run it on the example:
+
+```sh
+stet run < ../fair_hours/examples/meeting.json
+```
+
+```text
+Americas: 200,400
+Europe and Africa: 178,800
+Asia and Pacific: 106,800
+Open data panel is blocked by Ben and Ravi
+```
 
 ## The brief
 
