@@ -30,6 +30,8 @@ None.
     required, and every rule about where a session could be held looks at that time alone.
 16. No announced session is left out that could be added if every session without `at` were dropped,
     whatever the size or effort.
+17. The same brief and effort always give the same plan, from the command or from a caller.
+18. The library needs no trust and no access.
 
 ## Other rules
 - Regions are compared by burden per member, since totals would give a small region all the nights.
@@ -63,9 +65,8 @@ None.
 - A speaker's own discomfort counts only if they're included in the audience.
 - Sessions on different tracks may run at once, whoever is in their audiences. One that's `alone` is
   shown on track 1.
-- Of equally fair free times, a session takes the earliest. The same brief and effort always give
-  the same plan.
+- Of equally fair free times, a session takes the earliest.
 - A brief is refused for an unknown field or name, a repeated title or speaker, a time that isn't a
   whole minute, hours that cover none or all of the day, or a burden that could pass 2^63 - 1.
-- A refusal shows a name in full, with any control character escaped, as in `\x0a`. A brief that isn't
-  well-formed JSON in UTF-8 is refused as a whole, and no entry is named.
+- A refusal shows a name in full. The command escapes any control character, as in `\x0a`. A brief
+  that isn't well-formed JSON in UTF-8 is refused as a whole, and no entry is named.

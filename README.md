@@ -89,6 +89,20 @@ Asia and Pacific: 106,800
 Open data panel is blocked by Ben and Ravi
 ```
 
+[fair_hours.stet](fair_hours.stet) names all that a caller can use, and
+[examples/by_hand.stet](examples/by_hand.stet) shows the rest of it. Outside this project, its import
+is `society/fair_hours`.
+
+| To | Call | It fails with |
+|-|-|-|
+| Read a brief from JSON | `Brief.from_json(source)`. A `Brief` can be built in code too | A `Misreading`, which has a `path` and a `reason` |
+| Plan it | `fair_hours.plan(brief)`, or `plan(brief, effort)` | A `Mistake`, which has a `subject` and a `problem` |
+| Check and score a program made by hand | `Program.of(Conference.of(brief), spans)`, with a `Span` or none for each session | A `Mistake`, or the `Breach` of a rule |
+
+A plan gives sessions, speakers and regions by their positions in its `conference`, which are the
+brief's. A `Span` counts minutes since 1970 began in UTC. For the same brief and effort, a caller gets
+the same plan as the command.
+
 ## The brief
 
 Start from [examples/meeting.json](examples/meeting.json). Fields in brackets may be left out.
@@ -107,8 +121,9 @@ A refusal that's about one speaker, place or region names it, on one line:
 
     fair-hours: "speakers.Mia.awake": must be a part of the day, such as 07:30-23:00 (line 28)
 
-A caller of the library finds the name in the `path` of the `json.Error` from `Brief.from_json`, or
-in the `Mistake` from `fair_hours.plan`.
+A caller of the library finds the name in the `path` of the `Misreading` from `Brief.from_json`, or
+in the `Mistake` from `fair_hours.plan`. Either prints as the command's message does, except that
+control characters aren't escaped.
 
 ## The running order
 
@@ -290,5 +305,7 @@ Only tested:
   the model.
 - That `Program.of` accepts every program that keeps the rules, against the same model.
 - That a refusal names its speaker, place or region, on generated names and a list of mistakes.
+- That another project can add the library with no grants, run the caller above, and get the command's
+  plans and refusals, by a script.
 - Which briefs are refused, reading the JSON, printing the plan, and the command's options and exit
   codes, on examples.

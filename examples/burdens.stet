@@ -1,6 +1,5 @@
 // Uses the library to print each region's burden, and who blocks each session that's left out.
-import /src/brief { Brief }
-import /src/fair_hours
+import fair_hours { Brief }
 
 const meeting: [u8] = embed "meeting.json"
 

@@ -1,6 +1,5 @@
 // What the committee supplies, as it writes it. Build one in code, or read it from JSON.
 import json { Json }
-import system
 import ./clocks { Offset }
 import ./json_paths
 import ./places { Discomfort, Points, Weekday }
@@ -73,30 +72,40 @@ pub UtcOffset is FromText {
   }
 }
 
+// Why a brief's JSON can't be read. The `path` has the name of any speaker, place or region, as in
+// speakers.Mia.awake, and is empty if the fault is in the text as a whole.
+pub data Misreading { path: Text, reason: Text }
+
+pub Misreading is Shown {
+  fn text(self) -> Text {
+    if @path.is_empty() { @reason } else { "\"{@path}\": {@reason}" }
+  }
+}
+
 // An unknown field is refused, since a misspelled `forbidden` would otherwise forbid nothing.
-// The error's `path` has the name of any speaker, place or region, as in speakers.Mia.awake.
-pub fn Brief.from_json(source: [u8]) -> Brief {
+pub fn Brief.from_json(source: [u8]) -> Brief fails Misreading {
   json.decode_strict<Brief>(source) catch e { fail with_title(with_names(e, source), source) }
 }
 
 // Adds the session's title to an error in its `position` or `at`, since the path has only a number.
 // A brief with other faults may have no title to give.
-fn with_title(take error: json.Error, source: [u8]) -> json.Error {
+fn with_title(take error: Misreading, source: [u8]) -> Misreading {
   (number, field) = error.path.trim_prefix("sessions[").cut_text("].")
   index = number.to_int() else return error
   if not (field is some(name) and (name.starts_with("position") or name == "at")) { return error }
 
   document = json.parse(source) catch _ { return error }
   title = document.at("sessions").item(index).at("title").as_text() else return error
-  error.reason = system.unquoted_line("{error.reason} (session \"{title}\")")
+  error.reason += " (session \"{title}\")"
   error
 }
 
 // The json module shows a Map's key as *, in case it's a secret. A brief's keys are names, which
 // the committee needs to see.
-fn with_names(take error: json.Error, source: [u8]) -> json.Error {
+fn with_names(error: json.Error, source: [u8]) -> Misreading {
   shown = "{error.logged_path()}"
-  if not shown.has('*') { return error }
+  var reason = "{error.reason}"
+  if not shown.has('*') { return Misreading { path: shown, reason } }
 
   var path = json_paths.path_at(source, error.offset else panic("a rejected value has an offset"))
 
@@ -104,7 +113,6 @@ fn with_names(take error: json.Error, source: [u8]) -> json.Error {
   if error.cause is :missing and error.path.cut_last('.') is (_, some(field)) { path += ".{field}" }
 
   // The line was shown with the *. It still tells apart two entries that have the same name.
-  if shown.cut_text(", line ") is (_, some(line)) { error.reason = "{error.reason} (line {line})" }
-  error.path = path
-  error.with_logged_path(system.unquoted_line(path))
+  if shown.cut_text(", line ") is (_, some(line)) { reason += " (line {line})" }
+  Misreading { path, reason }
 }

@@ -47,7 +47,7 @@ test "a misspelled field, a repeated name and a bad table are refused" {
     ("[8, 9, ", "[-8, 9, "),
     (`"every": 30`, `"every": 0`),
   )
-  expect Brief.from_json(meeting_with(before, after)) fails json.Error { .. }
+  expect Brief.from_json(meeting_with(before, after)) fails Misreading { .. }
 }
 
 test "a brief that's damaged anywhere is read or refused, and no name is hidden" (

@@ -73,7 +73,7 @@ pub fn OffsetTable.is_steady(self, first: Minute, last: Minute) -> Bool {
 pub data Piece { span: Span, local: LocalMinute }
 
 // The clock runs steadily through the piece, and stays in one hour.
-pub spec fn OffsetTable.is_one_hour(self, piece: Piece) -> Bool {
+internal spec fn OffsetTable.is_one_hour(self, piece: Piece) -> Bool {
   piece.local.floor_mod(60) + piece.span.minutes() <= 60
     and every minute in piece.span.start..piece.span.end {
       @local(minute) == piece.local + (minute - piece.span.start)
@@ -81,7 +81,7 @@ pub spec fn OffsetTable.is_one_hour(self, piece: Piece) -> Bool {
 }
 
 // Returns the span as far as the next local hour or clock change.
-pub fn OffsetTable.first_piece(self, span: Span) -> Piece {
+internal fn OffsetTable.first_piece(self, span: Span) -> Piece {
   claim result.span.start == span.start and result.span.end <= span.end
   claim @is_one_hour(result)
 
@@ -105,7 +105,7 @@ pub spec fn reach(pieces: [Piece], count: Int, start: Int) -> Int {
 }
 
 // Cuts a span wherever a local hour begins or the clock is changed.
-pub fn OffsetTable.cut(self, span: Span) -> List<Piece> {
+internal fn OffsetTable.cut(self, span: Span) -> List<Piece> {
   claim are_end_to_end(result, span.start, span.end)
   claim every minute in span.start..span.end {
     any piece in result { piece.span.start <= minute < piece.span.end }

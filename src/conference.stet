@@ -29,12 +29,12 @@ pub data Session {
 // Each tier outranks those after it.
 pub type Tier = announced | required | optional
 
-pub fn Session.tier(self) -> Tier {
+internal fn Session.tier(self) -> Tier {
   if @announced is not none { :announced } else if @required { :required } else { :optional }
 }
 
 // It's in this tier or a higher one.
-pub fn Session.ranks_as(self, tier: Tier) -> Bool { Int(@tier()) <= Int(tier) }
+internal fn Session.ranks_as(self, tier: Tier) -> Bool { Int(@tier()) <= Int(tier) }
 
 // A session leans further toward the start of the meeting than any of its followers does.
 pub fn Session.lean(self) -> Int { @followers.size - @leaders.size }
@@ -66,7 +66,7 @@ pub Mistake is Shown {
   fn text(self) -> Text { "{@subject}: {@problem}" }
 }
 
-pub fn Conference.of(given: Brief) -> Conference {
+pub fn Conference.of(given: Brief) -> Conference fails Mistake {
   claim if succeeds { result.matches(given) }
 
   places = checked_places(given)
@@ -333,7 +333,7 @@ pub fn Conference.every_session(self) -> List<Size> {
 }
 
 // Returns the sessions that are in this tier or a higher one, in the listed order.
-pub fn Conference.down_to(self, tier: Tier) -> List<Size> {
+internal fn Conference.down_to(self, tier: Tier) -> List<Size> {
   @every_session().filter(session => @sessions[session].ranks_as(tier))
 }
 

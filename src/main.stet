@@ -1,10 +1,9 @@
 // The command, which reads a brief and prints its plan.
 import cli
 import io
-import json
 import system
 import ./brief { Brief }
-import ./fair_hours
+import ../fair_hours
 import ./report
 
 // Places a conference's sessions in its speakers' waking hours, and shares the awkward times among
@@ -23,16 +22,10 @@ fn complain(exit_code: u8, message: Str) -> u8 {
   io.report(exit_code, "fair-hours: {line}")
 }
 
-// The error's own text would cut a very long name short, and escape any quotes in it.
-fn in_full(error: json.Error) -> Text {
-  path = error.logged_path()
-  if path.is_empty() { "{error.reason}" } else { "\"{path}\": {error.reason}" }
-}
-
 fn main() -> u8 {
   options = cli.read<Options>("fair-hours") catch e { return cli.report(e) }
   source = io.reader_or_stdin(options.file.path()).read_all() catch e { return complain(2, "{e}") }
-  given = Brief.from_json(source) catch e { return complain(2, in_full(e)) }
+  given = Brief.from_json(source) catch e { return complain(2, "{e}") }
   plan = fair_hours.plan(given, options.effort) catch e { return complain(2, "{e}") }
 
   output = if options.json { report.as_json(plan) } else { report.as_text(plan) }

@@ -5,7 +5,7 @@ import time
 import ./brief { Brief, Session, UtcOffset }
 import ./clocks { Span }
 import ./conference { Conference }
-import ./fair_hours { Plan }
+import ../fair_hours { Plan }
 import ./places { Discomfort, Weekday }
 import ./program { Program }
 import ./speakers { Hours }

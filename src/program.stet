@@ -39,7 +39,7 @@ pub type Breach =
   | overlap_or_short_rest(first: Size, second: Size, speaker: Size)
 
 // Checks and scores a proposal, which has a span for each session, or none if it's left out.
-pub fn Program.of(conference: Conference, spans: [Span?]) -> Program {
+pub fn Program.of(conference: Conference, spans: [Span?]) -> Program fails Breach {
   require spans.size == conference.sessions.size
   claim if succeeds {
     result.holds_just(spans) and result.spans(conference) == spans

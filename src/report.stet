@@ -6,7 +6,7 @@ import unicode
 import ./blockers { Between, Reason }
 import ./clocks { Minute, minutes_per_day }
 import ./conference { Conference }
-import ./fair_hours { Plan, Unplaced }
+import ../fair_hours { Plan, Unplaced }
 import ./fairness { Load }
 import ./places
 import ./speakers { Speaker }

@@ -1,6 +1,6 @@
 import ./brief { Brief }
 import ./conference { Conference }
-import ./fair_hours
+import ../fair_hours
 import ./samples { east_and_west, meeting, session, slot }
 import ./search
 

@@ -1,4 +1,4 @@
-import ./samples { east_and_west, session, slot }
+import ./src/samples { east_and_west, session, slot }
 
 const ann = 0
 const bob = 1

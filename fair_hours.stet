@@ -2,12 +2,60 @@
 // hours, and the awkward times are shared among regions. This is the library's entry point:
 //
 //     plan = fair_hours.plan(Brief.from_json(source))
-import ./blockers { Reason }
-import ./brief { Brief }
-import ./conference { Conference }
-import ./program { Program }
-import ./search
-import ./timetable
+pub module
+
+import ./src/blockers
+import ./src/brief
+import ./src/clocks
+import ./src/conference
+import ./src/places
+import ./src/program
+import ./src/search
+import ./src/speakers
+import ./src/timetable
+
+// The parts of a brief, and why its JSON can't be read.
+pub type Brief = brief.Brief
+pub type Change = brief.Change
+pub type Discomfort = places.Discomfort
+pub type Hours = speakers.Hours
+pub type Place = brief.Place
+pub type Position = brief.Position
+pub type Region = brief.Region
+pub type Session = brief.Session
+pub type Slot = brief.Slot
+pub type Speaker = brief.Speaker
+pub type UtcOffset = brief.UtcOffset
+pub type Weekday = places.Weekday
+pub type Misreading = brief.Misreading
+
+// A brief once it's been checked, which has positions in place of names, or what's wrong with it.
+pub type Conference = conference.Conference
+pub type Attendance = conference.Attendance
+pub type CheckedChange = clocks.Change
+pub type CheckedPlace = places.Place
+pub type CheckedRegion = conference.Region
+pub type CheckedSession = conference.Session
+pub type CheckedSlot = conference.Slot
+pub type CheckedSpeaker = speakers.Speaker
+pub type OffsetTable = clocks.OffsetTable
+pub type Mistake = conference.Mistake
+
+// A program, a rule that one made by hand breaks, and why a session is left out.
+pub type Program = program.Program
+pub type Sitting = program.Sitting
+pub type Span = clocks.Span
+pub type Breach = program.Breach
+pub type Reason = blockers.Reason
+pub type Between = blockers.Between
+
+// Numbers that have a range. A `Minute` counts from the start of 1970 in UTC.
+pub type Minute = clocks.Minute
+pub type MinuteOfDay = clocks.MinuteOfDay
+pub type LocalMinute = clocks.LocalMinute
+pub type Offset = clocks.Offset
+pub type Points = places.Points
+pub type Positive = brief.Positive
 
 pub data Unplaced {
   session: Size,
@@ -60,8 +108,8 @@ pub spec fn Plan.keeps_announced_times(self, given: Brief) -> Bool {
 // often. It isn't a time limit, so that the same brief gives the same plan on every machine.
 pub const default_effort = 20_000_000
 
-// Fails with a `conference.Mistake` if the brief doesn't make sense.
-pub fn plan(given: Brief, effort: Size = default_effort) -> Plan {
+// Fails if the brief doesn't make sense.
+pub fn plan(given: Brief, effort: Size = default_effort) -> Plan fails Mistake {
   claim if succeeds {
     result.conference.matches(given) and result.accounts_for_every_session()
   }
