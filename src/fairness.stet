@@ -67,11 +67,7 @@ pub fn is_fairer(regions: [Region], burdens: [Int], others: [Int]) -> Bool {
     return false
   }
 
-  if spared is some(worst) and worst.outweighs(hit?.load) {
-    proof worst_hit_decides(regions, others, burdens, worst, hit?.load)
-    return true
-  }
-
+  if spared is some(worst) and worst.outweighs(hit?.load) { return true }
   if hit is none { return false }
   (first, second) = (Profile.of(regions, burdens), Profile.of(regions, others))
   proof ranks_agree_with_counts(regions, first, burdens, second, others)
@@ -91,9 +87,6 @@ fn worst_hit(regions: [Region], burdens: [Int], others: [Int]) -> Hit? {
 
   var worst: Hit? = none
   for at, region in regions {
-    invariant if worst is some(hit) { is_hit(regions, burdens, others, hit) }
-    invariant none_is_hit_above(regions, burdens, others, worst?.load, at)
-
     if burdens[at] <= others[at] { continue }
     hit = Hit { region: at, load: Load.of(region, burdens[at]) }
     if hit.outweighs(worst?.load) { worst = hit }

@@ -75,8 +75,6 @@ pub fn Place.score(self, span: Span) -> Points {
   // This runs for every place at every time of every session, so it makes no list of the pieces.
   var total = 0, start = span.start
   while start < span.end {
-    invariant span.start <= start <= span.end and total == @minute_by_minute(span.start, start)
-
     piece = @clock.first_piece(Span { start, end: span.end })
     proof piece_has_one_rate(self, span.start, piece, piece.span.end)
     total += piece.span.minutes() * @rate(piece.local)

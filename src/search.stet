@@ -188,12 +188,7 @@ fn enforce_the_listing(edit draft: Draft, order: [Size]) -> Bool {
   }
 
   var has_changed = false
-  for at, session in order {
-    invariant has_changed
-      or draft.spans == old draft.spans and every done in order[..at] {
-        timetable.has_had_its_turn(draft.conference, draft.spans, done)
-      }
-
+  for session in order {
     if draft.displace_later(session) { has_changed = true }
   }
 

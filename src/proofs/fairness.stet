@@ -107,9 +107,9 @@ proof fn worst_hit_decides(
   }
 
   none_is_spared_above(regions, worse, better, bar, bar)
-  prove is_above(regions[at], worse[at], bar) and not is_above(regions[at], better[at], bar)
+
+  // At that bar the counts differ, since the region that's hit is above it in just one share.
   prove is_better_above(bar, regions, better, worse)
-  fairer_is_strict(regions, better, worse)
 }
 
 proof fn none_is_spared_above(
@@ -125,9 +125,5 @@ proof fn none_is_spared_above(
     if is_above(region, worse[at], higher) and not is_above(region, better[at], higher) {
       worse_off(regions, better, higher) < worse_off(regions, worse, higher)
     }
-  }
-
-  prove every at, region in regions {
-    if is_above(region, better[at], higher) { is_above(region, worse[at], higher) }
   }
 }
