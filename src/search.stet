@@ -5,6 +5,7 @@ import ./exhaustive
 import ./required
 import ./reshuffle
 import ./timetable
+import ./windows { Window }
 
 // `is_best` says that every other program was ruled out.
 pub data Arrangement { draft: Draft, is_best: Bool }
@@ -63,19 +64,54 @@ fn first_draft(conference: Conference) -> Draft {
 }
 
 // An announced session has nowhere else to go, so the others are arranged around it. If some clash,
-// starting with those that end first tends to hold the most, and the listed order is tried too.
+// starting with those that take up least tends to hold the most, and the listed order is tried too.
 fn place_announced(edit draft: Draft) {
+  sessions = draft.conference.sessions
   listed = draft.announced.filter(at => not draft.choices[at].is_empty())
+  least_first = listed.sorted_by(
+    at => (sessions[at].alone, sessions[at].speakers.size, draft.choices[at][0].span.end)
+  )
   empty = draft.snapshot()
   var best = copy empty
-  for order in [listed, listed.sorted_by(at => draft.choices[at][0].span.end)] {
+  for order in [listed, least_first, listed.sorted_by(at => draft.choices[at][0].span.end)] {
     refit_all(edit draft, order)
-    while enforce_the_listing(edit draft, listed) {}
+    while enforce_the_listing(edit draft, listed) or trade_for_several(edit draft, order) {}
     keep_better(edit best, draft)
     draft.restore(empty)
   }
 
   draft.restore(best)
+}
+
+// Gives up each of these announced sessions whose going lets in two or more of the others. Returns
+// true if there was any.
+fn trade_for_several(edit draft: Draft, order: [Size]) -> Bool {
+  var kept_out = List.filled(draft.chosen.size, List<Size>()), has_changed = false
+  for other in order.filter(at => draft.chosen[at] is none) {
+    for session in draft.obstacles(other, draft.window(other), 0) { kept_out[session].push(other) }
+  }
+
+  for session in order {
+    choice = draft.chosen[session] else continue
+    draft.lift(session)
+    var added = List<Size>()
+    for other in kept_out[session] {
+      // The running order is slow to look at, so it's left until there's room.
+      has_room =
+        draft.chosen[other] is none and draft.fits(other, Window {}, draft.choices[other][0])
+      if has_room and draft.refit(other) { added.push(other) }
+    }
+
+    if added.size >= 2 {
+      has_changed = true
+      continue
+    }
+
+    for other in added { draft.lift(other) }
+    draft.place(session, choice)
+  }
+
+  has_changed
 }
 
 // Optional sessions fill the gaps that would have to be joined to hold another required one. So if

@@ -179,3 +179,16 @@ test "a large meeting holds the most announced sessions, and then those that are
 
   expect left_out_at_first(east_and_west(sessions, [days])) == expected
 }
+
+test "in a large meeting, an announced plenary or speaker gives way to two announced sessions" {
+  days = slot("06T08:00", 60)
+  (first, second) = (session("a", ["Ann"], hours: 2), session("b", ["Bob"], hours: 2))
+  blocker =
+    each(brief.Session { ..session("blocker"), alone: true }, session("blocker", ["Ann", "Bob"]))
+  announced = [blocker, brief.Session { ..blocker, title: "rival" }, first, second].map(
+    each => brief.Session { ..each, at: days.start }
+  )
+  talks = List.filled_by(50, index => session("talk {index}"))
+  expect left_out_at_first(Brief { ..east_and_west(announced + talks, [days]), tracks: 2 })
+    == ["blocker", "rival"]
+}
