@@ -205,11 +205,12 @@ and every session has people from every place.
 
 | Sessions | Places | Regions | Seconds | Memory |
 |-:|-:|-:|-:|-:|
-| 200 | 60 | 6 | 0.5 | 20 MB |
-| 200 | 60 | 60 | 1.5 | 80 MB |
-| 1,000 | 200 | 6 | 3 | 90 MB |
+| 200 | 60 | 6 | 0.7 | 20 MB |
+| 200 | 60 | 60 | 3 | 80 MB |
+| 1,000 | 200 | 6 | 3.5 | 90 MB |
 | 1,000 | 200 | 200 | 6 | 1,400 MB |
 
+With 200 regions, 30 sessions over two days take 9 seconds and 15 MB, since a full search is tried.
 Time and memory grow with the sessions times the starts times the regions, and nothing limits that.
 The time also grows with each session's places and each speaker's sessions. A running order takes
 memory for each two sessions that it orders, so one chain of `after` grows with the square of its
