@@ -164,7 +164,7 @@ fn row(label: Str, take cells: List<Text>) -> List<Text> {
 }
 
 // Other slots may well suit a session that has been announced, so only its own time is spoken of.
-fn explanation(conference: Conference, reason: Reason, is_announced: Bool = false) -> Text {
+fn explanation(conference: Conference, reason: Reason, is_announced: Bool) -> Text {
   people = reason.groups().map(group => together(names(conference, group))).join(", or for ")
   match reason {
     :too_long => "no slot is long enough"

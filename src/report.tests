@@ -3,7 +3,7 @@ import ./samples { meeting }
 
 test "an explanation keeps the groups apart" {
   conference = Conference.of(Brief.from_json(meeting))
-  expect explanation(conference, :speakers_busy([[0, 1, 2], [4]]))
+  expect explanation(conference, :speakers_busy([[0, 1, 2], [4]]), is_announced: false)
     == "hours, rest and other sessions leave no free slot for Ana, Ben and Greta together, or for Ravi"
 }
 

@@ -62,13 +62,9 @@ spec fn is_choice_for(
 }
 
 spec fn are_the_speakers_sessions(conference: Conference, sessions_of: [List<Size>]) -> Bool {
-  lists_sessions_before(conference, sessions_of, conference.sessions.size)
-}
-
-spec fn lists_sessions_before(conference: Conference, sessions_of: [List<Size>], end: Int) -> Bool {
   sessions_of.size == conference.speakers.size and every id, listed in sessions_of {
     every index: Size {
-      listed.has(index) == (index < end and timetable.speaks_in(conference, id, index))
+      listed.has(index) == timetable.speaks_in(conference, id, index)
     }
   }
 }
