@@ -2,6 +2,7 @@
 import json
 import server/scenarios { CommandResult, run_command }
 import ./samples { meeting }
+import ./tool { Told, expect_refusal, expect_told, hours_from, one_day, talk, with_tool }
 
 // The only slot begins at 21:40 in Delhi, which is 20 minutes before the hours start to hurt.
 const evening = `
@@ -57,11 +58,6 @@ const crowded = `
   }
   `
 
-fn with_tool(scene: fn()) {
-  files = [("evening.json", evening.bytes), ("crowded.json", crowded.bytes)]
-  scenarios.run(main, autostart: false, files: files, scene)
-}
-
 test "a plan is printed for people, and a session that's left out makes the exit code 1"
     with scenarios {
   stdout = """
@@ -82,7 +78,7 @@ test "a plan is printed for people, and a session that's left out makes the exit
 
     """
   with_tool(() => {
-    expect run_command("evening.json") == CommandResult { exit_code: 1, stdout }
+    expect run_command("-", input: evening) == CommandResult { exit_code: 1, stdout }
   })
 }
 
@@ -94,7 +90,7 @@ test "a plan is printed as JSON" with scenarios {
     + `"cleared_without":["Uma"]}],`
     + `"is_best":true}`
   with_tool(() => {
-    expect run_command("--json evening.json")
+    expect run_command("--json -", input: evening)
       == CommandResult { exit_code: 1, stdout: json.pretty(expected) + "\n" }
   })
 }
@@ -126,7 +122,7 @@ test "the text gives each session's track, and each reason for leaving one out" 
 
     """
   with_tool(() => {
-    expect run_command("crowded.json") == CommandResult { exit_code: 1, stdout }
+    expect run_command("-", input: crowded) == CommandResult { exit_code: 1, stdout }
   })
 }
 
@@ -148,20 +144,21 @@ test "the JSON gives each session's track, and each reason for leaving one out" 
     + `{"title":"Encore","reason":"speakers_busy","blocked_by":[["Ama"]],"cleared_without":["Ama"]}],`
     + `"is_best":true}`
   with_tool(() => {
-    expect run_command("--json crowded.json")
+    expect run_command("--json -", input: crowded)
       == CommandResult { exit_code: 1, stdout: json.pretty(expected) + "\n" }
   })
 }
 
 test "a search with too little effort to finish doesn't call its program the best" with scenarios {
   with_tool(() => {
-    finished = run_command("crowded.json").stdout
-    expect run_command("--effort 0 crowded.json").stdout == finished.replace(
+    finished = run_command("-", input: crowded).stdout
+    expect run_command("--effort 0 -", input: crowded).stdout == finished.replace(
       "No program is better.",
       "This is the best program that was found. A higher --effort may find a fuller or fairer one.",
     )
-    expect run_command("--json --effort 0 crowded.json").stdout
-      == run_command("--json crowded.json").stdout.replace(`"is_best": true`, `"is_best": false`)
+    expect run_command("--json --effort 0 -", input: crowded).stdout
+      == run_command("--json -", input: crowded).stdout
+        .replace(`"is_best": true`, `"is_best": false`)
   })
 }
 
@@ -170,6 +167,15 @@ test "the command prints the library's plan for the effort that it's given" with
   expected = report.as_json(fair_hours.plan(Brief.from_json(meeting), effort))
   with_tool(() => {
     expect run_command("--json --effort {effort} -", input: meeting.utf8_lossy()).stdout == expected
+  })
+}
+
+test "a brief is read from the file that's named" with scenarios {
+  (options, input) =
+    (each("", "--json ", "--effort 0 ", "--json --effort 0 "), each(evening, crowded))
+  with_tool(() => {
+    scenarios.write_file("brief.json", input)
+    expect run_command("{options}brief.json") == run_command("{options}-", input: input)
   })
 }
 
@@ -199,135 +205,137 @@ test "a brief that's missing, malformed or mistaken exits with 2" with scenarios
   })
 }
 
-// Ben and Bea are up in the morning, Ravi and Uma in the afternoon, and Ana all day. Each session
-// and each slot is an hour long, and a session's title is its speakers' names.
-fn one_day(sessions: [Str], starts: [Str] = ["10:00", "15:00"], tracks: Int = 1) -> Text {
-  hours = json.encode(List.filled(24, 0))
-  listed = sessions.map(title => {
-    speakers = json.encode(title.words().map(name => "{name}"))
-    `{"title": "` + title + `", "minutes": 60, "speakers": ` + speakers + `, "audience": {}}`
-  })
-
-  slots = starts.map(start => `{"start": "2027-06-07T` + start + `:00Z", "minutes": 60}`)
-  """
-    \{
-      "discomfort": \{ "weekday": {hours}, "weekend": {hours} },
-      "regions": \{ "World": \{} },
-      "places": \{ "Here": \{ "region": "World", "offset": "+00:00", "weekend": [] } },
-      "speakers": \{
-        "Ana": \{ "place": "Here", "awake": "06:00-20:00", "min_rest_minutes": 0 },
-        "Bea": \{ "place": "Here", "awake": "06:00-12:00", "min_rest_minutes": 0 },
-        "Ben": \{ "place": "Here", "awake": "06:00-12:00", "min_rest_minutes": 0 },
-        "Ravi": \{ "place": "Here", "awake": "14:00-20:00", "min_rest_minutes": 0 },
-        "Uma": \{ "place": "Here", "awake": "14:00-20:00", "min_rest_minutes": 0 }
-      },
-      "sessions": [{listed.join(", ")}],
-      "slots": [{slots.join(", ")}],
-      "tracks": {tracks}
-    }
-    """
-}
-
-// What the command says of a session that's left out. `advice` is the text under its line.
-data Told { title: Text, reason: Text, cleared_without: List<Text>, advice: List<Text> = [] }
-
-Told is json.Json
-
-// Runs the command for both kinds of output, on a brief that leaves out one session.
-fn told(input: Str) -> Told {
-  plan = json.parse(run_command("--json -", input: input).stdout)
-  [entry] = plan.at("unplaced").decode<List<Told>>() else panic("one session is left out")
-  printed = run_command("-", input: input)
-  expect printed.exit_code == 1
-  Told {
-    ..entry,
-    advice: printed.stdout.lines().filter(line => line.starts_with("    ")).map(line => "{line}"),
-  }
+// Each session's title is its speakers' names.
+fn panels(titles: [Str], starts: [Str] = ["09:00", "15:00"], tracks: Int = 1) -> Text {
+  sessions = titles.map(title => talk(title, by: title.words().map(name => "{name}")))
+  one_day(sessions, hours_from(starts), tracks)
 }
 
 test "of a speaker who clashes with two others, it's said that only their stepping down helps"
     with scenarios {
-  panel = one_day(["Ben Ravi Uma"])
-  input = if each(true, false) { panel } else { one_day(["Ben Ravi Uma", "Ben", "Ravi"]) }
+  input = if each(true, false) {
+    panels(["Ben Ravi Uma"])
+  } else {
+    panels(["Ben Ravi Uma", "Ben", "Ravi"])
+  }
+
   with_tool(() => {
-    expect told(input) == Told {
+    expect_told(input, Told {
       title: "Ben Ravi Uma",
       reason: "speaker_hours",
+      blocked_by: [["Ben", "Ravi"]],
       cleared_without: ["Ben"],
-      advice: ["    This clears if Ben steps down."],
-    }
-
-    plan = json.parse(run_command("--json -", input: input).stdout)
-    expect plan.at("unplaced").item(0).at("blocked_by").json() == `[["Ben","Ravi"]]`
+      why: "no slot is within the allowed hours for Ben and Ravi together",
+      advice: "This clears if Ben steps down.",
+    })
   })
 }
 
 test "the example's panel clears without either of two speakers" with scenarios {
   with_tool(() => {
-    expect told(meeting.utf8_lossy()) == Told {
+    expect_told(meeting.utf8_lossy(), Told {
       title: "Open data panel",
       reason: "speaker_hours",
+      blocked_by: [["Ben", "Ravi"]],
       cleared_without: ["Ben", "Ravi"],
-      advice: ["    This clears if Ben or Ravi steps down."],
-    }
+      why: "no slot is within the allowed hours for Ben and Ravi together",
+      advice: "This clears if Ben or Ravi steps down.",
+    })
   })
 }
 
 test "any number may be listed, in the order of the session's speakers" with scenarios {
   // Each of the three misses just one of the slots.
-  input = one_day(["Uma Ana Ravi"], ["14:00", "15:00", "16:00"])
+  input = panels(["Uma Ana Ravi"], ["14:00", "15:00", "16:00"])
     .replace(`"Ana": {`, `"Ana": { "forbidden": ["14:00-15:00"],`)
     .replace(`"Ravi": {`, `"Ravi": { "forbidden": ["15:00-16:00"],`)
     .replace(`"Uma": {`, `"Uma": { "forbidden": ["16:00-17:00"],`)
   with_tool(() => {
-    expect told(input) == Told {
+    expect_told(input, Told {
       title: "Uma Ana Ravi",
       reason: "speaker_hours",
+      blocked_by: [["Uma", "Ana", "Ravi"]],
       cleared_without: ["Uma", "Ana", "Ravi"],
-      advice: ["    This clears if Uma or Ana or Ravi steps down."],
-    }
+      why: "no slot is within the allowed hours for Uma, Ana and Ravi together",
+      advice: "This clears if Uma or Ana or Ravi steps down.",
+    })
   })
 }
 
 test "nobody is listed if more than one would have to step down" with scenarios {
-  advice: List<Text> = ["    More than one speaker would have to step down."]
+  advice = "More than one speaker would have to step down."
   with_tool(() => {
-    expect told(one_day(["Ben Bea Ravi Uma"]))
-      == Told { title: "Ben Bea Ravi Uma", reason: "speaker_hours", cleared_without: [], advice }
-    expect told(one_day(["Ben", "Ana Ben Bea"]))
-      == Told { title: "Ana Ben Bea", reason: "speakers_busy", cleared_without: [], advice }
+    expect_told(panels(["Ben Bea Ravi Uma"]), Told {
+      title: "Ben Bea Ravi Uma",
+      reason: "speaker_hours",
+      blocked_by: [["Ben", "Ravi"], ["Bea", "Uma"]],
+      why: "no slot is within the allowed hours for Ben and Ravi together, or for Bea and Uma together",
+      advice,
+    })
+
+    expect_told(panels(["Ben", "Ana Ben Bea"]), Told {
+      title: "Ana Ben Bea",
+      reason: "speakers_busy",
+      blocked_by: [["Ben"], ["Bea"]],
+      why: "hours, rest and other sessions leave no free slot for Ben, or for Bea",
+      advice,
+    })
   })
 }
 
 test "a speaker is listed if the session would fit this program without them" with scenarios {
   with_tool(() => {
-    expect told(one_day(["Ben", "Ana Ben"])) == Told {
+    expect_told(panels(["Ben", "Ana Ben"]), Told {
       title: "Ana Ben",
       reason: "speakers_busy",
+      blocked_by: [["Ben"]],
       cleared_without: ["Ben"],
-      advice: ["    This clears if Ben steps down."],
-    }
+      why: "hours, rest and other sessions leave no free slot for Ben",
+      advice: "This clears if Ben steps down.",
+    })
 
-    expect told(one_day(["Ravi", "Uma Ravi"], ["15:00"], tracks: 2)) == Told {
+    expect_told(panels(["Ravi", "Uma Ravi"], ["15:00"], tracks: 2), Told {
       title: "Uma Ravi",
       reason: "speakers_busy",
+      blocked_by: [["Ravi"]],
       cleared_without: ["Ravi"],
-      advice: ["    This clears if Ravi steps down."],
-    }
+      why: "hours, rest and other sessions leave no free slot for Ravi",
+      advice: "This clears if Ravi steps down.",
+    })
   })
 }
 
 test "there's no advice for a talk by one speaker, or when it isn't down to the speakers"
     with scenarios {
   with_tool(() => {
-    expect told(one_day(["Ravi"], ["10:00"]))
-      == Told { title: "Ravi", reason: "speaker_hours", cleared_without: ["Ravi"] }
-    expect told(one_day(["Ravi Uma", "Ravi"], ["15:00"], tracks: 2))
-      == Told { title: "Ravi", reason: "speakers_busy", cleared_without: ["Ravi"] }
+    expect_told(panels(["Ravi"], ["09:00"]), Told {
+      title: "Ravi",
+      reason: "speaker_hours",
+      blocked_by: [["Ravi"]],
+      cleared_without: ["Ravi"],
+      why: "no slot is within the allowed hours for Ravi",
+    })
+
+    expect_told(panels(["Ravi Uma", "Ravi"], ["15:00"], tracks: 2), Told {
+      title: "Ravi",
+      reason: "speakers_busy",
+      blocked_by: [["Ravi"]],
+      cleared_without: ["Ravi"],
+      why: "hours, rest and other sessions leave no free slot for Ravi",
+    })
+
     for title in ["Ana", "Ana Uma"] {
-      expect told(one_day(["Ben", "Ravi", title]))
-        == Told { title, reason: "no_free_track", cleared_without: [] }
-      expect told(one_day([title], [])) == Told { title, reason: "too_long", cleared_without: [] }
+      expect_told(panels(["Ben", "Ravi", title]), Told {
+        title,
+        reason: "no_free_track",
+        why: "every track is taken whenever it could run",
+      })
+
+      expect_told(panels([title], []), Told {
+        title,
+        reason: "too_long",
+        why: "no slot is long enough",
+      })
     }
   })
 }
@@ -368,15 +376,13 @@ test "a refusal says whose entry is wrong" with scenarios {
     ),
   )
   with_tool(() => {
-    expect run_command("-", input: samples.meeting_with(before, after).utf8_lossy())
-      == CommandResult { exit_code: 2, stderr: "fair-hours: {message}\n" }
+    expect_refusal(samples.meeting_with(before, after).utf8_lossy(), message)
   })
 }
 
 test "a refusal escapes the control characters in a name" with scenarios {
   input = evening.replace(`"Uma": {`, `"U\tm\na\u001b": 0, "Uma": {`)
-  stderr = `fair-hours: "speakers.U\x09m\x0aa\x1b": must be an object (line 10)` + "\n"
   with_tool(() => {
-    expect run_command("-", input: input) == CommandResult { exit_code: 2, stderr }
+    expect_refusal(input, `"speakers.U\x09m\x0aa\x1b": must be an object (line 10)`)
   })
 }

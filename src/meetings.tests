@@ -1,68 +1,19 @@
 // Runs the command on meetings with a running order, plenaries, required sessions and announced
 // times.
-import json { Json }
-import server/scenarios { CommandResult, run_command }
+import server/scenarios { run_command }
 import ./brief { Brief }
 import ./conference { Conference }
-import ./main as command
 import ./program { Breach, Program }
 import ./samples { span_at }
-
-// `fields` is JSON for any more of the session's fields.
-fn talk(title: Str, fields: Str = "", by: [Text] = [], minutes: Int = 60, people: Int = 0) -> Text {
-  more = if fields.is_empty() { "" } else { "{fields}, " }
-  """
-    \{ {more}"title": {json.quote(title)}, "minutes": {minutes},
-      "speakers": {json.encode(by)}, "audience": \{ "Here": {people} } }
-    """
+import ./tool {
+  Told, at, closing, expect_refusal, expect_told, hours, hurts, json_plan, one_day, opening,
+  outcome, part_1, part_2, talk, with_tool,
 }
 
 fn talks(count: Size) -> List<Text> { List.filled_by(count, index => talk("T{index + 1}")) }
 
-const opening = talk("Opening", `"position": "first"`)
-const closing = talk("Closing", `"position": "last"`)
-const part_1 = talk("Part 1")
-const part_2 = talk("Part 2", `"after": ["Part 1"]`)
-
-// There's one slot, from 09:00, with a start every hour.
-fn meeting(sessions: [Text], hours: Int, tracks: Int = 1, discomfort: [Int] = [0; 24]) -> Text {
-  """
-    \{
-      "discomfort": \{ "weekday": {json.encode(discomfort)}, "weekend": {json.encode(discomfort)} },
-      "regions": \{ "World": \{} },
-      "places": \{ "Here": \{ "region": "World", "offset": "+00:00", "weekend": [] } },
-      "speakers": \{
-        "Ben": \{ "place": "Here", "awake": "06:00-10:00", "min_rest_minutes": 0 },
-        "Ana": \{ "place": "Here", "awake": "10:00-11:00", "min_rest_minutes": 0 },
-        "Ravi": \{ "place": "Here", "awake": "11:00-20:00", "min_rest_minutes": 0 },
-        "Uma": \{ "place": "Here", "awake": "06:00-20:00", "min_rest_minutes": 0 }
-      },
-      "sessions": [{sessions.join(", ")}],
-      "slots": [\{ "start": "2027-06-07T09:00:00Z", "minutes": {hours * 60}, "every": 60 }],
-      "tracks": {tracks}
-    }
-    """
-}
-
-data Held { title: Text, start: Text }
-data LeftOut { title: Text, reason: Text }
-data Printed { program: List<Held>, unplaced: List<LeftOut> }
-
-Printed is Json
-
-// Returns a line for each session, such as "09:00 Opening" or "Talk: too_long".
-fn outcome(input: Str) -> List<Text> {
-  run = run_command("--json -", input: input)
-  Printed { program, unplaced } = json.decode<Printed>(run.stdout)
-  expect run.exit_code == if unplaced.is_empty() { 0 } else { 1 }
-  program.map(held => "{held.start[11..16]} {held.title}")
-    + unplaced.map(left_out => "{left_out.title}: {left_out.reason}")
-}
-
-fn with_tool(scene: fn()) { scenarios.run(command.main, autostart: false, scene) }
-
 test "a plenary gives way to the talks that would fill its tracks" with scenarios {
-  input = meeting([talk("Keynote", `"alone": true`)] + talks(4), hours: 2, tracks: 2)
+  input = one_day([talk("Keynote", `"alone": true`)] + talks(4), hours(2), tracks: 2)
   with_tool(() => {
     expect outcome(input)
       == ["09:00 T1", "09:00 T2", "10:00 T3", "10:00 T4", "Keynote: no_free_track"]
@@ -71,7 +22,7 @@ test "a plenary gives way to the talks that would fill its tracks" with scenario
 
 test "a plenary that's required has an hour to itself" with scenarios {
   input =
-    meeting([talk("Keynote", `"alone": true, "required": true`)] + talks(4), hours: 2, tracks: 2)
+    one_day([talk("Keynote", `"alone": true, "required": true`)] + talks(4), hours(2), tracks: 2)
   with_tool(() => {
     expect outcome(input)
       == ["09:00 Keynote", "10:00 T1", "10:00 T2", "T3: no_free_track", "T4: no_free_track"]
@@ -81,17 +32,10 @@ test "a plenary that's required has an hour to itself" with scenarios {
 test "a plenary needs every track, and leaves none" with scenarios {
   (keynote, other) = (talk("Keynote", `"alone": true`), talk("Talk"))
   with_tool(() => {
-    expect outcome(meeting([keynote, other], hours: 1, tracks: 3))
+    expect outcome(one_day([keynote, other], hours(1), tracks: 3))
       == ["09:00 Keynote", "Talk: no_free_track"]
-    expect outcome(meeting([other, keynote], hours: 1, tracks: 3))
+    expect outcome(one_day([other, keynote], hours(1), tracks: 3))
       == ["09:00 Talk", "Keynote: no_free_track"]
-  })
-}
-
-fn expect_refusal(sessions: [Text], message: Str) {
-  with_tool(() => {
-    expect run_command("-", input: meeting(sessions, hours: 4, tracks: 2))
-      == CommandResult { exit_code: 2, stderr: "fair-hours: {message}\n" }
   })
 }
 
@@ -100,17 +44,19 @@ test "an unknown or repeated title in `after` is refused" with scenarios {
     (`["Part One"]`, `there's no session called "Part One"`),
     (`["Part 1", "Opening", "Part 1"]`, "a title is listed twice in `after`: \"Part 1\""),
   )
-  expect_refusal(
-    [closing, talk("Part 2", "\"after\": {after}"), part_1, opening],
-    "session \"Part 2\": {problem}",
-  )
+  input =
+    one_day([closing, talk("Part 2", "\"after\": {after}"), part_1, opening], hours(4), tracks: 2)
+  with_tool(() => expect_refusal(input, "session \"Part 2\": {problem}"))
 }
 
 test "any other position is refused, with the session's title" with scenarios {
   position = each(`"middle"`, `"First"`, `""`, "1", "true", `["first"]`, `{"first": []}`)
-  expect_refusal(
-    [closing, talk("Part \"2\"", "\"position\": {position}")],
-    `"sessions[1].position": must be first or last (session "Part "2"")`,
+  input = one_day([closing, talk("Part \"2\"", "\"position\": {position}")], hours(4), tracks: 2)
+  with_tool(
+    () => expect_refusal(
+      input,
+      `"sessions[1].position": must be first or last (session "Part "2"")`,
+    )
   )
 }
 
@@ -135,88 +81,76 @@ test "a circle is refused, and only sessions that are on it are named" with scen
     ),
     ([closing, part_2, talk("Part 1", `"after": ["Closing"]`), opening], "Part 1", "Closing"),
   )
-  expect_refusal(
-    sessions,
-    "session \"{later}\": being after \"{earlier}\" makes the running order go in a circle",
+  input = one_day(sessions, hours(4), tracks: 2)
+  with_tool(
+    () => expect_refusal(
+      input,
+      "session \"{later}\": being after \"{earlier}\" makes the running order go in a circle",
+    )
   )
 }
 
 test "the program keeps the running order, however the sessions are listed" with scenarios {
   with_tool(() => {
-    expect outcome(meeting([closing, part_2, part_1, opening], hours: 4, tracks: 2))
+    expect outcome(one_day([closing, part_2, part_1, opening], hours(4), tracks: 2))
       == ["09:00 Opening", "10:00 Part 1", "11:00 Part 2", "12:00 Closing"]
   })
 }
 
 test "order passes through a session that's left out, though that costs more" with scenarios {
-  var discomfort = [0; 24]
-  discomfort[10] = 5
   sessions = [
-    talk("C", `"after": ["B"]`, people: 1),
+    talk("C", `"after": ["B"]`, audience: [("World", 1)]),
     talk("B", `"after": ["A"]`, minutes: 180),
     talk("A"),
   ]
-  input = meeting(sessions, hours: 2, discomfort: discomfort)
+  input = one_day(sessions, hours(2), regions: [hurts("World", 10, 5)])
   with_tool(() => {
     expect outcome(input) == ["09:00 A", "10:00 C", "B: too_long"]
-    expect json.parse(run_command("--json -", input: input).stdout).at("burdens").json()
-      == `{"World":300}`
+    expect json_plan(input).at("burdens").json() == `{"World":300}`
   })
 }
 
-// Checks all that's said of the one session that's left out, in the JSON and in the text.
-fn expect_told(input: Str, entry: Str, lines: Str) {
-  expect json.parse(run_command("--json -", input: input).stdout).at("unplaced").json()
-    == "[{entry}]"
-  expect run_command("-", input: input).stdout.contains("\nNot placed\n{lines}\n\n")
-}
-
-fn out_of_order(title: Str, bounds: Str) -> Text {
-  `{"title":"`
-    + title
-    + `","reason":"running_order","blocked_by":[],"cleared_without":[],`
-    + bounds
-    + "}"
-}
-
 test "a session with no free time after its leader says so" with scenarios {
-  input = meeting([talk("Part 1", by: ["Ravi"]), part_2], hours: 3)
+  input = one_day([talk("Part 1", by: ["Ravi"]), part_2], hours(3))
   with_tool(() => {
     expect outcome(input) == ["11:00 Part 1", "Part 2: running_order"]
-    expect_told(
-      input,
-      out_of_order("Part 2", `"after":"Part 1","before":null`),
-      "  Part 2: no free slot comes after Part 1",
-    )
+    expect_told(input, Told {
+      title: "Part 2",
+      reason: "running_order",
+      bounds: `"after":"Part 1","before":null`,
+      why: "no free slot comes after Part 1",
+    })
   })
 }
 
 test "a session with no free time before its follower says so" with scenarios {
-  input = meeting([part_2, talk("Part 1", by: each(["Ravi"], ["Ravi", "Uma"]))], hours: 3)
+  input = one_day([part_2, talk("Part 1", by: each(["Ravi"], ["Ravi", "Ana"]))], hours(3))
   with_tool(() => {
     expect outcome(input) == ["09:00 Part 2", "Part 1: running_order"]
-    expect_told(
-      input,
-      out_of_order("Part 1", `"after":null,"before":"Part 2"`),
-      "  Part 1: no free slot comes before Part 2",
-    )
+    expect_told(input, Told {
+      title: "Part 1",
+      reason: "running_order",
+      bounds: `"after":null,"before":"Part 2"`,
+      why: "no free slot comes before Part 2",
+    })
   })
 }
 
 test "a session with no free time between the opening and the closing says so" with scenarios {
   sessions = [
-    talk("Opening", `"position": "first"`, ["Ana"]),
+    talk("Opening", `"position": "first"`, ["Tom"]),
     talk("Closing", `"position": "last"`, ["Ravi"]),
     talk("Talk"),
   ]
-  input = meeting(sessions, hours: 3)
+  input = one_day(sessions, hours(3))
   with_tool(() => {
     expect outcome(input) == ["10:00 Opening", "11:00 Closing", "Talk: running_order"]
-    expect_told(
-      input,
-      out_of_order("Talk", `"after":"Opening","before":"Closing"`),
-      "  Talk: no free slot comes after Opening and before Closing",
-    )
+    expect_told(input, Told {
+      title: "Talk",
+      reason: "running_order",
+      bounds: `"after":"Opening","before":"Closing"`,
+      why: "no free slot comes after Opening and before Closing",
+    })
   })
 }
 
@@ -228,28 +162,32 @@ test "of two that bound a session alike, the one that's listed first is named" w
     talk("Z", `"position": "last"`),
     talk("Talk", `"after": ["B", "A"]`),
   ]
-  input = meeting(sessions, hours: 2, tracks: 3)
+  input = one_day(sessions, hours(2), tracks: 3)
   with_tool(() => {
-    expect_told(
-      input,
-      out_of_order("Talk", `"after":"A","before":"Y"`),
-      "  Talk: no free slot comes after A and before Y",
-    )
+    expect_told(input, Told {
+      title: "Talk",
+      reason: "running_order",
+      bounds: `"after":"A","before":"Y"`,
+      why: "no free slot comes after A and before Y",
+    })
   })
 }
 
 test "speakers are blamed only for the free times that keep the order" with scenarios {
-  input = meeting(
-    [talk("Part 1", by: ["Ana"]), talk("Part 2", `"after": ["Part 1"]`, ["Uma", "Ben"])],
-    hours: 3,
+  input = one_day(
+    [talk("Part 1", by: ["Tom"]), talk("Part 2", `"after": ["Part 1"]`, ["Ana", "Ben"])],
+    hours(3),
   )
   with_tool(() => {
     expect outcome(input) == ["10:00 Part 1", "Part 2: speakers_busy"]
-    expect_told(
-      input,
-      `{"title":"Part 2","reason":"speakers_busy","blocked_by":[["Ben"]],"cleared_without":["Ben"]}`,
-      "  Part 2: hours, rest and other sessions leave no free slot for Ben\n    This clears if Ben steps down.",
-    )
+    expect_told(input, Told {
+      title: "Part 2",
+      reason: "speakers_busy",
+      blocked_by: [["Ben"]],
+      cleared_without: ["Ben"],
+      why: "hours, rest and other sessions leave no free slot for Ben",
+      advice: "This clears if Ben steps down.",
+    })
   })
 }
 
@@ -260,20 +198,20 @@ test "a required session outranks any number of optional ones, and required ones
     with scenarios {
   sessions = each(talks(3) + [assembly], [assembly, talk("T1"), talk("T2", required), talk("T3")])
   with_tool(() => {
-    expect outcome(meeting(sessions, hours: 3))
+    expect outcome(one_day(sessions, hours(3)))
       == ["09:00 Assembly", "T1: no_free_track", "T2: no_free_track", "T3: no_free_track"]
   })
 }
 
 test "two required sessions outrank one, which is reported like any other" with scenarios {
-  input = meeting([assembly, talk("T1"), talk("T2", required), talk("T3", required)], hours: 3)
+  input = one_day([assembly, talk("T1"), talk("T2", required), talk("T3", required)], hours(3))
   with_tool(() => {
     expect outcome(input) == ["09:00 T1", "10:00 T2", "11:00 T3", "Assembly: no_free_track"]
   })
 }
 
 test "a speaker's hours come before a required session" with scenarios {
-  input = meeting([talk("Talk"), talk("Assembly", required, ["Ravi"])], hours: 2)
+  input = one_day([talk("Talk"), talk("Assembly", required, ["Ravi"])], hours(2))
   with_tool(() => {
     expect outcome(input) == ["09:00 Talk", "Assembly: speaker_hours"]
   })
@@ -297,31 +235,28 @@ test "the example has each of the fields at work" with scenarios {
 
 test "an `at` that isn't a date and time is refused, with the session's title" with scenarios {
   written = each(`"Monday"`, "10", `""`, `"2027-06-07"`, `"2027-06-07T10:00:00"`, "true", "[]")
-  expect_refusal(
-    [talk("Talk"), talk("Keynote", "\"at\": {written}")],
-    `"sessions[1].at": must be a date and time, such as 2026-01-02T03:04:05Z (session "Keynote")`,
+  input = one_day([talk("Talk"), talk("Keynote", "\"at\": {written}")], hours(4), tracks: 2)
+  with_tool(
+    () => expect_refusal(
+      input,
+      `"sessions[1].at": must be a date and time, such as 2026-01-02T03:04:05Z (session "Keynote")`,
+    )
   )
 }
 
 test "an `at` that isn't a whole minute is refused, with the session's title" with scenarios {
   time = each("10:00:30", "10:00:00.001")
-  expect_refusal(
-    [talk("Talk"), talk("Keynote", "\"at\": \"2027-06-07T{time}Z\"")],
-    `session "Keynote": a time has to be a whole minute`,
-  )
+  input =
+    one_day([talk("Talk"), talk("Keynote", "\"at\": \"2027-06-07T{time}Z\"")], hours(4), tracks: 2)
+  with_tool(() => expect_refusal(input, `session "Keynote": a time has to be a whole minute`))
 }
 
-// The field for a start on the meeting's day, in UTC.
-fn at(time: Str) -> Text { "\"at\": \"2027-06-07T{time}:00Z\"" }
-
-fn burdens(input: Str) -> Text {
-  json.parse(run_command("--json -", input: input).stdout).at("burdens").json()
-}
+fn burdens(input: Str) -> Text { json_plan(input).at("burdens").json() }
 
 fn keynote_with(fields: Str) -> Text {
-  var discomfort = [0; 24]
-  discomfort[10] = 5
-  meeting([talk("Keynote", fields, ["Uma"], people: 1)], hours: 3, discomfort: discomfort)
+  one_day([talk("Keynote", fields, ["Ana"], audience: [("World", 1)])], hours(3), regions: [
+    hurts("World", 10, 5),
+  ])
 }
 
 test "a session starts at its announced time, though another is fairer and earlier" with scenarios {
@@ -358,14 +293,14 @@ test "an announced session is shown like any other" with scenarios {
 }
 
 test "a required session is arranged around an announced one" with scenarios {
-  input = meeting([talk("Talk", required), talk("Keynote", at("09:00"))], hours: 2)
+  input = one_day([talk("Talk", required), talk("Keynote", at("09:00"))], hours(2))
   with_tool(() => { expect outcome(input) == ["09:00 Keynote", "10:00 Talk"] })
 }
 
 test "an announced session counts as required, whatever it says" with scenarios {
   announced = talk("Assembly", at("09:00") + `, "required": false`, minutes: 120)
   with_tool(() => {
-    expect outcome(meeting(talks(2) + [announced], hours: 2))
+    expect outcome(one_day(talks(2) + [announced], hours(2)))
       == ["09:00 Assembly", "T1: no_free_track", "T2: no_free_track"]
   })
 }
@@ -373,14 +308,14 @@ test "an announced session counts as required, whatever it says" with scenarios 
 test "of two that are announced for one time, the one that's listed first is held" with scenarios {
   (keynote, other) = (talk("Keynote", at("09:00")), talk("Talk", at("09:00")))
   with_tool(() => {
-    expect outcome(meeting([keynote, other], hours: 1)) == ["09:00 Keynote", "Talk: no_free_track"]
-    expect outcome(meeting([other, keynote], hours: 1)) == ["09:00 Talk", "Keynote: no_free_track"]
+    expect outcome(one_day([keynote, other], hours(1))) == ["09:00 Keynote", "Talk: no_free_track"]
+    expect outcome(one_day([other, keynote], hours(1))) == ["09:00 Talk", "Keynote: no_free_track"]
   })
 }
 
 test "an announced session outranks a required one, wherever it's listed" with scenarios {
   (keynote, other) = (talk("Keynote", at("09:00")), talk("Talk", required))
-  input = meeting(each([keynote, other], [other, keynote]), hours: 1)
+  input = one_day(each([keynote, other], [other, keynote]), hours(1))
   with_tool(() => {
     expect outcome(input) == ["09:00 Keynote", "Talk: no_free_track"]
   })
@@ -389,7 +324,7 @@ test "an announced session outranks a required one, wherever it's listed" with s
 const long_keynote = talk("Keynote", at("09:00"), minutes: 120)
 
 test "an announced session outranks two required ones" with scenarios {
-  input = meeting([talk("A", required), talk("B", required), long_keynote], hours: 2)
+  input = one_day([talk("A", required), talk("B", required), long_keynote], hours(2))
   with_tool(() => {
     expect outcome(input) == ["09:00 Keynote", "A: no_free_track", "B: no_free_track"]
   })
@@ -397,7 +332,7 @@ test "an announced session outranks two required ones" with scenarios {
 
 test "two announced sessions outrank one, even if it's listed first" with scenarios {
   (a, b) = (talk("A", at("09:00")), talk("B", at("10:00")))
-  input = meeting(each([a, b, long_keynote], [long_keynote, a, b]), hours: 2)
+  input = one_day(each([a, b, long_keynote], [long_keynote, a, b]), hours(2))
   with_tool(() => {
     expect outcome(input) == ["09:00 A", "10:00 B", "Keynote: no_free_track"]
   })
@@ -408,21 +343,22 @@ test "a required session is left out if it can't end before its announced follow
     talk("Part 1", required, minutes: 120),
     talk("Part 2", at("10:00") + `, "after": ["Part 1"]`),
   ]
-  input = meeting(sessions, hours: 3, tracks: 2)
+  input = one_day(sessions, hours(3), tracks: 2)
   with_tool(() => {
     expect outcome(input) == ["10:00 Part 2", "Part 1: running_order"]
-    expect_told(
-      input,
-      out_of_order("Part 1", `"after":null,"before":"Part 2"`),
-      "  Part 1: no free slot comes before Part 2",
-    )
+    expect_told(input, Told {
+      title: "Part 1",
+      reason: "running_order",
+      bounds: `"after":null,"before":"Part 2"`,
+      why: "no free slot comes before Part 2",
+    })
   })
 }
 
 test "an announced time doesn't fix the track" with scenarios {
   sessions = [talk("A", at("10:00")), talk("B", at("09:00"), minutes: 120)]
   with_tool(() => {
-    plan = json.parse(run_command("--json -", input: meeting(sessions, 2, tracks: 2)).stdout)
+    plan = json_plan(one_day(sessions, hours(2), tracks: 2))
     expect plan.at("program").item(1).at("title").text() == "A"
     expect plan.at("program").item(1).at("track").int() == 2
   })
@@ -430,34 +366,9 @@ test "an announced time doesn't fix the track" with scenarios {
 
 // The hour from 09:00 hurts in the East, and the hour from 10:00 in the West.
 fn two_regions(keynote_at: Str) -> Text {
-  """
-    \{
-      "discomfort": {table_that_hurts_at(9)},
-      "regions": \{ "East": \{}, "West": \{} },
-      "places": \{
-        "E": \{ "region": "East", "offset": "+00:00", "weekend": [] },
-        "W": \{
-          "region": "West", "offset": "+00:00", "weekend": [],
-          "discomfort": {table_that_hurts_at(10)}
-        }
-      },
-      "speakers": \{},
-      "sessions": [
-        \{ "title": "Talk", "minutes": 60, "speakers": [], "audience": \{ "E": 1, "W": 1 } },
-        \{
-          "title": "Keynote", "minutes": 60, "speakers": [], "audience": \{ "E": 1, "W": 1 },
-          {at(keynote_at)}
-        }
-      ],
-      "slots": [\{ "start": "2027-06-07T09:00:00Z", "minutes": 120, "every": 60 }],
-      "tracks": 2
-    }
-    """
-}
-
-fn table_that_hurts_at(hour: Int) -> Text {
-  day = json.encode(List.filled_by(24, other => if other == hour { 5 } else { 0 }))
-  "\{ \"weekday\": {day}, \"weekend\": {day} }"
+  audience: List<(Text, Int)> = [("East", 1), ("West", 1)]
+  sessions = [talk("Talk", audience: audience), talk("Keynote", at(keynote_at), audience: audience)]
+  one_day(sessions, hours(2), tracks: 2, regions: [hurts("East", 9, 5), hurts("West", 10, 5)])
 }
 
 test "an announced session's scores count when the others' times are chosen" with scenarios {
@@ -471,7 +382,7 @@ test "an announced session's scores count when the others' times are chosen" wit
 }
 
 test "a session that's after an announced one waits for it" with scenarios {
-  input = meeting([talk("Part 1", at("11:00")), part_2], hours: 4, tracks: 2)
+  input = one_day([talk("Part 1", at("11:00")), part_2], hours(4), tracks: 2)
   with_tool(() => { expect outcome(input) == ["11:00 Part 1", "12:00 Part 2"] })
 }
 
@@ -484,68 +395,75 @@ test "a session is left out if no slot offers its announced time" with scenarios
     `"at": "0000-01-01T00:00:00Z"`,
     `"at": "9999-12-31T23:59:00Z"`,
   )
-  input = meeting([talk("Keynote", fields, ["Uma", "Ravi"], minutes: 120), talk("Talk")], hours: 3)
+  input = one_day([talk("Keynote", fields, ["Ana", "Ravi"], minutes: 120), talk("Talk")], hours(3))
   with_tool(() => {
     expect outcome(input) == ["09:00 Talk", "Keynote: not_offered"]
-    expect_told(
-      input,
-      `{"title":"Keynote","reason":"not_offered","blocked_by":[],"cleared_without":[]}`,
-      "  Keynote: no slot offers its announced time",
-    )
+    expect_told(input, Told {
+      title: "Keynote",
+      reason: "not_offered",
+      why: "no slot offers its announced time",
+    })
   })
 }
 
 test "a speaker's hours come before an announced time, and the session isn't moved" with scenarios {
-  input = meeting([talk("Keynote", at("09:00"), ["Uma", "Ravi"]), talk("Talk")], hours: 4)
+  input = one_day([talk("Keynote", at("09:00"), ["Ana", "Ravi"]), talk("Talk")], hours(4))
   with_tool(() => {
     expect outcome(input) == ["09:00 Talk", "Keynote: speaker_hours"]
-    expect_told(
-      input,
-      `{"title":"Keynote","reason":"speaker_hours","blocked_by":[["Ravi"]],"cleared_without":["Ravi"]}`,
-      "  Keynote: its announced time is outside the allowed hours for Ravi\n    This clears if Ravi steps down.",
-    )
+    expect_told(input, Told {
+      title: "Keynote",
+      reason: "speaker_hours",
+      blocked_by: [["Ravi"]],
+      cleared_without: ["Ravi"],
+      why: "its announced time is outside the allowed hours for Ravi",
+      advice: "This clears if Ravi steps down.",
+    })
   })
 }
 
 test "nothing is announced into a plenary, though there's a track and a later hour" with scenarios {
   sessions = [talk("Keynote", at("09:00") + `, "alone": true`), talk("Talk", at("09:00"))]
   with_tool(() => {
-    expect_told(
-      meeting(sessions, hours: 3, tracks: 2),
-      `{"title":"Talk","reason":"no_free_track","blocked_by":[],"cleared_without":[]}`,
-      "  Talk: other sessions leave no room at its announced time",
-    )
+    expect_told(one_day(sessions, hours(3), tracks: 2), Told {
+      title: "Talk",
+      reason: "no_free_track",
+      why: "other sessions leave no room at its announced time",
+    })
   })
 }
 
 test "the running order comes before an announced time" with scenarios {
   sessions = [talk("Part 1", at("10:00")), talk("Part 2", at("09:00") + `, "after": ["Part 1"]`)]
   with_tool(() => {
-    expect_told(
-      meeting(sessions, hours: 3),
-      out_of_order("Part 2", `"after":"Part 1","before":null`),
-      "  Part 2: its announced time doesn't come after Part 1",
-    )
+    expect_told(one_day(sessions, hours(3)), Told {
+      title: "Part 2",
+      reason: "running_order",
+      bounds: `"after":"Part 1","before":null`,
+      why: "its announced time doesn't come after Part 1",
+    })
   })
 }
 
 test "a speaker isn't in two sessions that were announced for one time" with scenarios {
-  sessions = [talk("Keynote", at("09:00"), ["Uma"]), talk("Panel", at("09:00"), ["Ben", "Uma"])]
+  sessions = [talk("Keynote", at("09:00"), ["Ana"]), talk("Panel", at("09:00"), ["Ben", "Ana"])]
   with_tool(() => {
-    expect_told(
-      meeting(sessions, hours: 3, tracks: 2),
-      `{"title":"Panel","reason":"speakers_busy","blocked_by":[["Uma"]],"cleared_without":["Uma"]}`,
-      "  Panel: rest and other sessions rule out its announced time for Uma\n    This clears if Uma steps down.",
-    )
+    expect_told(one_day(sessions, hours(3), tracks: 2), Told {
+      title: "Panel",
+      reason: "speakers_busy",
+      blocked_by: [["Ana"]],
+      cleared_without: ["Ana"],
+      why: "rest and other sessions rule out its announced time for Ana",
+      advice: "This clears if Ana steps down.",
+    })
   })
 }
 
 test "a speaker's rest comes before an announced time" with scenarios {
   sessions = [
-    talk("Evening", at("19:00"), ["Uma"]),
-    talk("Morning", `"at": "2027-06-08T06:00:00Z"`, ["Uma"]),
+    talk("Evening", at("19:00"), ["Ana"]),
+    talk("Morning", `"at": "2027-06-08T06:00:00Z"`, ["Ana"]),
   ]
-  input = meeting(sessions, hours: 30).replace(`"min_rest_minutes": 0`, `"min_rest_minutes": 660`)
+  input = one_day(sessions, hours(30)).replace(`"min_rest_minutes": 0`, `"min_rest_minutes": 660`)
   with_tool(() => {
     expect outcome(input) == ["19:00 Evening", "Morning: speakers_busy"]
   })

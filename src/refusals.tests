@@ -3,8 +3,8 @@
 import json
 import server/scenarios { CommandResult, run_command }
 import ./brief { Brief }
-import ./main as command
 import ./samples { meeting_with }
+import ./tool { with_tool }
 
 // Replacing `before` with `after` is a mistake about `owner`. Its refusal has these `words`.
 data Slip { owner: Text, before: Text, after: Text, words: Text }
@@ -94,7 +94,7 @@ test "the command's refusal has the whole name, on one line" (name: Name, choice
     with scenarios {
   slips = misreadings + mistakes
   slip = slips[choice % slips.size]
-  scenarios.run(command.main, autostart: false, () => {
+  with_tool(() => {
     CommandResult { exit_code, stdout, stderr } = run_command("-", input: slip.source(name))
     expect exit_code == 2 and stdout == ""
     expect stderr.contains(slip.words.replace(slip.owner, name.shown()))
