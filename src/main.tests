@@ -1,8 +1,9 @@
-// These tests run the real main on a simulated machine.
+// The command's output, options and exit codes. Its other tests are in placing.tests, reasons.tests
+// and refusals.tests.
 import json
 import server/scenarios { CommandResult, run_command }
 import ./samples { meeting }
-import ./tool { Told, expect_refusal, expect_told, hours_from, one_day, talk, with_tool }
+import ./tool { with_tool }
 
 // The only slot begins at 21:40 in Delhi, which is 20 minutes before the hours start to hurt.
 const evening = `
@@ -149,6 +150,14 @@ test "the JSON gives each session's track, and each reason for leaving one out" 
   })
 }
 
+test "a name can't send control codes to the terminal" with scenarios {
+  input = evening.replace(each("Talk", "Panel", "Ravi", "Uma", "Asia"), `\u001b[2J`)
+  with_tool(() => {
+    printed = run_command("-", input: input).stdout
+    expect printed.contains("[2J") and not printed.has(27)
+  })
+}
+
 test "a search with too little effort to finish doesn't call its program the best" with scenarios {
   with_tool(() => {
     finished = run_command("-", input: crowded).stdout
@@ -185,14 +194,6 @@ test "a whole program exits with 0" with scenarios {
   with_tool(() => { expect run_command("-", input: input).exit_code == 0 })
 }
 
-test "a name can't send control codes to the terminal" with scenarios {
-  input = evening.replace(each("Talk", "Panel", "Ravi", "Uma", "Asia"), `\u001b[2J`)
-  with_tool(() => {
-    printed = run_command("-", input: input).stdout
-    expect printed.contains("[2J") and not printed.has(27)
-  })
-}
-
 test "a brief that's missing, malformed or mistaken exits with 2" with scenarios {
   with_tool(() => {
     expect run_command("x")
@@ -202,187 +203,5 @@ test "a brief that's missing, malformed or mistaken exits with 2" with scenarios
       exit_code: 2,
       stderr: "fair-hours: session \"Talk\": there's no speaker called \"Raj\"\n",
     }
-  })
-}
-
-// Each session's title is its speakers' names.
-fn panels(titles: [Str], starts: [Str] = ["09:00", "15:00"], tracks: Int = 1) -> Text {
-  sessions = titles.map(title => talk(title, by: title.words().map(name => "{name}")))
-  one_day(sessions, hours_from(starts), tracks)
-}
-
-test "of a speaker who clashes with two others, it's said that only their stepping down helps"
-    with scenarios {
-  input = if each(true, false) {
-    panels(["Ben Ravi Uma"])
-  } else {
-    panels(["Ben Ravi Uma", "Ben", "Ravi"])
-  }
-
-  with_tool(() => {
-    expect_told(input, Told {
-      title: "Ben Ravi Uma",
-      reason: "speaker_hours",
-      blocked_by: [["Ben", "Ravi"]],
-      cleared_without: ["Ben"],
-      why: "no slot is within the allowed hours for Ben and Ravi together",
-      advice: "This clears if Ben steps down.",
-    })
-  })
-}
-
-test "the example's panel clears without either of two speakers" with scenarios {
-  with_tool(() => {
-    expect_told(meeting.utf8_lossy(), Told {
-      title: "Open data panel",
-      reason: "speaker_hours",
-      blocked_by: [["Ben", "Ravi"]],
-      cleared_without: ["Ben", "Ravi"],
-      why: "no slot is within the allowed hours for Ben and Ravi together",
-      advice: "This clears if Ben or Ravi steps down.",
-    })
-  })
-}
-
-test "any number may be listed, in the order of the session's speakers" with scenarios {
-  // Each of the three misses just one of the slots.
-  input = panels(["Uma Ana Ravi"], ["14:00", "15:00", "16:00"])
-    .replace(`"Ana": {`, `"Ana": { "forbidden": ["14:00-15:00"],`)
-    .replace(`"Ravi": {`, `"Ravi": { "forbidden": ["15:00-16:00"],`)
-    .replace(`"Uma": {`, `"Uma": { "forbidden": ["16:00-17:00"],`)
-  with_tool(() => {
-    expect_told(input, Told {
-      title: "Uma Ana Ravi",
-      reason: "speaker_hours",
-      blocked_by: [["Uma", "Ana", "Ravi"]],
-      cleared_without: ["Uma", "Ana", "Ravi"],
-      why: "no slot is within the allowed hours for Uma, Ana and Ravi together",
-      advice: "This clears if Uma or Ana or Ravi steps down.",
-    })
-  })
-}
-
-test "nobody is listed if more than one would have to step down" with scenarios {
-  advice = "More than one speaker would have to step down."
-  with_tool(() => {
-    expect_told(panels(["Ben Bea Ravi Uma"]), Told {
-      title: "Ben Bea Ravi Uma",
-      reason: "speaker_hours",
-      blocked_by: [["Ben", "Ravi"], ["Bea", "Uma"]],
-      why: "no slot is within the allowed hours for Ben and Ravi together, or for Bea and Uma together",
-      advice,
-    })
-
-    expect_told(panels(["Ben", "Ana Ben Bea"]), Told {
-      title: "Ana Ben Bea",
-      reason: "speakers_busy",
-      blocked_by: [["Ben"], ["Bea"]],
-      why: "hours, rest and other sessions leave no free slot for Ben, or for Bea",
-      advice,
-    })
-  })
-}
-
-test "a speaker is listed if the session would fit this program without them" with scenarios {
-  with_tool(() => {
-    expect_told(panels(["Ben", "Ana Ben"]), Told {
-      title: "Ana Ben",
-      reason: "speakers_busy",
-      blocked_by: [["Ben"]],
-      cleared_without: ["Ben"],
-      why: "hours, rest and other sessions leave no free slot for Ben",
-      advice: "This clears if Ben steps down.",
-    })
-
-    expect_told(panels(["Ravi", "Uma Ravi"], ["15:00"], tracks: 2), Told {
-      title: "Uma Ravi",
-      reason: "speakers_busy",
-      blocked_by: [["Ravi"]],
-      cleared_without: ["Ravi"],
-      why: "hours, rest and other sessions leave no free slot for Ravi",
-      advice: "This clears if Ravi steps down.",
-    })
-  })
-}
-
-test "there's no advice for a talk by one speaker, or when it isn't down to the speakers"
-    with scenarios {
-  with_tool(() => {
-    expect_told(panels(["Ravi"], ["09:00"]), Told {
-      title: "Ravi",
-      reason: "speaker_hours",
-      blocked_by: [["Ravi"]],
-      cleared_without: ["Ravi"],
-      why: "no slot is within the allowed hours for Ravi",
-    })
-
-    expect_told(panels(["Ravi Uma", "Ravi"], ["15:00"], tracks: 2), Told {
-      title: "Ravi",
-      reason: "speakers_busy",
-      blocked_by: [["Ravi"]],
-      cleared_without: ["Ravi"],
-      why: "hours, rest and other sessions leave no free slot for Ravi",
-    })
-
-    for title in ["Ana", "Ana Uma"] {
-      expect_told(panels(["Ben", "Ravi", title]), Told {
-        title,
-        reason: "no_free_track",
-        why: "every track is taken whenever it could run",
-      })
-
-      expect_told(panels([title], []), Told {
-        title,
-        reason: "too_long",
-        why: "no slot is long enough",
-      })
-    }
-  })
-}
-
-test "a refusal says whose entry is wrong" with scenarios {
-  (before, after, message) = each(
-    (
-      `"09:00-01:00"`,
-      `"9:00-01:00"`,
-      `"speakers.Mia.awake": must be a part of the day, such as 07:30-23:00 (line 28)`,
-    ),
-    (
-      `"07:00-23:00", "min_rest_minutes": 660`,
-      `"07:00-23:00"`,
-      `"speakers.Greta.min_rest_minutes": is needed (line 27)`,
-    ),
-    (
-      `"fri"`,
-      `"Fri"`,
-      `"places.Cairo.weekend[0]": must be mon, tue, wed, thu, fri, sat or sun (line 20)`,
-    ),
-    ("900", "0", `"regions.Americas.members": must be at least 1 (line 7)`),
-    (
-      `"Sydney": 80`,
-      `"Sydney": -80`,
-      `"sessions[1].audience.Sydney": must be at least 0, and not too large (line 43)`,
-    ),
-    (`"Mia": `, `"Ben": `, `"speakers.Ben": appears twice (line 28)`),
-    (
-      `"forbidden"`,
-      `"forbiden"`,
-      `"speakers.Ravi.forbiden": line 32: forbiden isn't allowed here. Did you mean forbidden?`,
-    ),
-    (
-      `["Mia", "Ana"]`,
-      `["Mia", "Ana", "Ana"]`,
-      `session "Coral reefs": a speaker is listed twice: "Ana"`,
-    ),
-  )
-  with_tool(() => {
-    expect_refusal(samples.meeting_with(before, after).utf8_lossy(), message)
-  })
-}
-
-test "a refusal escapes the control characters in a name" with scenarios {
-  input = evening.replace(`"Uma": {`, `"U\tm\na\u001b": 0, "Uma": {`)
-  with_tool(() => {
-    expect_refusal(input, `"speakers.U\x09m\x0aa\x1b": must be an object (line 10)`)
   })
 }

@@ -52,6 +52,17 @@ test "a session can't be given more or less than its length" {
   expect Program.of(conference, spans) fails Breach.not_offered(0)
 }
 
+test "a program made by hand may have an announced session at no other time" {
+  night = samples.slot("06T01:00", 3)
+  keynote = brief.Session { ..samples.session("keynote"), at: night.start + 1h }
+  conference = Conference.of(samples.east_and_west([keynote], [night]))
+  expect Program.of(conference, [span_at("2027-01-06T02:00", 60)]).burdens == [60, 0]
+  expect Program.of(conference, [none]).burdens == [0, 0]
+
+  moved = span_at(each("2027-01-06T01:00", "2027-01-06T03:00"), 60)
+  expect Program.of(conference, [moved]) fails Breach.not_as_announced(0)
+}
+
 test "nothing may run during a plenary, though there's a track for it" {
   var given = Brief { ..Brief.from_json(samples.meeting), tracks: 3 }
   given.sessions[0].alone = true

@@ -85,6 +85,8 @@ pub fn talk(
 // Returns the field that announces a session for this time, in UTC.
 pub fn at(time: Str) -> Text { "\"at\": \"2027-06-07T{time}:00Z\"" }
 
+pub const required = `"required": true`
+
 pub const opening = talk("Opening", `"position": "first"`)
 pub const closing = talk("Closing", `"position": "last"`)
 pub const part_1 = talk("Part 1")
