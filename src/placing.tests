@@ -1,8 +1,8 @@
 // Which sessions the command holds, and when.
 import server/scenarios { run_command }
 import ./tool {
-  at, closing, hours, hurts, json_plan, one_day, opening, outcome, part_1, part_2, required, talk,
-  with_tool,
+  at, closing, hours, hours_from, hurts, json_plan, one_day, opening, outcome, part_1, part_2,
+  required, talk, with_tool,
 }
 
 const example: [u8] = embed "../examples/running_order.json"
@@ -25,6 +25,23 @@ fn two_regions(keynote_at: Str) -> Text {
 }
 
 fn burdens(input: Str) -> Text { json_plan(input).at("burdens").json() }
+
+// Fairness
+
+test "a session that can't be held counts toward its region's size" with scenarios {
+  regions = [hurts("East", 9, 10), hurts("West", 10, 2)]
+  small = talk("Talk", audience: [("East", 10), ("West", 10)])
+  giant = talk("Giant", minutes: 180, audience: [("East", 100)])
+  with_tool(() => {
+    alone = one_day([small], hours(2), regions: regions)
+    expect outcome(alone) == ["10:00 Talk"]
+    expect burdens(alone) == `{"East":0,"West":1200}`
+
+    both = one_day([small, giant], hours(2), regions: regions)
+    expect outcome(both) == ["09:00 Talk", "Giant: too_long"]
+    expect burdens(both) == `{"East":6000,"West":0}`
+  })
+}
 
 // Plenaries
 
@@ -109,6 +126,19 @@ test "an `at` of null is the same as none" with scenarios {
   })
 }
 
+test "an `at` is read to the microsecond, and finer digits are ignored" with scenarios {
+  input = one_day([talk("Talk", `"at": "2027-06-07T10:00:00.0000009Z"`)], hours(2))
+  with_tool(() => { expect outcome(input) == ["10:00 Talk"] })
+}
+
+test "a time between a slot's steps is held only if another slot offers it" with scenarios {
+  posters = talk("Posters", at("09:30"))
+  with_tool(() => {
+    expect outcome(one_day([posters], hours(3))) == ["Posters: not_offered"]
+    expect outcome(one_day([posters], hours(3) + hours_from(["09:30"]))) == ["09:30 Posters"]
+  })
+}
+
 test "an announced session is shown like any other" with scenarios {
   options = each("-", "--json -")
   with_tool(() => {
@@ -161,6 +191,24 @@ test "two required sessions outrank one, which is reported like any other" with 
   input = one_day([assembly, talk("T1"), talk("T2", required), talk("T3", required)], hours(3))
   with_tool(() => {
     expect outcome(input) == ["09:00 T1", "10:00 T2", "11:00 T3", "Assembly: no_free_track"]
+  })
+}
+
+test "a required session doesn't make its leader required" with scenarios {
+  sessions = [talk("Talk", by: ["Tom"]), part_1, talk("Part 2", required + `, "after": ["Part 1"]`)]
+  with_tool(() => {
+    expect outcome(one_day(sessions, hours(2)))
+      == ["09:00 Part 2", "10:00 Talk", "Part 1: no_free_track"]
+  })
+}
+
+test "being first doesn't make a session required, and a null position is none" with scenarios {
+  other = talk("Talk", `"position": null`)
+  required_opening = talk("Opening", required + `, "position": "first"`)
+  with_tool(() => {
+    expect outcome(one_day([other, opening], hours(1))) == ["09:00 Talk", "Opening: no_free_track"]
+    expect outcome(one_day([other, required_opening], hours(1)))
+      == ["09:00 Opening", "Talk: no_free_track"]
   })
 }
 

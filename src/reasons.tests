@@ -302,6 +302,24 @@ test "the running order comes before an announced time" with scenarios {
   })
 }
 
+test "a session that's announced for before the opening names both its bounds" with scenarios {
+  sessions = [
+    talk("Opening", at("10:00") + `, "position": "first"`),
+    talk("Closing", at("12:00") + `, "position": "last"`),
+    talk("Talk", at("09:00")),
+  ]
+  input = one_day(sessions, hours(4))
+  with_tool(() => {
+    expect outcome(input) == ["10:00 Opening", "12:00 Closing", "Talk: running_order"]
+    expect_told(input, Told {
+      title: "Talk",
+      reason: "running_order",
+      bounds: `"after":"Opening","before":"Closing"`,
+      why: "its announced time doesn't come after Opening and before Closing",
+    })
+  })
+}
+
 test "a speaker isn't in two sessions that were announced for one time" with scenarios {
   sessions = [talk("Keynote", at("09:00"), ["Ana"]), talk("Panel", at("09:00"), ["Ben", "Ana"])]
   with_tool(() => {

@@ -196,6 +196,12 @@ test "a circle is refused, and only sessions that are on it are named" with scen
   with_tool(() => expect_refusal(input, message))
 }
 
+test "a circle is refused, though a session on it could never be held" with scenarios {
+  sessions = [talk("A", `"after": ["B"]`, minutes: 180), talk("B", `"after": ["A"]`)]
+  message = `session "B": being after "A" makes the running order go in a circle`
+  with_tool(() => expect_refusal(one_day(sessions, hours(2)), message))
+}
+
 // Announced times
 
 test "an `at` that isn't a date and time is refused, with the session's title" with scenarios {
@@ -204,6 +210,11 @@ test "an `at` that isn't a date and time is refused, with the session's title" w
   message =
     `"sessions[1].at": must be a date and time, such as 2026-01-02T03:04:05Z (session "Keynote")`
   with_tool(() => expect_refusal(input, message))
+}
+
+test "an `at` that's a microsecond late is refused" with scenarios {
+  input = one_day([talk("Talk", `"at": "2027-06-07T10:00:00.000001Z"`)], hours(2))
+  with_tool(() => expect_refusal(input, `session "Talk": a time has to be a whole minute`))
 }
 
 test "an `at` that isn't a whole minute is refused, with the session's title" with scenarios {
