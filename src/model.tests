@@ -221,7 +221,9 @@ fn starts_of(plan: Plan) -> Starts {
   starts
 }
 
-// Checks every rule in NOTES.md.
+// Checks that each session is either held or explained. One that's held has the best of its open
+// times and the right scores. One that's left out has a true reason, and isn't kept out by any one
+// session that it outranks, or by the lower tiers.
 fn expect_sound(given: Brief, plan: Plan) {
   starts = starts_of(plan)
   reported =
@@ -427,12 +429,6 @@ fn with_running_order(take given: Brief, seed: Int) -> Brief {
   given
 }
 
-// Tries the test on a brief with no running order, and on one that has one.
-fn each_brief(seed: Int, session_count: Size, slot_count: Size) -> Brief {
-  given = random_brief(seed, session_count, slot_count)
-  if each(false, true) { with_running_order(given, seed) } else { given }
-}
-
 // Returns the same brief with an `at` for about half of the sessions. Some aren't on offer.
 fn with_announcements(take given: Brief, seed: Int) -> Brief {
   var rng = random.new(seed ^ 1)
@@ -445,9 +441,13 @@ fn with_announcements(take given: Brief, seed: Int) -> Brief {
   given
 }
 
-// Tries the test on each of those briefs as it is, and with announced times.
-fn each_announcement(take given: Brief, seed: Int) -> Brief {
-  if each(false, true) { with_announcements(given, seed) } else { given }
+// Tries the test on four briefs: with and without a running order, and with and without announced
+// times.
+fn each_brief(seed: Int, session_count: Size, slot_count: Size) -> Brief {
+  var given = random_brief(seed, session_count, slot_count)
+  if each(false, true) { given = with_running_order(given, seed) }
+  if each(false, true) { given = with_announcements(given, seed) }
+  given
 }
 
 fn random_discomfort(edit rng: random.Rng) -> Discomfort {
@@ -466,7 +466,7 @@ fn random_hours(edit rng: random.Rng, shortest: Int, longest: Int) -> Hours {
 }
 
 test "a small conference gets the best program there is" (seed: Int) {
-  given = each_announcement(each_brief(seed, 4, 1 + seed.floor_mod(4)), seed)
+  given = each_brief(seed, 4, 1 + seed.floor_mod(4))
   plan = fair_hours.plan(given)
   expect_sound(given, plan)
   expect plan.is_best
@@ -478,7 +478,7 @@ test "a crowded conference keeps every rule, however little effort is spent" (
   seed: Int,
   effort: u8,
 ) {
-  given = each_announcement(each_brief(seed, 14, 8), seed)
+  given = each_brief(seed, 14, 8)
   expect_sound(given, fair_hours.plan(given, 20 * Int(effort)))
 }
 
@@ -486,7 +486,7 @@ test "a crowded conference keeps every rule, however little effort is spent" (
 test "a session can be added to a program by hand exactly when the model has room for it" (
   seed: Int,
 ) {
-  given = each_announcement(each_brief(seed, 14, 8), seed)
+  given = each_brief(seed, 14, 8)
   conference = Conference.of(given)
   var rng = random.new(seed), starts: Starts = given.sessions.map(_ => none)
   for index, session in given.sessions {
