@@ -1,48 +1,24 @@
 #!/usr/bin/env python3
 """Announces large meetings' programs, changes their briefs, and checks that nothing moves."""
-import json
-import os
 import random
-import resource
-import subprocess
+import unittest
 from datetime import datetime, timedelta
 
-MAX_SECONDS = 10
-WEEKDAY = [8, 9, 10, 10, 10, 8, 5, 2, 1, 0, 0, 0, 0, 0, 0, 0, 0, 0, 1, 1, 2, 3, 4, 6]
+from harness import MAX_SECONDS, brief, course, run, session, talks
+
+MIDNIGHT = "2027-06-07T00:00"
 
 
-def session(title, **fields):
-    return {"title": title, "minutes": 60, "speakers": [], "audience": {"Here": 10}, **fields}
-
-
-def talks(count, **fields):
-    return [session(f"Talk {n}", **fields) for n in range(count)]
-
-
-def held_starts(sessions, hours, tracks, every=60, opening="09:00", options=()):
+def held_starts(sessions, effort=None, **meeting):
     """Returns each held session's start, once it's been checked that all with `at` start then."""
-    brief = {
-        "discomfort": {"weekday": WEEKDAY, "weekend": WEEKDAY},
-        "regions": {"World": {}},
-        "places": {"Here": {"region": "World", "offset": "+00:00", "weekend": []}},
-        "speakers": {},
-        "sessions": sessions,
-        "slots": [{"start": f"2027-06-07T{opening}:00Z", "minutes": hours * 60, "every": every}],
-        "tracks": tracks,
-    }
-    command = [os.environ["PROGRAM"], "--json", *options, "-"]
-    before = resource.getrusage(resource.RUSAGE_CHILDREN).ru_utime
-    run = subprocess.run(command, input=json.dumps(brief), text=True, capture_output=True, timeout=120)
-    assert resource.getrusage(resource.RUSAGE_CHILDREN).ru_utime - before <= MAX_SECONDS
-    assert not run.stderr, run.stderr
-    starts = {entry["title"]: entry["start"] for entry in json.loads(run.stdout)["program"]}
-    assert run.returncode == (0 if len(starts) == len(sessions) else 1)
+    held = run(brief(sessions, **meeting), effort, MAX_SECONDS).held
+    starts = {title: entry["start"] for title, entry in held.items()}
     for each in sessions:
         assert "at" not in each or starts.get(each["title"]) == each["at"], each
     return starts
 
 
-def starts_of(sessions, **meeting):
+def all_starts(sessions, **meeting):
     """The same, for a meeting in which all have to be held."""
     starts = held_starts(sessions, **meeting)
     assert len(starts) == len(sessions), [each for each in sessions if each["title"] not in starts]
@@ -50,48 +26,16 @@ def starts_of(sessions, **meeting):
 
 
 def announce(sessions, starts):
-    return [{**each, "at": starts[each["title"]]} for each in sessions]
+    """Gives an `at` to each session that's in `starts`."""
+    return [{**each, "at": starts[each["title"]]} if each["title"] in starts else each for each in sessions]
 
 
-# A new talk that's listed first moves none of 300, even if it's required and no effort is spent.
-meeting = dict(hours=110, tracks=3)
-announced = announce(talks(300), starts_of(talks(300), **meeting))
-starts_of([session("New")] + announced, **meeting)
-starts_of([session("New", required=True)] + announced, **meeting, options=["--effort", "0"])
-
-# A course that just fills its meeting is arranged around a few lectures that are announced.
-meeting = dict(hours=60, tracks=1)
-lectures = [session(f"Lecture {n}", after=[f"Lecture {n - 1}"] if n else []) for n in range(60)]
-lectures[5::17] = announce(lectures[5::17], starts_of(lectures, **meeting))
-starts_of(lectures[::-1], **meeting)
-
-# In a week of 1,000 sessions, with a start every 15 minutes, half are announced and one withdrawn.
-week = dict(hours=168, tracks=20, every=15)
-sessions = talks(1000, required=True)
-sessions[1::2] = announce(sessions[1::2], starts_of(sessions, **week))
-starts_of(sessions[1:], **week)
-
-# Workshops fill a day exactly, on both sides of a keynote, and leave no room for optional talks.
-day = dict(hours=24, tracks=1, every=15, opening="00:00")
-workshops = [session(f"Workshop {n}", minutes=120, required=True) for n in range(11)]
-keynote = session("Keynote", minutes=120, at="2027-06-07T12:00:00.000Z")
-sessions = workshops + [keynote] + talks(40, minutes=30)
-starts = held_starts(sessions, **day)
-assert set(starts) == {each["title"] for each in workshops + [keynote]}, starts
-assert sum(start < keynote["at"] for start in starts.values()) == 6
-held_starts(sessions, **day, options=["--effort", "0"])
-
-# Every other session of an overbooked meeting's program is announced, and none of those is lost.
-meeting = dict(hours=48, tracks=2, every=30, opening="00:00")
-sessions = [session(f"Talk {n}", minutes=30 * (1 + n % 4), required=True) for n in range(300)]
-kept = dict(list(held_starts(sessions, **meeting).items())[::2])
-sessions = [{**each, "at": kept[each["title"]]} if each["title"] in kept else each for each in sessions]
-held_starts(sessions, **meeting)
-held_starts(sessions, **meeting, options=["--effort", "0"])
+def titles(sessions):
+    return {each["title"] for each in sessions}
 
 
 def after_midnight(minutes):
-    return (datetime(2027, 6, 7) + timedelta(minutes=minutes)).isoformat() + ".000Z"
+    return (datetime.fromisoformat(MIDNIGHT) + timedelta(minutes=minutes)).isoformat() + ".000Z"
 
 
 def full_program(rng, hours, tracks):
@@ -101,19 +45,60 @@ def full_program(rng, hours, tracks):
         start = 0
         while start < hours * 60:
             minutes = min(rng.choice([60, 90, 120]), hours * 60 - start)
-            rank = dict(at=after_midnight(start)) if rng.random() < 0.2 else dict(required=True)
-            sessions.append(session(f"Session {len(sessions)}", minutes=minutes, **rank))
+            tier = dict(at=after_midnight(start)) if rng.random() < 0.2 else dict(required=True)
+            sessions.append(session(f"Session {len(sessions)}", minutes=minutes, **tier))
             start += minutes
     rng.shuffle(sessions)
     return sessions
 
 
-# Whatever fills a meeting, the required sessions move to make room, and optional ones don't hinder.
-for seed in range(12):
-    rng = random.Random(seed)
-    size = dict(hours=rng.choice([24, 48]), tracks=rng.choice([1, 2]))
-    meeting = dict(size, every=rng.choice([15, 30]), opening="00:00")
-    wanted = full_program(rng, **size)
-    sessions = talks(60, minutes=30) + wanted
-    assert set(held_starts(sessions, **meeting)) == {each["title"] for each in wanted}, seed
-    held_starts(sessions, **meeting, options=["--effort", "0"])
+class AnnouncedTimes(unittest.TestCase):
+    def test_a_new_talk_that_is_listed_first_moves_none_of_300(self):
+        meeting = dict(hours=110, tracks=3)
+        announced = announce(talks(300), all_starts(talks(300), **meeting))
+        all_starts([session("New")] + announced, **meeting)
+        all_starts([session("New", required=True)] + announced, **meeting, effort=0)
+
+    def test_a_course_that_fills_its_meeting_is_arranged_around_announced_lectures(self):
+        meeting = dict(hours=60, tracks=1)
+        lectures = course("Lecture", 60)
+        lectures[5::17] = announce(lectures[5::17], all_starts(lectures, **meeting))
+        all_starts(lectures[::-1], **meeting)
+
+    def test_half_of_1000_sessions_keep_their_times_when_another_is_withdrawn(self):
+        week = dict(hours=168, tracks=20, every=15)
+        sessions = talks(1000, required=True)
+        sessions[1::2] = announce(sessions[1::2], all_starts(sessions, **week))
+        all_starts(sessions[1:], **week)
+
+    def test_workshops_fill_the_day_around_a_keynote_and_leave_no_room_for_talks(self):
+        day = dict(hours=24, tracks=1, every=15, start=MIDNIGHT)
+        workshops = [session(f"Workshop {n}", minutes=120, required=True) for n in range(11)]
+        keynote = session("Keynote", minutes=120, at=after_midnight(12 * 60))
+        sessions = workshops + [keynote] + talks(40, minutes=30)
+        starts = held_starts(sessions, **day)
+        assert set(starts) == titles(workshops + [keynote]), starts
+        assert sum(start < keynote["at"] for start in starts.values()) == 6
+        held_starts(sessions, **day, effort=0)
+
+    def test_an_overbooked_meeting_loses_none_when_half_its_program_is_announced(self):
+        meeting = dict(hours=48, tracks=2, every=30, start=MIDNIGHT)
+        sessions = [session(f"Talk {n}", minutes=30 * (1 + n % 4), required=True) for n in range(300)]
+        every_other = dict(list(held_starts(sessions, **meeting).items())[::2])
+        for effort in [None, 0]:
+            held_starts(announce(sessions, every_other), **meeting, effort=effort)
+
+    def test_required_sessions_move_to_make_room_and_optional_ones_do_not_hinder(self):
+        for seed in range(12):
+            with self.subTest(seed=seed):
+                rng = random.Random(seed)
+                size = dict(hours=rng.choice([24, 48]), tracks=rng.choice([1, 2]))
+                meeting = dict(size, every=rng.choice([15, 30]), start=MIDNIGHT)
+                wanted = full_program(rng, **size)
+                sessions = talks(60, minutes=30) + wanted
+                assert set(held_starts(sessions, **meeting)) == titles(wanted)
+                held_starts(sessions, **meeting, effort=0)
+
+
+if __name__ == "__main__":
+    unittest.main()

@@ -1,52 +1,26 @@
 #!/usr/bin/env python3
 """Runs the built program on large meetings that have a running order, and checks that it's kept."""
-import json
-import os
-import resource
-import subprocess
+import unittest
 from itertools import permutations
 
-MAX_SECONDS = 10
-WEEKDAY = [8, 9, 10, 10, 10, 8, 5, 2, 1, 0, 0, 0, 0, 0, 0, 0, 0, 0, 1, 1, 2, 3, 4, 6]
+from harness import MAX_SECONDS, brief, course, run, session, talks
+
 STAGES = {"first": 0, None: 1, "last": 2}
+WEEK = dict(hours=168, tracks=20, every=15)
 
 
-def session(title, **fields):
-    return {"title": title, "minutes": 60, "speakers": [], "audience": {"Here": 10}, **fields}
-
-
-def course(name, count, **fields):
-    return [
-        session(f"{name} {n}", after=[f"{name} {n - 1}"] if n else [], **fields) for n in range(count)
-    ]
-
-
-def mixture(keynotes, pairs, talks):
+def mixture(keynotes, pairs, others):
     return (
         [session("Opening", position="first"), session("Closing", position="last")]
         + [session(f"Keynote {n}", alone=True) for n in range(keynotes)]
         + [part for n in range(pairs) for part in course(f"Pair {n}, part", 2)]
-        + [session(f"Talk {n}") for n in range(talks)]
+        + talks(others)
     )
 
 
-def held_of(sessions, hours, tracks, every=60):
+def held_in_order(sessions, **meeting):
     """Returns the titles in the program, once it's been checked."""
-    brief = {
-        "discomfort": {"weekday": WEEKDAY, "weekend": WEEKDAY},
-        "regions": {"World": {}},
-        "places": {"Here": {"region": "World", "offset": "+00:00", "weekend": []}},
-        "speakers": {},
-        "sessions": sessions,
-        "slots": [{"start": "2027-06-07T09:00:00Z", "minutes": hours * 60, "every": every}],
-        "tracks": tracks,
-    }
-    command = [os.environ["PROGRAM"], "--json", "-"]
-    before = resource.getrusage(resource.RUSAGE_CHILDREN).ru_utime
-    run = subprocess.run(command, input=json.dumps(brief), text=True, capture_output=True, timeout=120)
-    assert resource.getrusage(resource.RUSAGE_CHILDREN).ru_utime - before <= MAX_SECONDS
-    held = {entry["title"]: entry for entry in json.loads(run.stdout)["program"]}
-    assert run.returncode == (0 if len(held) == len(sessions) else 1), run.stderr
+    held = run(brief(sessions, **meeting), max_seconds=MAX_SECONDS).held
 
     # Times in RFC 3339 sort as text. No session here is after more than one other.
     by_title = {each["title"]: each for each in sessions}
@@ -64,16 +38,23 @@ def held_of(sessions, hours, tracks, every=60):
     return set(held)
 
 
-assert len(held_of(course("Lecture", 60)[::-1], hours=60, tracks=1)) == 60
-assert len(held_of(mixture(keynotes=3, pairs=100, talks=100), hours=110, tracks=3)) == 305
+class RunningOrder(unittest.TestCase):
+    def test_a_course_that_is_listed_backward_fills_its_meeting(self):
+        assert len(held_in_order(course("Lecture", 60)[::-1], hours=60, tracks=1)) == 60
 
-# A week of 1,000 sessions, with a start every 15 minutes.
-week = dict(hours=168, tracks=20, every=15)
-assert len(held_of(mixture(keynotes=48, pairs=300, talks=350), **week)) == 1000
+    def test_an_opening_a_closing_keynotes_and_pairs_are_all_held(self):
+        assert len(held_in_order(mixture(keynotes=3, pairs=100, others=100), hours=110, tracks=3)) == 305
 
-# A course of 1,000 doesn't fit in a week, so the lectures that are required are the ones held.
-lectures = course("Lecture", 1000)
-for lecture in lectures[::6]:
-    lecture["required"] = True
-held = held_of(lectures, **week)
-assert len(held) == 168 and all(lecture["title"] in held for lecture in lectures[::6])
+    def test_a_week_holds_1000_such_sessions(self):
+        assert len(held_in_order(mixture(keynotes=48, pairs=300, others=350), **WEEK)) == 1000
+
+    def test_a_course_that_is_too_long_for_a_week_keeps_its_required_lectures(self):
+        lectures = course("Lecture", 1000)
+        for lecture in lectures[::6]:
+            lecture["required"] = True
+        held = held_in_order(lectures, **WEEK)
+        assert len(held) == 168 and all(lecture["title"] in held for lecture in lectures[::6])
+
+
+if __name__ == "__main__":
+    unittest.main()
