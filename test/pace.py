@@ -1,52 +1,43 @@
 #!/usr/bin/env python3
 """Checks that no shape of brief takes much longer to plan than a week of 1,000 sessions."""
-import json
-import os
-import resource
-import subprocess
+import unittest
 from datetime import datetime, timedelta
 from itertools import product
+
+from harness import brief, expect_no_slower, offset_text, place, run, session, speaker
 
 # Times are compared with each other, so that the machine's speed doesn't matter.
 MAX_RATIO = 4
 EFFORT = 5_000_000
+OPENING = "2027-03-24T08:00"
 STARTS_IN_A_WEEK = 7 * 24 * 4
 NIGHTS = [1] * 6 + [0] * 12 + [1] * 6
-OFFSETS = ["-08:00", "-05:00", "+00:00", "+03:00", "+05:30", "+10:00"]
+OFFSETS = [-480, -300, 0, 180, 330, 600]
+PLACES = {offset_text(minutes): place(offset_text(minutes), minutes) for minutes in OFFSETS}
 
 
-def brief(sessions, starts, tracks, overbooked=0, fields=lambda index: {}):
+def timed(sessions=1000, starts=STARTS_IN_A_WEEK, tracks=20, overbooked=0, fields=lambda index: {}):
     """The first `overbooked` sessions share a speaker, and each of the others has its own."""
-    return {
-        "discomfort": {"weekday": NIGHTS, "weekend": NIGHTS},
-        "regions": {name: {} for name in OFFSETS},
-        "places": {name: {"region": name, "offset": name, "weekend": []} for name in OFFSETS},
-        "speakers": {
-            str(index): {"place": "+00:00", "awake": "07:00-23:00", "min_rest_minutes": 660}
-            for index in range(sessions)
-        },
-        "sessions": [
-            {
-                "title": str(index),
-                "minutes": 60,
-                "speakers": [str(0 if index < overbooked else index)],
-                "audience": {name: 1 + index * at % 7 for at, name in enumerate(OFFSETS)},
-                **fields(index),
-            }
-            for index in range(sessions)
-        ],
-        "slots": [{"start": "2027-03-24T08:00:00Z", "minutes": 45 + 15 * starts, "every": 15}],
-        "tracks": tracks,
-    }
-
-
-def cpu_seconds(**shape):
-    command = [os.environ["PROGRAM"], "--effort", str(EFFORT), "-"]
-    source = json.dumps(brief(**shape))
-    before = resource.getrusage(resource.RUSAGE_CHILDREN).ru_utime
-    run = subprocess.run(command, input=source, text=True, capture_output=True, timeout=120)
-    assert run.returncode == (1 if "Not placed" in run.stdout else 0), run.stderr
-    return resource.getrusage(resource.RUSAGE_CHILDREN).ru_utime - before
+    listed = [
+        session(
+            str(index),
+            speakers=[str(0 if index < overbooked else index)],
+            audience={name: 1 + index * at % 7 for at, name in enumerate(PLACES)},
+        )
+        | fields(index)
+        for index in range(sessions)
+    ]
+    given = brief(
+        listed,
+        hours=(starts + 3) / 4,
+        tracks=tracks,
+        every=15,
+        start=OPENING,
+        places=PLACES,
+        discomfort={"weekday": NIGHTS, "weekend": NIGHTS},
+        speakers={str(index): speaker("+00:00") for index in range(sessions)},
+    )
+    return run(given, EFFORT, as_json=False)
 
 
 def course(index):
@@ -67,23 +58,35 @@ def few_attended(index):
 
 def announced(index):
     """Nine in ten have a time, which may clash, be in their speaker's night or be in no slot."""
-    start = datetime(2027, 3, 24, 8) + timedelta(minutes=15 * (index % STARTS_IN_A_WEEK))
+    start = datetime.fromisoformat(OPENING) + timedelta(minutes=15 * (index % STARTS_IN_A_WEEK))
     return {"at": start.isoformat() + "Z" if index % 10 else None}
 
 
-week = cpu_seconds(sessions=1000, starts=STARTS_IN_A_WEEK, tracks=20)
-shapes = [
-    dict(sessions=sessions, starts=starts, tracks=tracks)
-    for sessions, starts, tracks in product([50, 1000], [1, 2, 16], [1, 10, 900])
-] + [
-    dict(sessions=1000, starts=STARTS_IN_A_WEEK, tracks=1),
-    dict(sessions=1000, starts=STARTS_IN_A_WEEK, tracks=20, overbooked=500),
-    dict(sessions=1000, starts=STARTS_IN_A_WEEK, tracks=20, overbooked=100, fields=few_attended),
-] + [
-    dict(sessions=1000, starts=starts, tracks=tracks, fields=fields)
-    for starts, tracks in [(STARTS_IN_A_WEEK, 20), (16, 900)]
-    for fields in [course, thirds, plenaries, announced]
-]
-for shape in shapes:
-    # A busy machine can slow any one run, so a shape only fails if it's slow each time.
-    assert any(cpu_seconds(**shape) <= MAX_RATIO * week for _ in range(3)), shape
+class Pace(unittest.TestCase):
+    @classmethod
+    def setUpClass(cls):
+        cls.usual_seconds = timed().seconds
+
+    def expect_usual_pace(self, **shape):
+        with self.subTest(**shape):
+            expect_no_slower(MAX_RATIO * self.usual_seconds, lambda: timed(**shape))
+
+    def test_few_starts_do_not_slow_the_search(self):
+        for sessions, starts, tracks in product([50, 1000], [1, 2, 16], [1, 10, 900]):
+            self.expect_usual_pace(sessions=sessions, starts=starts, tracks=tracks)
+
+    def test_one_track_does_not_slow_it(self):
+        self.expect_usual_pace(tracks=1)
+
+    def test_an_overbooked_speaker_does_not_slow_it(self):
+        self.expect_usual_pace(overbooked=500)
+        self.expect_usual_pace(overbooked=100, fields=few_attended)
+
+    def test_a_running_order_plenaries_and_announced_times_do_not_slow_it(self):
+        for fields in [course, thirds, plenaries, announced]:
+            self.expect_usual_pace(fields=fields)
+            self.expect_usual_pace(starts=16, tracks=900, fields=fields)
+
+
+if __name__ == "__main__":
+    unittest.main()
