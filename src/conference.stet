@@ -1,5 +1,5 @@
 // A brief that has been checked, with its names replaced by positions in lists.
-part matching, running_order
+part matching, running_order, tiers
 
 import ./brief { Brief, Position, Positive }
 import ./clocks { Change, Minute, OffsetTable, Span }
@@ -17,7 +17,7 @@ pub data Session {
   after: List<Size>,
   position: Position?,
   alone: Bool,
-  required: Bool,
+  required: Bool,      // Callers see this as true of an announced one too. See `tier_of`.
   announced: Minute?,  // The brief's `at`, which is the only start that it may have.
 
   // Every session that this one has to follow, and every one that has to follow it, whether by
@@ -25,16 +25,6 @@ pub data Session {
   leaders: List<Size> = [],
   followers: List<Size> = [],
 }
-
-// Each tier outranks those after it.
-pub type Tier = announced | required | optional
-
-internal fn Session.tier(self) -> Tier {
-  if @announced is not none { :announced } else if @required { :required } else { :optional }
-}
-
-// It's in this tier or a higher one.
-internal fn Session.ranks_as(self, tier: Tier) -> Bool { Int(@tier()) <= Int(tier) }
 
 // A session leans further toward the start of the meeting than any of its followers does.
 pub fn Session.lean(self) -> Int { @followers.size - @leaders.size }
@@ -330,20 +320,6 @@ pub fn Conference.every_session(self) -> List<Size> {
   claim every session: Size { result.has(session) == (session < @sessions.size) }
 
   List.filled_by(@sessions.size, session => Size(session))
-}
-
-// Returns the sessions that are in this tier or a higher one, in the listed order.
-internal fn Conference.down_to(self, tier: Tier) -> List<Size> {
-  @every_session().filter(session => @sessions[session].ranks_as(tier))
-}
-
-// Numbers the sessions from the most important: by tier, and then in the listed order.
-pub fn Conference.rank(self, session: Size) -> Int {
-  match @sessions[session].tier() {
-    :announced => session
-    :required => @sessions.size + session
-    :optional => 2 * @sessions.size + session
-  }
 }
 
 // A plenary needs every track to be free, and leaves none free.

@@ -21,8 +21,8 @@ pub type Draft {
   pub readonly chosen: List<Size?>,          // Which of its choices each session has.
   pub readonly spans: List<Span?>,           // The time of that choice.
   pub readonly burdens: List<Int>,
-  pub readonly announced: List<Size>,  // The sessions that have an `at`.
-  pub readonly required: List<Size>,   // Those, and the others that are required.
+  pub readonly announced: List<Size>,  // The sessions of that tier.
+  pub readonly required: List<Size>,   // The same, so none of these is announced.
   sessions_of: List<List<Size>>,       // The sessions that each speaker is in.
   ticks: List<Int>,
   taken: List<Int>,  // How many tracks are taken at each tick.
@@ -50,8 +50,8 @@ pub fn Draft.new(conference: Conference) -> Draft {
     chosen: List<Size?>.filled(conference.sessions.size, none),
     spans: List<Span?>.filled(conference.sessions.size, none),
     burdens: List.filled(conference.regions.size, 0),
-    announced: conference.down_to(:announced),
-    required: conference.down_to(:required),
+    announced: conference.sessions_in(:announced),
+    required: conference.sessions_in(:required),
     sessions_of: sessions_by_speaker(conference),
     taken: List.filled(ticks.size, 0),
     ticks,
@@ -413,7 +413,7 @@ fn Draft.fits_without(edit self, other: Size, session: Size, index: Size) -> Boo
 }
 
 // How good a draft is. `placed` says whether each session is held. `announced` and `required` say
-// the same of just those sessions.
+// the same of just the sessions of that tier.
 pub data Standing {
   announced: List<Bool>,
   required: List<Bool>,

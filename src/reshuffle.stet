@@ -125,10 +125,9 @@ fn shake(
     looks = pushed.sum(at => sessions[at].ties())
   }
 
-  // Higher tiers choose first, and then leaders before their followers. The sort is stable.
-  if lifted.any(at => sessions[at].required or not sessions[at].leaders.is_empty()) {
-    lifted.sort_by(at => (Int(sessions[at].tier()), sessions[at].leaders.size))
-  }
+  // Higher tiers choose first, and within a tier, leaders before their followers.
+  lifted.sort_by(at => sessions[at].leaders.size)
+  lifted = draft.conference.by_tier(lifted)
 
   for session in lifted {
     draft.lift(session)

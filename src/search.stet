@@ -1,8 +1,8 @@
 // Chooses the sessions' times.
+import ./admission
 import ./conference { Conference }
 import ./draft { Draft, Snapshot }
 import ./exhaustive
-import ./required
 import ./reshuffle
 import ./timetable
 import ./windows { Window }
@@ -48,7 +48,7 @@ fn first_draft(conference: Conference) -> Draft {
   announced = draft.snapshot()
   var best = copy announced
   for order in [draft.hardest_first(), conference.every_session()] {
-    refit_all(edit draft, by_tier(conference, order))
+    refit_all(edit draft, conference.by_tier(order))
     keep_better(edit best, draft)
     draft.restore(announced)
   }
@@ -118,13 +118,13 @@ fn trade_for_several(edit draft: Draft, order: [Size]) -> Bool {
 // one is left out, the required ones are packed by themselves.
 fn pack_required(edit draft: Draft, tries: Size) {
   sessions = draft.hardest_first()
-  wanted = sessions.filter(at => draft.conference.sessions[at].required)
+  wanted = sessions.filter(at => draft.conference.tier_of(at).outranks(:optional))
   if wanted.size == sessions.size or wanted.all(at => draft.chosen[at] is not none) { return }
 
   var best = draft.snapshot()
-  required.drop_below(edit draft, :required)
+  admission.drop_below(edit draft, :required)
   reshuffle.improve(edit draft, :pack, wanted, tries)
-  refit_all(edit draft, by_tier(draft.conference, draft.conference.every_session()))
+  refit_all(edit draft, draft.conference.by_tier(draft.conference.every_session()))
   keep_better(edit best, draft)
   draft.restore(best)
 }
@@ -146,7 +146,7 @@ fn orders_from_the_ends(draft: Draft) -> List<List<Size>> {
     order = draft.hardest_first()
       .sorted_by(at => (-sessions[at].lean().abs(), sessions[at].alone != are_plenaries_first))
     orders.push_unique(order)
-    orders.push_unique(by_tier(draft.conference, order))
+    orders.push_unique(draft.conference.by_tier(order))
   }
 
   orders
@@ -167,14 +167,8 @@ fn fill_from_the_ends(edit draft: Draft, order: [Size]) {
     if found is some(choice) { draft.place(session, choice) }
   }
 
-  _ = required.admit(edit draft, :required)
+  _ = admission.admit(edit draft, :required)
   refit_all(edit draft, order.reversed())
-}
-
-fn by_tier(conference: Conference, take sessions: List<Size>) -> List<Size> {
-  claim every session in old sessions { result.has(session) }
-
-  sessions.sorted_by(session => Int(conference.sessions[session].tier()))
 }
 
 // Makes small changes until there's none left that would improve the draft.
@@ -184,14 +178,14 @@ fn settle(edit draft: Draft) {
   claim timetable.puts_first(draft.conference, draft.spans, :announced)
   claim timetable.puts_first(draft.conference, draft.spans, :required)
 
-  listed = by_tier(draft.conference, draft.conference.every_session())
+  listed = draft.conference.by_tier(draft.conference.every_session())
   loop {
     refit_all(edit draft, draft.hardest_first())
 
     // This ends, since each change adds a session, or trades some for one that outranks them.
     has_changed = enforce_the_listing(edit draft, listed)
-      or required.admit(edit draft, :announced)
-      or required.admit(edit draft, :required)
+      or admission.admit(edit draft, :announced)
+      or admission.admit(edit draft, :required)
     if not has_changed { return }
   }
 }

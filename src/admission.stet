@@ -12,20 +12,26 @@ pub fn admit(edit draft: Draft, tier: Tier) -> Bool {
     draft.spans == old draft.spans and timetable.puts_first(draft.conference, draft.spans, tier)
   }
 
-  sessions = draft.conference.sessions
-  waiting = draft.conference.down_to(tier).filter(at => draft.chosen[at] is none)
+  conference = draft.conference
+  waiting = conference.every_session()
+    .filter(at => draft.chosen[at] is none and not tier.outranks(conference.tier_of(at)))
   if waiting.is_empty() { return false }
 
   (chosen, spans) = (draft.chosen, draft.spans)
   drop_below(edit draft, tier)
   has_added = add_any(edit draft, waiting, spans)
-  for at, session in sessions {
+  for at in 0..chosen.size {
     invariant has_added or every index, choice in draft.chosen {
-      choice == if index < at or sessions[index].ranks_as(tier) { chosen[index] } else { none }
+      choice
+        == if index >= at and tier.outranks(conference.tier_of(index)) {
+          none
+        } else {
+          chosen[index]
+        }
     }
 
     choice = chosen[at] else continue
-    if session.ranks_as(tier) { continue }
+    if not tier.outranks(conference.tier_of(at)) { continue }
     if not has_added or draft.fits(at, draft.window(at), draft.choices[at][choice]) {
       draft.place(at, choice)
     }
@@ -38,20 +44,20 @@ pub fn drop_below(edit draft: Draft, tier: Tier) {
   claim draft.spans == timetable.down_to(draft.conference, old draft.spans, tier)
   claim every at, choice in draft.chosen {
     choice
-      == if draft.conference.sessions[at].ranks_as(tier) { (old draft.chosen)[at] } else { none }
+      == if tier.outranks(draft.conference.tier_of(at)) { none } else { (old draft.chosen)[at] }
   }
 
   for at in 0..draft.chosen.size {
     invariant every index, choice in draft.chosen {
       choice
-        == if index >= at or draft.conference.sessions[index].ranks_as(tier) {
-          (old draft.chosen)[index]
-        } else {
+        == if index < at and tier.outranks(draft.conference.tier_of(index)) {
           none
+        } else {
+          (old draft.chosen)[index]
         }
     }
 
-    if not draft.conference.sessions[at].ranks_as(tier) { draft.lift(at) }
+    if tier.outranks(draft.conference.tier_of(at)) { draft.lift(at) }
   }
 }
 
