@@ -3,7 +3,7 @@ part proofs/draft
 
 import ./brief { Positive }
 import ./clocks { Span }
-import ./conference { Conference, Region, Session }
+import ./conference { Conference, Session }
 import ./fairness { Favorite }
 import ./timetable
 import ./windows { Window }
@@ -412,84 +412,17 @@ fn Draft.fits_without(edit self, other: Size, session: Size, index: Size) -> Boo
   does_fit
 }
 
-// How good a draft is. `placed` says whether each session is held. `announced` and `required` say
-// the same of just the sessions of that tier.
-pub data Standing {
-  announced: List<Bool>,
-  required: List<Bool>,
-  placed: List<Bool>,
-  burdens: List<Int>,
-}
-
-// The announced sessions decide, then the required ones, then all of them, and then a fairer
-// burden. Fairness comes last, or it would favor dropping the sessions with the largest audiences.
-pub fn Standing.is_better(self, other: Standing, regions: [Region]) -> Bool {
-  claim if @announced != other.announced { result == holds_more(@announced, other.announced) }
-  claim if @announced == other.announced and @required != other.required {
-    result == holds_more(@required, other.required)
-  }
-
-  claim if @announced == other.announced and @required == other.required {
-    result
-      == if @placed == other.placed {
-        fairness.shares_better(regions, @burdens, other.burdens)
-      } else {
-        holds_more(@placed, other.placed)
-      }
-  }
-
-  if @announced != other.announced { return holds_more(@announced, other.announced) }
-  if @required != other.required { return holds_more(@required, other.required) }
-  if @placed != other.placed { return holds_more(@placed, other.placed) }
-  fairness.is_fairer(regions, @burdens, other.burdens)
-}
-
-// More sessions are better, and then ones that are listed earlier.
-fn holds_more(placed: [Bool], others: [Bool]) -> Bool {
-  claim if held(placed) != held(others) { result == (held(placed) > held(others)) }
-  claim if held(placed) == held(others) {
-    every first in 0..min(placed.size, others.size) {
-      if placed[..first] == others[..first] and placed[first] != others[first] {
-        result == placed[first]
-      }
-    }
-  }
-
-  if held(placed) == held(others) { placed > others } else { held(placed) > held(others) }
-}
-
-fn held(placed: [Bool]) -> Int { placed.count(is_placed => is_placed) }
-
-pub fn Standing.count(self) -> Int { held(@placed) }
-
-// Returns the standing of a program that holds these sessions, with these scores added.
-pub fn Draft.standing(self, take placed: List<Bool>, scores: [Int]) -> Standing {
-  Standing {
-    announced: @announced.map(session => placed[session]),
-    required: @required.map(session => placed[session]),
-    placed,
-    burdens: fairness.with_scores(@burdens, scores),
-  }
-}
-
-// A draft's state, to compare with later and perhaps to go back to.
-pub type Snapshot { pub readonly chosen: List<Size?>, pub readonly standing: Standing }
-
-pub fn Draft.snapshot(self) -> Snapshot {
-  placed = @chosen.map(choice => choice is not none)
-  Snapshot { chosen: @chosen, standing: @standing(placed, List.filled(@burdens.size, 0)) }
-}
-
-pub fn Draft.restore(edit self, snapshot: Snapshot) {
+// Gives every session the choice that it has in `chosen`.
+pub fn Draft.restore(edit self, chosen: [Size?]) {
   // All are lifted first, since two plenaries at once could take more tracks than an Int can count.
   var moved = List<Size>()
-  for session, wanted in snapshot.chosen {
+  for session, wanted in chosen {
     if @chosen[session] == wanted { continue }
     @lift(session)
     moved.push(session)
   }
 
   for session in moved {
-    if snapshot.chosen[session] is some(choice) { @place(session, choice) }
+    if chosen[session] is some(choice) { @place(session, choice) }
   }
 }

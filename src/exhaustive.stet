@@ -1,5 +1,6 @@
 // Finds the best program of a small conference, by branch and bound.
-import ./draft { Draft, Snapshot }
+import ./draft { Draft }
+import ./standings { Snapshot, Standing }
 
 // A search of more sessions than this would hardly ever finish, and it recurses once for each.
 const max_sessions = 40
@@ -21,13 +22,13 @@ pub fn improve(edit draft: Draft, tries: Size) -> Bool {
     order,
     floors: floors(draft, order),
     hoped_for: draft.choices.map(choices => not choices.is_empty()),
-    best: draft.snapshot(),
+    best: Snapshot.of(draft),
     tries_left: tries,
   }
 
   for session in order { draft.lift(session) }
   is_finished = search.explore(edit draft, 0)
-  draft.restore(search.best)
+  draft.restore(search.best.chosen)
   is_finished
 }
 
@@ -46,10 +47,10 @@ fn floors(draft: Draft, order: [Size]) -> List<List<Int>> {
 
 // Tries every way to go on with the sessions from `depth`. Returns false if the tries ran out.
 fn Search.explore(edit self, edit draft: Draft, depth: Size) -> Bool {
-  at_best = draft.standing(@hoped_for, @floors[depth])
+  at_best = Standing.of(draft, @hoped_for, @floors[depth])
   if not at_best.is_better(@best.standing, draft.conference.regions) { return true }
   if depth == @order.size {
-    @best = draft.snapshot()
+    @best = Snapshot.of(draft)
     return true
   }
 

@@ -2,8 +2,9 @@
 // puts them back wherever they fit.
 import random
 import ./clocks { Span }
-import ./draft { Draft, Snapshot, Standing }
+import ./draft { Draft }
 import ./pushing
+import ./standings { Snapshot, Standing }
 import ./strains { Strains }
 import ./windows { Window }
 
@@ -39,7 +40,7 @@ data Start { target: Size, partner: Size? = none }
 pub fn improve(edit draft: Draft, aim: Aim, sessions: [Size], tries: Int) {
   regions = draft.conference.regions
   var rng = random.new(0), tries_left = tries, round = 0
-  var best = draft.snapshot(), current = draft.snapshot()
+  var best = Snapshot.of(draft), current = Snapshot.of(draft)
   var recent = List.filled(memory, best.standing)
   var rounds_out = List.filled(draft.chosen.size, 0)
   var strained = Strains.new(draft)
@@ -60,7 +61,7 @@ pub fn improve(edit draft: Draft, aim: Aim, sessions: [Size], tries: Int) {
 
     // To get out of dead ends, packing may drop several sessions for one that has waited longer,
     // and the others may keep a round that's no worse than the program of some rounds ago.
-    next = draft.snapshot()
+    next = Snapshot.of(draft)
     is_kept = match aim {
       :pack => is_worth_keeping(draft, rounds_out, next.standing, current.standing)
       :balance | :relieve => not current.standing.is_better(next.standing, regions)
@@ -68,12 +69,12 @@ pub fn improve(edit draft: Draft, aim: Aim, sessions: [Size], tries: Int) {
     }
 
     if next.standing.is_better(best.standing, regions) { best = next }
-    if is_kept { current = next } else { draft.restore(current) }
+    if is_kept { current = next } else { draft.restore(current.chosen) }
     recent[round] = current.standing
     round = (round + 1) % memory
   }
 
-  draft.restore(best)
+  draft.restore(best.chosen)
 }
 
 // Judges a round of packing by the highest tier that it changed.

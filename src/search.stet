@@ -1,9 +1,10 @@
 // Chooses the sessions' times.
 import ./admission
 import ./conference { Conference }
-import ./draft { Draft, Snapshot }
+import ./draft { Draft }
 import ./exhaustive
 import ./reshuffle
+import ./standings
 import ./timetable
 import ./windows { Window }
 
@@ -40,26 +41,23 @@ pub fn arrange(conference: Conference, effort: Size) -> Arrangement {
   Arrangement { draft, is_best }
 }
 
+// An order in which to place the sessions, and where each is put.
+type Fill = fairest(List<Size>) | from_the_ends(List<Size>)
+
 // Starting with the hardest sessions tends to fit the most. But in an overbooked conference it
 // drops the most flexible, wherever they're listed, so the listed order is tried too.
 fn first_draft(conference: Conference) -> Draft {
   var draft = Draft.new(conference)
   place_announced(edit draft)
-  announced = draft.snapshot()
-  var best = copy announced
-  for order in [draft.hardest_first(), conference.every_session()] {
-    refit_all(edit draft, conference.by_tier(order))
-    keep_better(edit best, draft)
-    draft.restore(announced)
-  }
 
-  for order in orders_from_the_ends(draft) {
-    fill_from_the_ends(edit draft, order)
-    keep_better(edit best, draft)
-    draft.restore(announced)
-  }
+  plain_orders = [draft.hardest_first(), conference.every_session()]
+  fills = plain_orders.map(order => Fill.fairest(conference.by_tier(order)))
+    + orders_from_the_ends(draft).map(order => Fill.from_the_ends(order))
+  standings.keep_best(edit draft, fills, (edit trial, fill) => match fill {
+    :fairest(order) => refit_all(edit trial, order)
+    :from_the_ends(order) => fill_from_the_ends(edit trial, order)
+  })
 
-  draft.restore(best)
   draft
 }
 
@@ -71,16 +69,11 @@ fn place_announced(edit draft: Draft) {
   least_first = listed.sorted_by(
     at => (sessions[at].alone, sessions[at].speakers.size, draft.choices[at][0].span.end)
   )
-  empty = draft.snapshot()
-  var best = copy empty
-  for order in [listed, least_first, listed.sorted_by(at => draft.choices[at][0].span.end)] {
-    refit_all(edit draft, order)
-    while enforce_the_listing(edit draft, listed) or trade_for_several(edit draft, order) {}
-    keep_better(edit best, draft)
-    draft.restore(empty)
-  }
-
-  draft.restore(best)
+  soonest_first = listed.sorted_by(at => draft.choices[at][0].span.end)
+  standings.keep_best(edit draft, [listed, least_first, soonest_first], (edit trial, order) => {
+    refit_all(edit trial, order)
+    while enforce_the_listing(edit trial, listed) or trade_for_several(edit trial, order) {}
+  })
 }
 
 // Gives up each of these announced sessions whose going lets in two or more of the others. Returns
@@ -121,17 +114,11 @@ fn pack_required(edit draft: Draft, tries: Size) {
   wanted = sessions.filter(at => draft.conference.tier_of(at).outranks(:optional))
   if wanted.size == sessions.size or wanted.all(at => draft.chosen[at] is not none) { return }
 
-  var best = draft.snapshot()
-  admission.drop_below(edit draft, :required)
-  reshuffle.improve(edit draft, :pack, wanted, tries)
-  refit_all(edit draft, draft.conference.by_tier(draft.conference.every_session()))
-  keep_better(edit best, draft)
-  draft.restore(best)
-}
-
-fn keep_better(edit best: Snapshot, draft: Draft) {
-  other = draft.snapshot()
-  if other.standing.is_better(best.standing, draft.conference.regions) { best = other }
+  standings.keep_best(edit draft, [wanted], (edit trial, order) => {
+    admission.drop_below(edit trial, :required)
+    reshuffle.improve(edit trial, :pack, order, tries)
+    refit_all(edit trial, trial.conference.by_tier(trial.conference.every_session()))
+  })
 }
 
 // Each order begins with the sessions that are nearest the start or the end of the running order.

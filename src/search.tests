@@ -2,6 +2,7 @@ import ./brief { Brief }
 import ./fairness
 import ./program { Program }
 import ./samples { course, east_and_west, session, slot }
+import ./standings { Snapshot }
 
 fn program_for(given: Brief) -> Program {
   conference = Conference.of(given)
@@ -86,8 +87,8 @@ test "effort makes a conference that's too large to search in full fairer" {
   })
 
   conference = Conference.of(given)
-  first = arrange(conference, 0).draft.snapshot().standing
-  improved = arrange(conference, 200_000).draft.snapshot().standing
+  first = Snapshot.of(arrange(conference, 0).draft).standing
+  improved = Snapshot.of(arrange(conference, 200_000).draft).standing
   expect first.count() == 45 and improved.count() == 45
   expect fairness.is_fairer(conference.regions, improved.burdens, first.burdens)
 }
