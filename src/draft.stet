@@ -1,4 +1,5 @@
-// A program that's being worked on, with running totals that make it quick to try a move.
+// A program that's being worked on, with running totals that make it quick to find where a session
+// fits. Other modules decide which sessions to move.
 part proofs/draft
 
 import ./brief { Positive }
@@ -355,61 +356,6 @@ pub fn Draft.refit(edit self, session: Size) -> Bool {
   @lift(session)
   if @fairest_fit(session) is some(choice) { @place(session, choice) }
   @chosen[session] != before
-}
-
-// Adds a session that's left out, if need be by dropping one that's listed later: the last that
-// will do. Returns true if it was added.
-pub fn Draft.displace_later(edit self, session: Size) -> Bool {
-  claim if not result {
-    @spans == old @spans and timetable.has_had_its_turn(@conference, @spans, session)
-  }
-
-  if @chosen[session] is not none { return false }
-  if @refit(session) { return true }
-
-  window = @window(session)
-  var last = session
-  for index in 0..@choices[session].size {
-    invariant @spans == old @spans
-      and last < @spans.size
-      and @conference.rank(last) >= @conference.rank(session)
-    invariant last != session or every tried in 0..index {
-      every later in 0..@spans.size { not @could_replace(later, session, tried) }
-    }
-
-    obstacles = @obstacles(session, window, index)
-    for at, other in obstacles {
-      invariant @spans == old @spans
-        and last < @spans.size
-        and @conference.rank(last) >= @conference.rank(session)
-      invariant last != session or every tried in 0..index {
-        every later in 0..@spans.size { not @could_replace(later, session, tried) }
-      }
-
-      invariant last != session
-        or every later in obstacles[..at] { not @could_replace(later, session, index) }
-
-      if @conference.rank(other) > @conference.rank(last) and @fits_without(other, session, index) {
-        last = other
-      }
-    }
-  }
-
-  if last == session { return false }
-  @lift(last)
-  @place(session, @fairest_fit(session) else panic("room was made for it"))
-  true
-}
-
-// Says whether a session that's left out could take a choice if another were dropped.
-fn Draft.fits_without(edit self, other: Size, session: Size, index: Size) -> Bool {
-  claim @spans == old @spans and result == @is_open_without(other, session, index)
-
-  choice = @chosen[other] else panic("only a placed session is in the way")
-  @lift(other)
-  does_fit = @fits(session, @window(session), @choices[session][index])
-  @place(other, choice)
-  does_fit
 }
 
 // Gives every session the choice that it has in `chosen`.

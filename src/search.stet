@@ -1,12 +1,14 @@
 // Chooses the sessions' times.
 import ./admission
 import ./conference { Conference }
+import ./displacing
 import ./draft { Draft }
 import ./exhaustive
 import ./reshuffle
 import ./standings
 import ./timetable
 import ./windows { Window }
+import ./settling
 
 // `is_best` says that every other program was ruled out.
 pub data Arrangement { draft: Draft, is_best: Bool }
@@ -37,7 +39,7 @@ pub fn arrange(conference: Conference, effort: Size) -> Arrangement {
     reshuffle.improve(edit draft, :relieve, sessions, effort * 2)
   }
 
-  settle(edit draft)
+  settling.settle(edit draft)
   Arrangement { draft, is_best }
 }
 
@@ -54,7 +56,7 @@ fn first_draft(conference: Conference) -> Draft {
   fills = plain_orders.map(order => Fill.fairest(conference.by_tier(order)))
     + orders_from_the_ends(draft).map(order => Fill.from_the_ends(order))
   standings.keep_best(edit draft, fills, (edit trial, fill) => match fill {
-    :fairest(order) => refit_all(edit trial, order)
+    :fairest(order) => settling.refit_all(edit trial, order)
     :from_the_ends(order) => fill_from_the_ends(edit trial, order)
   })
 
@@ -71,8 +73,9 @@ fn place_announced(edit draft: Draft) {
   )
   soonest_first = listed.sorted_by(at => draft.choices[at][0].span.end)
   standings.keep_best(edit draft, [listed, least_first, soonest_first], (edit trial, order) => {
-    refit_all(edit trial, order)
-    while enforce_the_listing(edit trial, listed) or trade_for_several(edit trial, order) {}
+    settling.refit_all(edit trial, order)
+    while displacing.enforce_the_listing(edit trial, listed)
+      or trade_for_several(edit trial, order) {}
   })
 }
 
@@ -117,7 +120,7 @@ fn pack_required(edit draft: Draft, tries: Size) {
   standings.keep_best(edit draft, [wanted], (edit trial, order) => {
     admission.drop_below(edit trial, :required)
     reshuffle.improve(edit trial, :pack, order, tries)
-    refit_all(edit trial, trial.conference.by_tier(trial.conference.every_session()))
+    settling.refit_all(edit trial, trial.conference.by_tier(trial.conference.every_session()))
   })
 }
 
@@ -155,59 +158,5 @@ fn fill_from_the_ends(edit draft: Draft, order: [Size]) {
   }
 
   _ = admission.admit(edit draft, :required)
-  refit_all(edit draft, order.reversed())
-}
-
-// Makes small changes until there's none left that would improve the draft.
-fn settle(edit draft: Draft) {
-  claim timetable.are_settled(draft.conference, draft.spans)
-  claim timetable.respects_the_listing(draft.conference, draft.spans)
-  claim timetable.puts_first(draft.conference, draft.spans, :announced)
-  claim timetable.puts_first(draft.conference, draft.spans, :required)
-
-  listed = draft.conference.by_tier(draft.conference.every_session())
-  loop {
-    refit_all(edit draft, draft.hardest_first())
-
-    // This ends, since each change adds a session, or trades some for one that outranks them.
-    has_changed = enforce_the_listing(edit draft, listed)
-      or admission.admit(edit draft, :announced)
-      or admission.admit(edit draft, :required)
-    if not has_changed { return }
-  }
-}
-
-// Gives each session in turn its fairest free time, until none can be added or moved for the
-// better.
-fn refit_all(edit draft: Draft, order: [Size]) {
-  claim every session in order { timetable.is_settled(draft.conference, draft.spans, session) }
-
-  loop {
-    var has_changed = false
-    for at, session in order {
-      invariant has_changed
-        or every done in order[..at] { timetable.is_settled(draft.conference, draft.spans, done) }
-
-      if draft.refit(session) { has_changed = true }
-    }
-
-    // This ends, since each move adds a session, is fairer, or is as fair and earlier.
-    if not has_changed { return }
-  }
-}
-
-// Lets each of these sessions that's left out displace a later one, and returns true if any did.
-fn enforce_the_listing(edit draft: Draft, order: [Size]) -> Bool {
-  claim if not result {
-    draft.spans == old draft.spans and every session in order {
-      timetable.has_had_its_turn(draft.conference, draft.spans, session)
-    }
-  }
-
-  var has_changed = false
-  for session in order {
-    if draft.displace_later(session) { has_changed = true }
-  }
-
-  has_changed
+  settling.refit_all(edit draft, order.reversed())
 }

@@ -177,7 +177,7 @@ spec fn Draft.is_open(self, session: Int, index: Int) -> Bool {
     )
 }
 
-spec fn Draft.is_open_without(self, other: Int, session: Int, index: Int) -> Bool {
+pub spec fn Draft.is_open_without(self, other: Int, session: Int, index: Int) -> Bool {
   @has_choice(session, index)
     and 0 <= other < @spans.size
     and timetable.is_open(
@@ -186,10 +186,6 @@ spec fn Draft.is_open_without(self, other: Int, session: Int, index: Int) -> Boo
       @conference.sessions[session],
       @choices[session][index].span,
     )
-}
-
-spec fn Draft.could_replace(self, other: Int, session: Int, index: Int) -> Bool {
-  timetable.is_listed_later(@conference, other, session) and @is_open_without(other, session, index)
 }
 
 spec fn Draft.burdens_with(self, session: Int, index: Int) -> [Int] {
