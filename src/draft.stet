@@ -230,8 +230,12 @@ pub fn Draft.fits(self, session: Size, window: Window, choice: Choice) -> Bool {
   }
 
   proof ticks_suffice(self, session, choice.ticks, choice.span)
-  window.holds(choice.span)
-    and @has_room(session, choice.ticks)
+  window.holds(choice.span) and @fits_ignoring_order(session, choice)
+}
+
+// Says whether the tracks and its speakers would let a session that isn't placed take this choice.
+pub fn Draft.fits_ignoring_order(self, session: Size, choice: Choice) -> Bool {
+  @has_room(session, choice.ticks)
     and not @conference.sessions[session].speakers.any(speaker => @is_busy(speaker, choice.span))
 }
 

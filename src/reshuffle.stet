@@ -6,7 +6,7 @@ import ./draft { Draft }
 import ./pushing
 import ./standings { Snapshot, Standing }
 import ./strains { Strains }
-import ./windows { Window }
+import ./windows
 
 // How many of its recent programs the search remembers.
 const memory = 50
@@ -229,7 +229,7 @@ fn join_gaps(edit draft: Draft, edit rng: random.Rng, target: Size) -> List<Size
     choice = draft.chosen[session] else continue
     draft.lift(session)
     if draft.choices[session].get(choice + 1) is some(later)
-        and draft.fits(session, Window {}, later) {
+        and draft.fits_ignoring_order(session, later) {
       gaps.push(later.span.start)
     }
 

@@ -7,7 +7,7 @@ import ./timetable
 pub data Bound { session: Size, minute: Minute }
 
 // `after` is the leader that ends last, and `before` is the follower that starts first.
-pub data Window { after: Bound? = none, before: Bound? = none }
+pub data Window { after: Bound?, before: Bound? }
 
 pub spec fn Window.is_that_of(self, session: Session, spans: [Span?]) -> Bool {
   timetable.ends_last(spans, session.leaders, @after?.session)
