@@ -22,9 +22,9 @@ pub type Draft {
   pub readonly chosen: List<Size?>,          // Which of its choices each session has.
   pub readonly spans: List<Span?>,           // The time of that choice.
   pub readonly burdens: List<Int>,
-  pub readonly announced: List<Size>,  // The sessions of that tier.
-  pub readonly required: List<Size>,   // The same, so none of these is announced.
-  sessions_of: List<List<Size>>,       // The sessions that each speaker is in.
+  pub readonly announced: List<Size>,          // The sessions of that tier.
+  pub readonly required: List<Size>,           // The same, so none of these is announced.
+  pub readonly sessions_of: List<List<Size>>,  // The sessions that each speaker is in.
   ticks: List<Int>,
   taken: List<Int>,  // How many tracks are taken at each tick.
 }
@@ -292,14 +292,6 @@ pub fn Draft.obstacles(self, session: Size, window: Window, index: Size) -> List
     minute,
   )
   found
-}
-
-// About how many ticks, regions and other sessions it takes to try one of a session's choices. Most
-// choices lose on one region's score, so only some of the regions count.
-pub fn Draft.looks_per_try(self, session: Size) -> Int {
-  ticks = @choices[session][0].ticks
-  others = @conference.sessions[session].speakers.sum(id => @sessions_of[id].size)
-  ticks.to - ticks.from + @burdens.size / 4 + others
 }
 
 // Returns the earliest choice that fits a session that isn't placed.

@@ -1,6 +1,7 @@
 // Improves a program that's too large to search in full. Each round takes a few sessions out, and
 // puts them back wherever they fit.
 import random
+import ./budget { Round }
 import ./clocks { Span }
 import ./draft { Draft }
 import ./pushing
@@ -16,14 +17,6 @@ const max_neighbors = 4
 
 // The most gaps that a round tries to join.
 const max_gaps = 3
-
-// However few choices a round tries, it looks over every session. This many of those looks take
-// about as long as one try.
-const sessions_per_try = 10
-
-// A round of relieving takes about this many looks of its own, and this many at each session.
-const relief_round_looks = 1000
-const relief_passes = 6
 
 // A strained session looks at this many random times for a cheap one.
 const times_drawn = 8
@@ -56,8 +49,8 @@ pub fn improve(edit draft: Draft, aim: Aim, sessions: [Size], tries: Int) {
       }
     }
 
-    tried = shake(edit draft, edit rng, aim, start, current)
-    tries_left -= max(tried, draft.chosen.size / sessions_per_try)
+    played = shake(edit draft, edit rng, aim, start, current)
+    tries_left -= if aim is :relieve { played.full_cost(draft) } else { played.cost(draft) }
 
     // To get out of dead ends, packing may drop several sessions for one that has waited longer,
     // and the others may keep a round that's no worse than the program of some rounds ago.
@@ -102,14 +95,14 @@ fn total_wait(rounds_out: [Int], placed: [Bool]) -> Int {
   total
 }
 
-// Plays one round from the `current` draft, and returns how many tries it took.
+// Plays one round from the `current` draft.
 fn shake(
   edit draft: Draft,
   edit rng: random.Rng,
   aim: Aim,
   start: Start,
   current: Snapshot,
-) -> Int {
+) -> Round {
   target = start.target
   var lifted = if aim is :pack and rng.chance(0.5) {
     join_gaps(edit draft, edit rng, target)
@@ -118,12 +111,11 @@ fn shake(
   }
 
   sessions = draft.conference.sessions
-  var looks = 0
+  var pushed = List<Size>()
   if sessions[target].ties() > 0 and draft.chosen[target] is not none {
     pushed = pushing.push_aside(edit draft, target, current.chosen)
     moved = pushed.filter(at => draft.chosen[at] != current.chosen[at] and not lifted.has(at))
     lifted = moved + lifted
-    looks = pushed.sum(at => sessions[at].ties())
   }
 
   // Higher tiers choose first, and within a tier, leaders before their followers.
@@ -140,17 +132,7 @@ fn shake(
     if found is some(choice) { draft.place(session, choice) }
   }
 
-  looks += lifted.sum(at => sessions[at].ties())
-  if aim is :relieve { looks += relief_looks(draft, lifted) }
-  lifted.sum(session => draft.choices[session].size) + looks / sessions_per_try
-}
-
-// Relieving has the most tries, and may keep coming back to the sessions that are slowest to try.
-// So its rounds pay for all that they look at, which keeps its time about the same for any brief.
-fn relief_looks(draft: Draft, lifted: [Size]) -> Int {
-  relief_round_looks
-    + relief_passes * draft.chosen.size
-    + lifted.sum(at => draft.choices[at].size * draft.looks_per_try(at))
+  Round { pushed, lifted }
 }
 
 // Forces the target into another time, and returns the sessions that are to choose again.

@@ -1,5 +1,6 @@
 // Chooses the sessions' times, by running each phase of the search in turn.
 import ./admission
+import ./budget { Phase }
 import ./conference { Conference }
 import ./draft { Draft }
 import ./exhaustive
@@ -29,13 +30,13 @@ pub fn arrange(conference: Conference, effort: Size) -> Arrangement {
   }
 
   var draft = first_draft.of(conference)
-  is_best = exhaustive.improve(edit draft, effort / 5)
+  is_best = exhaustive.improve(edit draft, Phase.full_search.tries(effort))
   if not is_best {
     sessions = draft.hardest_first()
-    pack_required(edit draft, effort / 5)
-    reshuffle.improve(edit draft, :pack, sessions, effort / 5)
-    reshuffle.improve(edit draft, :balance, sessions, effort * 3 / 5)
-    reshuffle.improve(edit draft, :relieve, sessions, effort * 2)
+    pack_required(edit draft, Phase.pack_required.tries(effort))
+    reshuffle.improve(edit draft, :pack, sessions, Phase.pack.tries(effort))
+    reshuffle.improve(edit draft, :balance, sessions, Phase.balance.tries(effort))
+    reshuffle.improve(edit draft, :relieve, sessions, Phase.relieve.tries(effort))
   }
 
   settling.settle(edit draft)
@@ -44,7 +45,7 @@ pub fn arrange(conference: Conference, effort: Size) -> Arrangement {
 
 // Optional sessions fill the gaps that would have to be joined to hold another required one. So if
 // one is left out, the required ones are packed by themselves.
-fn pack_required(edit draft: Draft, tries: Size) {
+fn pack_required(edit draft: Draft, tries: Int) {
   sessions = draft.hardest_first()
   wanted = sessions.filter(at => draft.conference.tier_of(at).outranks(:optional))
   if wanted.size == sessions.size or wanted.all(at => draft.chosen[at] is not none) { return }
