@@ -2,21 +2,14 @@
 // puts them back wherever they fit.
 import random
 import ./budget { Round }
-import ./clocks { Span }
 import ./draft { Draft }
+import ./moves
 import ./pushing
 import ./standings { Snapshot, Standing }
 import ./strains { Strains }
-import ./windows
 
 // How many of its recent programs the search remembers.
 const memory = 50
-
-// The most sessions that a round takes out around one time, besides those in the way.
-const max_neighbors = 4
-
-// The most gaps that a round tries to join.
-const max_gaps = 3
 
 // A strained session looks at this many random times for a cheap one.
 const times_drawn = 8
@@ -104,12 +97,17 @@ fn shake(
   current: Snapshot,
 ) -> Round {
   target = start.target
-  var lifted = if aim is :pack and rng.chance(0.5) {
-    join_gaps(edit draft, edit rng, target)
+  move = if aim is :pack and rng.chance(0.5) {
+    moves.join_gaps(edit draft, edit rng, target)
+  } else if start.partner is some(partner) {
+    draft.lift(target)
+    choice = promising_choice(draft, edit rng, target, partner)
+    moves.force(edit draft, edit rng, target, choice)
   } else {
-    force(edit draft, edit rng, start)
+    moves.force_anywhere(edit draft, edit rng, target)
   }
 
+  var lifted = take move.lifted
   sessions = draft.conference.sessions
   var pushed = List<Size>()
   if sessions[target].ties() > 0 and draft.chosen[target] is not none {
@@ -135,35 +133,6 @@ fn shake(
   Round { pushed, lifted }
 }
 
-// Forces the target into another time, and returns the sessions that are to choose again.
-fn force(edit draft: Draft, edit rng: random.Rng, start: Start) -> List<Size> {
-  Start { target, partner } = start
-  draft.lift(target)
-  forced = match partner {
-    some(other) => promising_choice(draft, edit rng, target, other)
-    none => pushing.random_choice(draft, edit rng, target)
-  }
-
-  var lifted = clashes(draft, target, draft.choices[target][forced].span)
-  for session in lifted { draft.lift(session) }
-
-  window = draft.window(target)
-  while rng.choice(draft.obstacles(target, window, forced)) is some(obstacle) {
-    draft.lift(obstacle)
-    lifted.push(obstacle)
-  }
-
-  // A few others may move too, to make up for what this one costs their regions.
-  if partner is none and draft.spans[rng.below(draft.chosen.size)] is some(elsewhere) {
-    lifted += lift_around(edit draft, elsewhere.start, rng.below(max_neighbors))
-  }
-
-  // The target chooses again last, in case the time that was forced on it is a poor one.
-  draft.place(target, forced)
-  rng.shuffle(edit lifted)
-  lifted + [target]
-}
-
 // Returns a cheap choice for a strained session, which starts when another session does, so as to
 // disturb the fewest. The partner's time comes first, since a swap may then relieve them both.
 fn promising_choice(draft: Draft, edit rng: random.Rng, target: Size, partner: Size) -> Size {
@@ -175,7 +144,7 @@ fn promising_choice(draft: Draft, edit rng: random.Rng, target: Size, partner: S
     return swap
   }
 
-  neighbor = nearest(draft, choices[cheapest].span.start) else return cheapest
+  neighbor = moves.nearest(draft, choices[cheapest].span.start) else return cheapest
   in_place_of(draft, target, neighbor) else cheapest
 }
 
@@ -184,67 +153,4 @@ fn in_place_of(draft: Draft, session: Size, other: Size) -> Size? {
   taken = try draft.spans[other]
   found = draft.choices[session].partition_point(choice => choice.span.start < taken.start)
   if found < draft.choices[session].size { found } else { none }
-}
-
-// Returns the sessions that would all have to move, because of the running order or because the
-// target is a plenary.
-fn clashes(draft: Draft, target: Size, span: Span) -> List<Size> {
-  session = draft.conference.sessions[target]
-  out_of_order = windows.out_of_order(session, span, draft.spans)
-  if not session.alone { return out_of_order }
-
-  var found = Set.of(out_of_order)
-  for other, time in draft.spans {
-    if time is some(taken) and taken.start < span.end and span.start < taken.end {
-      found.add(other)
-    }
-  }
-
-  found.into_list()
-}
-
-// Clears the sessions around a few gaps, and returns them and the target in a random order.
-fn join_gaps(edit draft: Draft, edit rng: random.Rng, target: Size) -> List<Size> {
-  var gaps = List<Int>(), lifted: List<Size> = [target]
-  for session in 0..draft.chosen.size {
-    // There's a gap after a session that could start later, whatever the running order.
-    choice = draft.chosen[session] else continue
-    draft.lift(session)
-    if draft.choices[session].get(choice + 1) is some(later)
-        and draft.fits_ignoring_order(session, later) {
-      gaps.push(later.span.start)
-    }
-
-    draft.place(session, choice)
-  }
-
-  for gap in rng.sample(gaps, max_gaps) {
-    lifted += lift_around(edit draft, gap, rng.between(1, max_neighbors))
-  }
-
-  rng.shuffle(edit lifted)
-  lifted
-}
-
-fn lift_around(edit draft: Draft, minute: Int, count: Int) -> List<Size> {
-  var lifted = List<Size>()
-  while lifted.size < count and nearest(draft, minute) is some(session) {
-    draft.lift(session)
-    lifted.push(session)
-  }
-
-  lifted
-}
-
-// Returns the placed session that starts closest to this minute.
-fn nearest(draft: Draft, minute: Int) -> Size? {
-  var best: (Int, Size)? = none
-  for session in 0..draft.chosen.size {
-    span = draft.spans[session] else continue
-    distance = (span.start - minute).abs()
-    if best is some((closest, _)) and closest <= distance { continue }
-    best = (distance, session)
-  }
-
-  (try best).1
 }
