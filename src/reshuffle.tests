@@ -1,3 +1,4 @@
+import ./balancing { Balancing }
 import ./brief { Brief }
 import ./conference { Conference }
 import ../fair_hours
@@ -9,7 +10,7 @@ test "balancing finds what the exhaustive search does for the example" {
   best = search.arrange(conference, fair_hours.default_effort)
   var draft = search.arrange(conference, 0).draft
   expect best.is_best and draft.burdens != best.draft.burdens
-  improve(edit draft, :balance, draft.hardest_first(), 200_000)
+  improve(edit draft, Balancing.new(draft), 200_000)
   expect draft.burdens == best.draft.burdens
 }
 

@@ -1,10 +1,13 @@
 // Chooses the sessions' times, by running each phase of the search in turn.
 import ./admission
+import ./balancing { Balancing }
 import ./budget { Phase }
 import ./conference { Conference }
 import ./draft { Draft }
 import ./exhaustive
 import ./first_draft
+import ./packing { Packing }
+import ./relieving { Relieving }
 import ./reshuffle
 import ./settling
 import ./standings
@@ -32,11 +35,14 @@ pub fn arrange(conference: Conference, effort: Size) -> Arrangement {
   var draft = first_draft.of(conference)
   is_best = exhaustive.improve(edit draft, Phase.full_search.tries(effort))
   if not is_best {
-    sessions = draft.hardest_first()
     pack_required(edit draft, Phase.pack_required.tries(effort))
-    reshuffle.improve(edit draft, :pack, sessions, Phase.pack.tries(effort))
-    reshuffle.improve(edit draft, :balance, sessions, Phase.balance.tries(effort))
-    reshuffle.improve(edit draft, :relieve, sessions, Phase.relieve.tries(effort))
+    reshuffle.improve(
+      edit draft,
+      Packing.new(draft, draft.hardest_first()),
+      Phase.pack.tries(effort),
+    )
+    reshuffle.improve(edit draft, Balancing.new(draft), Phase.balance.tries(effort))
+    reshuffle.improve(edit draft, Relieving.new(draft), Phase.relieve.tries(effort))
   }
 
   settling.settle(edit draft)
@@ -52,7 +58,7 @@ fn pack_required(edit draft: Draft, tries: Int) {
 
   standings.keep_best(edit draft, [wanted], (edit trial, order) => {
     admission.drop_below(edit trial, :required)
-    reshuffle.improve(edit trial, :pack, order, tries)
+    reshuffle.improve(edit trial, Packing.new(trial, order), tries)
     settling.refit_all(edit trial, trial.conference.by_tier(trial.conference.every_session()))
   })
 }
