@@ -17,7 +17,7 @@ pub data Session {
   after: List<Size>,
   position: Position?,
   alone: Bool,
-  required: Bool,      // Callers see this as true of an announced one too. See `tier_of`.
+  required: Bool,      // For callers, it's true of an announced one too. The search asks `tier_of`.
   announced: Minute?,  // The brief's `at`, which is the only start that it may have.
 
   // Every session that this one has to follow, and every one that has to follow it, whether by

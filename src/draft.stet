@@ -234,7 +234,7 @@ pub fn Draft.fits(self, session: Size, window: Window, choice: Choice) -> Bool {
 }
 
 // Says whether the tracks and its speakers would let a session that isn't placed take this choice.
-// The search spends most of its time here, and a call would add up to a quarter to that.
+// It's inline because it's in the search's hottest loop, where a call can cost a quarter more.
 pub inline fn Draft.fits_ignoring_order(self, session: Size, choice: Choice) -> Bool {
   @has_room(session, choice.ticks)
     and not @conference.sessions[session].speakers.any(speaker => @is_busy(speaker, choice.span))
