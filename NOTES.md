@@ -50,9 +50,3 @@ Order and tracks
 Reading a brief
 - A `position` of null is the same as none.
 - An `at`, like a slot's `start`, is read to the microsecond, and any finer digits are ignored.
-- A session that isn't last, and is after one that is, makes a circle. A circle is refused even if
-  a session on it could never be held.
-- A brief is refused for an unknown field or name, a repeated title or speaker, a time that isn't a
-  whole minute, hours that cover none or all of the day, or a burden that could pass 2^63 - 1.
-- A refusal shows a name in full. The command escapes any control character, as in `\x0a`. A brief
-  that isn't well-formed JSON in UTF-8 is refused as a whole, and no entry is named.

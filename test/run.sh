@@ -1,7 +1,8 @@
 #!/bin/sh
 # Runs the built program, $PROGRAM, on the example. If a case fails, its name is the last printed.
 set -e
-example="$(dirname "$0")/../examples/meeting.json"
+top="$(dirname "$0")/.."
+example="$top/examples/meeting.json"
 
 the_example_holds_all_but_its_panel() {
   code=0
@@ -10,6 +11,11 @@ the_example_holds_all_but_its_panel() {
   test "$code" = 1
   test "$(grep -c '^2027-03-' out)" = 4
   grep -qF 'Open data panel: no slot is within the allowed hours for Ben and Ravi together' out
+}
+
+the_readme_shows_what_the_example_prints() {
+  sed -n '/^```text$/,/^```$/{p;/^```$/q;}' "$top/README.md" | sed '1d;$d' > shown
+  "$PROGRAM" "$example" | diff shown -
 }
 
 finer_starts_take_more_than_the_default_effort_to_search_in_full() {
@@ -38,6 +44,7 @@ END
 
 for name in \
   the_example_holds_all_but_its_panel \
+  the_readme_shows_what_the_example_prints \
   finer_starts_take_more_than_the_default_effort_to_search_in_full \
   a_plan_that_cannot_be_written_has_its_own_exit_code \
   a_reader_that_has_gone_ends_the_command_by_the_usual_signal
